@@ -1,0 +1,59 @@
+// A train carries wheels, and its note on each beat is the sum of their heights.
+import ./wheel { Beat, Wheel, max_height }
+
+pub const max_wheels = 4
+pub const max_note = max_wheels * max_height
+
+// A note is a number of steps up the whistle's scale.
+pub type Note = Int where 0 <= it <= max_note
+
+pub type Train { pub readonly wheels: List<Wheel> } where 1 <= wheels.size <= max_wheels
+
+pub fn Train.new(wheels: [Wheel]) -> Train {
+  require 1 <= wheels.size <= max_wheels
+
+  Train { wheels }
+}
+
+// The tune as the brief defines it, which the claims hold the code to.
+pub spec fn exact_sum(wheels: [Wheel], beat: Int) -> Int {
+  wheels.sum(wheel => wheel.teeth[beat.floor_mod(wheel.teeth.size)])
+}
+
+pub fn Train.note_at(self, beat: Beat) -> Note {
+  claim result == exact_sum(@wheels, beat)
+  claim never panics
+
+  @wheels.sum(wheel => wheel.height_at(beat))
+}
+
+pub fn Train.tooth_count(self) -> Int { @wheels.sum(wheel => wheel.teeth.size) }
+
+// Puts another wheel in this one's place, unless this one is locked.
+pub fn Train.replace(edit self, index: Int, wheel: Wheel) {
+  require 0 <= index < @wheels.size
+  claim @wheels.size == old @wheels.size
+  claim every i, before in old @wheels {
+    @wheels[i] == if i == index and not before.is_locked { wheel } else { before }
+  }
+
+  if not @wheels[index].is_locked { @wheels[index] = wheel }
+}
+
+pub fn Train.set_locked(edit self, index: Int, is_locked: Bool) {
+  @wheels[index].is_locked = is_locked
+}
+
+pub fn Train.can_add(self) -> Bool { @wheels.size < max_wheels }
+
+pub fn Train.add(edit self, wheel: Wheel) {
+  if @can_add() { @wheels.push(wheel) }
+}
+
+pub fn Train.can_remove(self, index: Int) -> Bool {
+  @wheels.size > 1 and not @wheels[index].is_locked
+}
+
+pub fn Train.remove(edit self, index: Int) {
+  if @can_remove(index) { _ = @wheels.remove(index) }
+}
