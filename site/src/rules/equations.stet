@@ -105,7 +105,7 @@ fn Search.run(edit self, take spans: List<Span>) -> List<Height>? {
     if @guesses_left == 0 { return none }
     @guesses_left -= 1
     spans[open] = Span { low: height, high: height }
-    if @run(spans) is some(heights) { return heights }
+    if @run(copy spans) is some(heights) { return heights }
   }
 
   none

@@ -1,0 +1,94 @@
+// Searches for the teeth that play a phrase, on wheels whose sizes are settled. Each target note is
+// one equation, whose unknowns are the teeth of the unlocked wheels.
+import random
+
+import ./equations { Equation, System }
+import ./phrase { Phrase }
+import ./train { Train }
+import ./wheel { Beat, Height, Wheel }
+
+// These keep a hopeless search short.
+const guesses_per_phrase = 3000
+const guesses_per_note = 100
+
+// Looks for teeth that play every note.
+pub fn exact(train: Train, phrase: Phrase, max_guesses: Int) -> Train? {
+  var system = System()
+  for goal in goals(train, phrase) {
+    if not system.add(goal) { return none }
+  }
+
+  with_heights(train, try system.solve(unlocked_heights(train), max_guesses))
+}
+
+// Looks for teeth that miss few notes. Each round takes the notes in a new order, and keeps every
+// one that can be played along with those that it has kept so far.
+pub fn closest(train: Train, phrase: Phrase, rounds: Int) -> Train {
+  if exact(train, phrase, guesses_per_phrase) is some(found) { return found }
+
+  var best = copy train, order = goals(train, phrase), rng = random.new(1)
+  for _ in 0..rounds {
+    found = with_heights(train, meet_in_order(order, unlocked_heights(best)))
+    if error(found, phrase) < error(best, phrase) { best = found }
+    rng.shuffle(edit order)
+  }
+
+  best
+}
+
+// Fewer misses are better, and after that nearer ones.
+pub fn error(train: Train, phrase: Phrase) -> (Int, Int) {
+  (phrase.misses(train).size, phrase.distance(train))
+}
+
+fn meet_in_order(order: [Equation], take heights: List<Height>) -> List<Height> {
+  var kept = System()
+  for goal in order {
+    var trial = copy kept
+    if trial.add(goal) and trial.solve(heights, guesses_per_note) is some(found) {
+      (kept, heights) = (trial, found)
+    }
+  }
+
+  heights
+}
+
+fn goals(train: Train, phrase: Phrase) -> List<Equation> {
+  var goals = List<Equation>()
+  for beat, target in phrase.targets {
+    if target is some(note) { goals.push(goal(train, beat, note)) }
+  }
+
+  goals
+}
+
+// The unlocked teeth that play on this beat have to make up what the locked ones leave.
+fn goal(train: Train, beat: Beat, note: Int) -> Equation {
+  var weights = List<Int>(), total = note
+  for wheel in train.wheels {
+    if wheel.is_locked {
+      total -= wheel.height_at(beat)
+    } else {
+      for tooth in 0..wheel.teeth.size {
+        weights.push(if tooth == wheel.tooth_at(beat) { 1 } else { 0 })
+      }
+    }
+  }
+
+  Equation { weights, total }
+}
+
+fn unlocked_heights(train: Train) -> List<Height> {
+  train.wheels.filter(wheel => not wheel.is_locked).flat_map(wheel => wheel.teeth)
+}
+
+fn with_heights(train: Train, heights: [Height]) -> Train {
+  var filed = copy train, used = 0
+  for index, wheel in train.wheels {
+    if wheel.is_locked { continue }
+    filed.replace(index, Wheel(heights[used..used + wheel.teeth.size]))
+    used += wheel.teeth.size
+  }
+
+  filed
+}

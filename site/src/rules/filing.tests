@@ -1,0 +1,54 @@
+import ./phrase { max_beats }
+
+fn flat(sizes: [Int]) -> Train { Train(sizes.map(size => Wheel(List.filled(size, 3)))) }
+
+test "what some wheels play can be found again from flat ones" (hidden: Train) {
+  phrase = Phrase(List.filled_by(max_beats, beat => some(hidden.note_at(beat))))
+  found = closest(flat(hidden.wheels.map(wheel => wheel.teeth.size)), phrase, rounds: 1)
+  expect phrase.misses(found).is_empty()
+}
+
+test "the unlocked wheels make up what a locked one leaves" {
+  bass = Wheel { teeth: [0, 5], is_locked: true }
+  found = closest(Train([bass, Wheel([0, 0, 0])]), Phrase([1, 7, 3, 6]), rounds: 1)
+  expect found.wheels == [bass, Wheel([1, 2, 3])]
+}
+
+test "teeth that the phrase doesn't reach are left alone" {
+  found = closest(Train([Wheel([1, 2, 3, 4])]), Phrase([7, none, 0]), rounds: 1)
+  expect found.wheels == [Wheel([7, 2, 0, 4])]
+}
+
+test "one note is given up to save two, even if it comes first" {
+  phrase = Phrase([6, 1, 2, 1, 2, 1])
+  expect exact(flat([2]), phrase, max_guesses: 100) is none
+  expect closest(flat([2]), phrase, rounds: 10).wheels == [Wheel([2, 1])]
+}
+
+test "a note that's out of reach doesn't spoil the rest" {
+  phrase = Phrase([28, 4, 5])
+  expect phrase.misses(closest(flat([3, 4]), phrase, rounds: 10)) == [0]
+}
+
+// The fewest misses of any wheels of two and three teeth, found by trying them all.
+fn fewest_misses(notes: [Int]) -> Int {
+  var fewest = notes.size
+  for n in 0..8.pow(5) {
+    (small, large) = ([n % 8, n / 8 % 8], [n / 64 % 8, n / 512 % 8, n / 4096])
+    var misses = 0
+    for beat, note in notes {
+      if small[beat % 2] + large[beat % 3] != note { misses += 1 }
+    }
+
+    fewest = min(fewest, misses)
+  }
+
+  fewest
+}
+
+test "on small wheels, it misses no more than it has to" {
+  var rng = random.new(each(0..12)), notes = List<Int>()
+  for _ in 0..10 { notes.push(rng.between(3, 11)) }
+  phrase = Phrase(notes.map(note => some(train.Note(note))))
+  expect phrase.misses(closest(flat([2, 3]), phrase, rounds: 80)).size == fewest_misses(notes)
+}
