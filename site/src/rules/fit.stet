@@ -1,0 +1,54 @@
+// Fits a train to a phrase. The searches only propose, and this file decides what's accepted, so
+// its claims hold whatever they come up with.
+import ./filing
+import ./phrase { Phrase }
+import ./sizing
+import ./train { Train }
+import ./wheel { Wheel }
+
+pub type Sizes = kept | chosen
+
+const rounds = 80
+
+pub fn fit(train: Train, phrase: Phrase, sizes: Sizes) -> Train {
+  claim keeps_locks(train, result)
+  claim phrase.misses(result).size <= phrase.misses(train).size
+
+  if phrase.note_count() == 0 { return train }
+  proposal = match sizes {
+    :kept => filing.closest(train, phrase, rounds)
+    :chosen => sizing.smallest(train, phrase, rounds)
+  }
+
+  fitted = adopt(train, proposal)
+  is_better = phrase.misses(fitted).size < phrase.misses(train).size
+    or (phrase.misses(fitted).size == phrase.misses(train).size
+      and is_neater(fitted, train, phrase))
+  if is_better { fitted } else { train }
+}
+
+// Every wheel is still there, no lock has moved, and each locked wheel is exactly as it was.
+pub spec fn keeps_locks(before: Train, after: Train) -> Bool {
+  after.wheels.size == before.wheels.size and every i, wheel in before.wheels {
+    if wheel.is_locked { after.wheels[i] == wheel } else { not after.wheels[i].is_locked }
+  }
+}
+
+// Takes the proposal's teeth for each unlocked wheel.
+fn adopt(train: Train, proposal: Train) -> Train {
+  claim keeps_locks(train, result)
+
+  var adopted = copy train
+  for index in 0..train.wheels.size {
+    invariant keeps_locks(train, adopted)
+
+    adopted.replace(index, Wheel(proposal.wheels[index].teeth))
+  }
+
+  adopted
+}
+
+// A fit that gains no note has to have fewer teeth or nearer misses, or the player's wheels stay.
+fn is_neater(fitted: Train, train: Train, phrase: Phrase) -> Bool {
+  (fitted.tooth_count(), phrase.distance(fitted)) < (train.tooth_count(), phrase.distance(train))
+}

@@ -1,0 +1,50 @@
+import ./cycle
+
+fn flat(sizes: [Int]) -> Train { Train(sizes.map(size => Wheel(List.filled(size, 3)))) }
+
+fn sizes_of(train: Train) -> List<Int> { train.wheels.map(wheel => wheel.teeth.size) }
+
+const ode_to_joy = Phrase([9, 9, 10, 11, 11, 10, 9, 8, 7, 7, 8, 9, 9, 8, 8])
+
+test "two hidden wheels are found from twelve notes, and the tune goes on as theirs does" {
+  hidden = Train([Wheel([0, 4, 1]), Wheel([6, 2, 3, 0, 5])])
+  phrase = Phrase(List.filled_by(12, beat => some(hidden.note_at(beat))))
+  fitted = fit(flat([9, 9]), phrase, :chosen)
+  expect sizes_of(fitted) == [3, 5] and cycle.length(fitted) == 15
+  for beat in 0..30 { expect fitted.note_at(beat) == hidden.note_at(beat) }
+}
+
+test "a phrase that's too much for the present sizes fits on others" {
+  kept = fit(flat([3, 4, 7]), ode_to_joy, :kept)
+  expect sizes_of(kept) == [3, 4, 7] and ode_to_joy.misses(kept).size == 3
+  expect ode_to_joy.misses(fit(flat([3, 4, 7]), ode_to_joy, :chosen)).is_empty()
+}
+
+test "a note that's out of reach doesn't call for larger wheels" {
+  phrase = Phrase([1, 2, 1, 28, 1, 2])
+  fitted = fit(flat([5]), phrase, :chosen)
+  expect fitted.wheels == [Wheel([1, 2])] and phrase.misses(fitted) == [3]
+}
+
+test "nothing changes if there's no phrase, or if every wheel is locked" {
+  sizes = each(Sizes.kept, Sizes.chosen)
+  expect fit(flat([3, 4]), Phrase(), sizes) == flat([3, 4])
+
+  locked = Train([Wheel { teeth: [1, 2, 3], is_locked: true }])
+  expect fit(locked, ode_to_joy, sizes) == locked
+}
+
+test "wheels that already play the phrase aren't swapped for others of their size" {
+  train = Train([Wheel([7, 6]), Wheel([0, 2, 1])])
+  expect fit(train, Phrase([7, 8, 8, 6, 9, 7]), each(Sizes.kept, Sizes.chosen)) == train
+}
+
+test "locked wheels come through any fit" (train: Train, opening: [train.Note?; 8], sizes: Sizes) {
+  set_time_limit(120s)
+  fitted = fit(train, Phrase(opening), sizes)
+  for i, wheel in train.wheels {
+    if wheel.is_locked { expect fitted.wheels[i] == wheel }
+  }
+
+  if sizes == :kept { expect sizes_of(fitted) == sizes_of(train) }
+}

@@ -1,0 +1,76 @@
+// Searches for the smallest wheels that play a phrase.
+import ./cycle
+import ./filing
+import ./phrase { Phrase }
+import ./train { Train }
+import ./wheel { Height, ToothCount, Wheel, max_height, max_teeth, min_teeth }
+
+const guesses_per_blank = 300
+const blanks_to_compare = 16
+
+// Looks for the fewest teeth that play every note. If no sizes do, it finds as many notes as it
+// can, and then looks for the fewest teeth that play those.
+pub fn smallest(train: Train, phrase: Phrase, rounds: Int) -> Train {
+  choices = blanks(train, phrase)
+  if first_exact(choices, phrase) is some(found) { return found }
+
+  near = filing.closest(most_promising(train, choices, phrase), phrase, rounds)
+  var playable = copy phrase
+  for beat in phrase.misses(near) { playable.targets[beat] = none }
+  first_exact(choices.filter(it => it.tooth_count() < near.tooth_count()), playable) else near
+}
+
+fn first_exact(choices: [Train], phrase: Phrase) -> Train? {
+  for choice in choices {
+    if filing.exact(choice, phrase, guesses_per_blank) is some(found) { return found }
+  }
+
+  none
+}
+
+// Wheels that take longest to line up have most freedom, so those get a brief trial.
+fn most_promising(train: Train, choices: [Train], phrase: Phrase) -> Train {
+  var freest = choices.sorted_by(it => -cycle.full_turn(it))
+  freest.truncate(blanks_to_compare)
+  freest.push(train)
+  trials = freest.map(it => filing.closest(it, phrase, rounds: 2))
+  trials.min_by(it => filing.error(it, phrase)) else panic("the train itself is one of the trials")
+}
+
+// The train with flat wheels of every size in place of its unlocked ones. The fewest teeth come
+// first, and among equals, the sizes that can make the longest tune.
+fn blanks(train: Train, phrase: Phrase) -> List<Train> {
+  unlocked = train.wheels.count(wheel => not wheel.is_locked)
+  height = middle_height(train, phrase)
+  size_lists(unlocked, min_teeth)
+    .map(sizes => blank(train, sizes, height))
+    .sorted_by(it => (it.tooth_count(), -cycle.full_turn(it)))
+}
+
+// Every list of this many sizes that never goes down, and starts no lower than `least`.
+fn size_lists(count: Int, least: ToothCount) -> List<List<ToothCount>> {
+  if count == 0 { return [[]] }
+  var lists = List<List<ToothCount>>()
+  for size in least..=max_teeth {
+    for rest in size_lists(count - 1, size) { lists.push([ToothCount(size)] + rest) }
+  }
+
+  lists
+}
+
+fn blank(train: Train, sizes: [ToothCount], height: Height) -> Train {
+  var blank = copy train, used = 0
+  for index, wheel in train.wheels {
+    if wheel.is_locked { continue }
+    blank.replace(index, Wheel(List.filled(sizes[used], height)))
+    used += 1
+  }
+
+  blank
+}
+
+// Starting from an even share of the phrase's average note keeps the continuation near the phrase.
+fn middle_height(train: Train, phrase: Phrase) -> Height {
+  shares = max(phrase.note_count(), 1) * train.wheels.size
+  min(phrase.targets.sum(target => target else 0) / shares, max_height)
+}
