@@ -1,0 +1,26 @@
+.teeth {
+  display: flex;
+  height: 8rem;
+  background: linear-gradient(var(--grid-line) 1px, transparent 1px) 0 0 / 100% 12.5%;
+  cursor: ns-resize;
+  touch-action: none;
+  user-select: none;
+}
+
+.fixed { cursor: not-allowed; touch-action: auto }
+.tooth { display: flex; flex: 1; align-items: end; min-width: 0; padding: 0 1.5px; border-radius: 4px }
+.tooth:hover { background: color-mix(in srgb, var(--paint) 10%, transparent) }
+
+.tooth span {
+  flex: 1;
+  border-radius: 5px 5px 1px 1px;
+  background: var(--paint);
+  color: var(--on-paint);
+  font: 700 0.8125rem / 1rem var(--font-sans);
+  text-align: center;
+  transition: height 80ms;
+}
+
+.fixed span {
+  background-image: repeating-linear-gradient(135deg, transparent 0 5px, #0002 5px 10px);
+}

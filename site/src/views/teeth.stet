@@ -1,0 +1,58 @@
+// A wheel's teeth, unrolled into a row of sliders that one stroke can file.
+import ../rules/wheel { Height, Wheel, max_height }
+import ../workshop
+import ./brush { Brush }
+import ./paint { paint_of }
+
+const levels = max_height + 1
+
+pub view Teeth(index: Int, wheel: Wheel) {
+  <Brush
+    class="teeth"
+    class.fixed={wheel.is_locked}
+    columns={wheel.teeth.size}
+    levels={levels}
+    on.paint={file(index, value.column, value.level)}
+  >
+    for tooth, height in wheel.teeth key tooth {
+      <div
+        class="tooth"
+        role="slider"
+        tabindex="0"
+        aria-label="{paint_of(index).label} tooth {tooth + 1}"
+        aria-orientation="vertical"
+        aria-valuemin="0"
+        aria-valuemax={max_height}
+        aria-valuenow={height}
+        aria-readonly={wheel.is_locked}
+        on.keydown={file_by_key(event, index, tooth, height)}
+      >
+        <span style.height="{F64(height + 1) * 100.0 / F64(levels)}%">{height}</span>
+      </div>
+    }
+  </Brush>
+}
+
+fn file(index: Int, tooth: Int, height: Height) {
+  wheel = workshop.song.train.wheels[index]
+
+  // Undo can make a wheel smaller in the middle of a stroke.
+  if tooth >= wheel.teeth.size { return }
+  filed = wheel.filed(tooth, height)
+  workshop.preview((edit it) => it.train.replace(index, filed))
+}
+
+fn file_by_key(event: KeyEvent, index: Int, tooth: Int, height: Height) {
+  if event.ctrl or event.meta or event.alt { return }
+  wanted = match event.key {
+    "ArrowUp" | "ArrowRight" => height + 1
+    "ArrowDown" | "ArrowLeft" => height - 1
+    "Home" => 0
+    "End" => max_height
+    else => event.key.parse_digits(10) else return
+  }
+
+  event.prevent_default()
+  file(index, tooth, Height.of(wanted) else return)
+  workshop.settle()
+}

@@ -1,0 +1,76 @@
+// The bench, which has a card for each wheel.
+import icons { Icon }
+
+import ../rules/wheel { Wheel, max_teeth, min_teeth }
+import ../workshop
+import ./icon_button { IconButton }
+import ./paint { paint_of }
+import ./teeth { Teeth }
+
+pub view Wheels() {
+  <section class="bench" aria-labelledby="wheels-title">
+    <header>
+      <h2 id="wheels-title">"The wheels"</h2>
+      <p class="muted">"Drag over the teeth to file them. A locked wheel never changes."</p>
+    </header>
+    <div class="cards" tabindex="-1">
+      for index, wheel in workshop.song.train.wheels key index {
+        <WheelCard index={index} wheel={wheel}/>
+      }
+      if workshop.song.train.can_add() {
+        <button class="add" on.click={workshop.add_wheel()}>
+          <Icon name={icons.plus}/>
+          "Add a wheel"
+        </button>
+      }
+    </div>
+  </section>
+}
+
+view WheelCard(index: Int, wheel: Wheel) {
+  live name = "{paint_of(index).name} wheel"
+  live count = wheel.teeth.size
+
+  <article class="wheel {paint_of(index).class}" class.locked={wheel.is_locked}>
+    <header>
+      <h3>"{paint_of(index).label} wheel"</h3>
+      <IconButton
+        icon={icons.rotate_cw}
+        label="Turn the {@name} one beat later"
+        disabled={wheel.is_locked}
+        on.click={workshop.replace_wheel(index, wheel.turned())}
+      />
+      <IconButton
+        icon={icons.trash_2}
+        label="Remove the {@name}"
+        disabled={not workshop.song.train.can_remove(index)}
+        on.click={workshop.change((edit it) => it.train.remove(index))}
+      />
+    </header>
+    <Teeth index={index} wheel={wheel}/>
+    <footer>
+      <IconButton
+        icon={icons.minus}
+        label="Take a tooth off the {@name}"
+        disabled={wheel.is_locked or @count == min_teeth}
+        on.click={workshop.replace_wheel(index, wheel.resized(@count - 1))}
+      />
+      <span class="tooth-count">"{@count} teeth"</span>
+      <IconButton
+        icon={icons.plus}
+        label="Add a tooth to the {@name}"
+        disabled={wheel.is_locked or @count == max_teeth}
+        on.click={workshop.replace_wheel(index, wheel.resized(@count + 1))}
+      />
+      <button
+        class="ghost small lock"
+        aria-label="Lock the {@name}"
+        aria-pressed={wheel.is_locked}
+        on.click={workshop.change((edit it) => it.train.set_locked(index, not wheel.is_locked))}
+      >
+        <Icon name={if wheel.is_locked { icons.lock } else { icons.lock_open }}/>
+        if wheel.is_locked { "Locked" } else { "Lock" }
+      </button>
+    </footer>
+  </article>
+}

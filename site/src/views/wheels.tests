@@ -1,0 +1,83 @@
+import test_tabs { BrowserTab, css, open_tab }
+
+import ../helpers { point_at_cell, wheels }
+
+with test_tabs
+
+const as_opened: List<Text> = ["0 2 1", "3 3 5 4", "0 1 2 4 5 3 1"]
+const gold_teeth = ".paint-gold .teeth"
+
+fn point_at_gold(tab: BrowserTab, tooth: Int, height: Int) {
+  point_at_cell(tab, css(gold_teeth), (tooth, height), (4, 8))
+}
+
+test "one quick stroke files every tooth that it crosses, and is one step to undo" {
+  tab = open_tab("/")
+  expect wheels(tab) == as_opened and tab.is_disabled("Undo")
+  point_at_gold(tab, 0, 1)
+  tab.pointer_down()
+  point_at_gold(tab, 3, 7)
+  tab.pointer_up()
+  point_at_gold(tab, 1, 0)
+  expect wheels(tab)[1] == "1 3 5 7"
+
+  tab.click("Undo")
+  expect wheels(tab) == as_opened and tab.is_disabled("Undo")
+  tab.click("Redo")
+  expect wheels(tab)[1] == "1 3 5 7" and tab.is_disabled("Redo")
+}
+
+test "a stroke that's interrupted is taken back" {
+  tab = open_tab("/")
+  tab.finger_down(css(gold_teeth), 10.0, 4.0)
+  expect wheels(tab)[1] == "7 3 5 4"
+  tab.cancel_touch()
+  expect wheels(tab) == as_opened and tab.is_disabled("Undo")
+}
+
+test "the keys file a tooth, and stop at its limits" {
+  tab = open_tab("/")
+  tab.press_in("Red tooth 1", "down")
+  tab.press_in("Red tooth 2", "up")
+  tab.press_in("Red tooth 3", "7")
+  tab.press("up")
+  tab.press("9")
+  expect wheels(tab)[0] == "0 3 7"
+}
+
+test "a wheel can be turned, and given from two to twelve teeth" {
+  tab = open_tab("/")
+  tab.click("Turn the red wheel one beat later")
+  expect wheels(tab)[0] == "1 0 2"
+  tab.click("Take a tooth off the red wheel")
+  expect wheels(tab)[0] == "1 0" and tab.is_disabled("Take a tooth off the red wheel")
+  for _ in 0..5 { tab.click("Add a tooth to the green wheel") }
+  expect tab.is_disabled("Add a tooth to the green wheel")
+  expect tab.texts(css(".tooth-count")) == ["2 teeth", "4 teeth", "12 teeth"]
+}
+
+test "a new wheel is flat, and the last wheel can't be removed" {
+  tab = open_tab("/")
+  tab.click("Add a wheel")
+  expect wheels(tab) == as_opened + ["0 0 0 0 0"] and not tab.is_visible("Add a wheel")
+  tab.click("Remove the blue wheel")
+  tab.click("Remove the red wheel")
+  tab.click("Remove the gold wheel")
+  expect wheels(tab) == ["3 3 5 4"] and tab.is_disabled("Remove the red wheel")
+}
+
+test "a locked wheel can't be changed by hand" {
+  tab = open_tab("/")
+  tab.click("Lock the gold wheel")
+  tab.press_in("Gold tooth 1", "up")
+  point_at_gold(tab, 1, 0)
+  tab.pointer_down()
+  tab.pointer_up()
+  expect wheels(tab) == as_opened
+  expect tab.is_disabled("Remove the gold wheel")
+    and tab.is_disabled("Add a tooth to the gold wheel")
+
+  tab.click("Lock the gold wheel")
+  tab.press_in("Gold tooth 1", "up")
+  expect wheels(tab)[1] == "4 3 5 4"
+}

@@ -1,0 +1,59 @@
+// Holds the song and its history. A gesture previews as it goes and then settles, so that all of it
+// is one step to undo.
+import extra/undo
+
+import ./rules/song { Song, first_song }
+import ./rules/wheel { Wheel }
+
+pub var song = first_song
+var settled = first_song
+var history = undo.History<Song>.new(max_steps: 200)
+
+pub live can_undo = @history.can_undo() or @song != @settled
+pub live can_redo = @history.can_redo() and @song == @settled
+
+pub fn preview(make_change: fn(edit Song)) {
+  var changed = copy @song
+  make_change(edit changed)
+  @song = changed
+}
+
+pub fn settle() {
+  if @song == @settled { return }
+  @history.record(@settled)
+  @settled = @song
+}
+
+// Takes back a gesture that was interrupted.
+pub fn cancel() { @song = @settled }
+
+// Makes a change as one step.
+pub fn change(make_change: fn(edit Song)) {
+  settle()
+  preview(make_change)
+  settle()
+}
+
+pub fn go_back() {
+  settle()
+  @history.undo(edit @settled)
+  @song = @settled
+}
+
+pub fn go_forward() {
+  settle()
+  @history.redo(edit @settled)
+  @song = @settled
+}
+
+pub fn replace_wheel(index: Int, wheel: Wheel) {
+  change((edit it) => it.train.replace(index, wheel))
+}
+
+// A new wheel is flat, so the tune stays the same until it's filed. Its size is one that will
+// lengthen the tune.
+pub fn add_wheel() {
+  sizes = @song.train.wheels.map(wheel => wheel.teeth.size)
+  size = [5, 7, 3, 11, 2].first_where(prime => sizes.all(it => it % prime != 0)) else 5
+  change((edit it) => it.train.add(Wheel(List.filled(size, 0))))
+}
