@@ -44,3 +44,10 @@ section > header {
 
 section > header > * { margin: 0 }
 h2 { font-size: 1.1875rem }
+
+.railway {
+  overflow: hidden;
+  border: 1px solid var(--border);
+  border-radius: calc(var(--radius) * 1.4);
+  background: var(--card);
+}

@@ -1,7 +1,11 @@
 import widgets/tooltips
 
+import ./speaker { Speaker, WebSpeaker }
+import ./views/controls { Controls }
 import ./views/toolbar { Toolbar }
 import ./views/wheels { Wheels }
+
+with Speaker = WebSpeaker {}
 
 view Page() {
   <div class="page">
@@ -10,6 +14,9 @@ view Page() {
       <Toolbar/>
     </header>
     <main>
+      <div class="railway">
+        <Controls/>
+      </div>
       <Wheels/>
     </main>
     <tooltips.Tooltips/>

@@ -1,6 +1,8 @@
 // Ways for page tests to work the page and read it back.
 import test_tabs { BrowserTab, css }
 
+import ./speaker { Speaker }
+
 // Each wheel's heights, as its card shows them, such as "0 2 1".
 pub fn wheels(tab: BrowserTab) -> List<Text> { tab.texts(css(".teeth")) }
 
@@ -11,3 +13,17 @@ pub fn point_at_cell(tab: BrowserTab, grid: Str, cell: (Int, Int), size: (Int, I
   y = box.height * (1.0 - (F64(cell.1) + 0.5) / F64(size.1))
   tab.point_at(grid, x, y)
 }
+
+// The sum that's on show, such as "0 + 3 + 0 = 3 → G3".
+pub fn sum(tab: BrowserTab) -> Text { tab.texts(css(".sum"))[0] }
+
+pub data QuietSpeaker {}
+
+pub QuietSpeaker is Speaker {
+  fn wake(self) {}
+
+  fn blow(self, _pitch: Int, _length: Duration, _at: Duration) {}
+}
+
+// The pitches that have been played so far, where 60 is middle C.
+pub fn heard() -> List<Int> { Speaker.blow.calls.map(call => call.args.pitch) }

@@ -24,3 +24,7 @@
 .fixed span {
   background-image: repeating-linear-gradient(135deg, transparent 0 5px, #0002 5px 10px);
 }
+
+/* The tooth that's under the lever. */
+.tooth.current { background: color-mix(in srgb, var(--paint) 22%, transparent) }
+.current span { box-shadow: inset 0 0 0 2px var(--foreground) }

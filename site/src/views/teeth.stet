@@ -1,4 +1,5 @@
 // A wheel's teeth, unrolled into a row of sliders that one stroke can file.
+import ../player
 import ../rules/wheel { Height, Wheel, max_height }
 import ../workshop
 import ./brush { Brush }
@@ -17,6 +18,7 @@ pub view Teeth(index: Int, wheel: Wheel) {
     for tooth, height in wheel.teeth key tooth {
       <div
         class="tooth"
+        class.current={tooth == wheel.tooth_at(player.beat)}
         role="slider"
         tabindex="0"
         aria-label="{paint_of(index).label} tooth {tooth + 1}"
@@ -35,11 +37,17 @@ pub view Teeth(index: Int, wheel: Wheel) {
 
 fn file(index: Int, tooth: Int, height: Height) {
   wheel = workshop.song.train.wheels[index]
+  if wheel.is_locked { return }
 
   // Undo can make a wheel smaller in the middle of a stroke.
   if tooth >= wheel.teeth.size { return }
   filed = wheel.filed(tooth, height)
   workshop.preview((edit it) => it.train.replace(index, filed))
+
+  // A standing train rolls to put this tooth under the lever, so the change is seen and heard.
+  if not player.is_playing {
+    player.step_to(player.beat - wheel.tooth_at(player.beat) + tooth)
+  }
 }
 
 fn file_by_key(event: KeyEvent, index: Int, tooth: Int, height: Height) {

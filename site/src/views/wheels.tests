@@ -1,8 +1,9 @@
 import test_tabs { BrowserTab, css, open_tab }
 
-import ../helpers { point_at_cell, wheels }
+import ../helpers { QuietSpeaker, point_at_cell, wheels }
+import ../speaker { Speaker }
 
-with test_tabs
+with test_tabs, Speaker = QuietSpeaker {}
 
 const as_opened: List<Text> = ["0 2 1", "3 3 5 4", "0 1 2 4 5 3 1"]
 const gold_teeth = ".paint-gold .teeth"

@@ -1,0 +1,77 @@
+// Runs the train, a beat at a time.
+import ./rules/cycle
+import ./rules/train { Note }
+import ./rules/wheel { Beat }
+import ./speaker { Speaker, now }
+import ./workshop
+
+// Each note goes to the speaker this long before it's due, so that a busy page can't make it late.
+const lead = 80ms
+const audition_length = 220ms
+
+pub var is_playing = false
+pub var is_muted = false
+
+// This doesn't go back to 0 when the tune repeats, since the wheels may not have lined up by then.
+pub var beat: Beat = 0
+var jumps = 0
+
+live train = workshop.song.train
+pub live cycle_length = cycle.length(@train)
+pub live beat_in_cycle = @beat % @cycle_length
+pub live note = @train.note_at(@beat)
+
+pub fn play() {
+  Speaker.wake()
+  @is_playing = true
+}
+
+pub fn toggle() {
+  if @is_playing { @is_playing = false } else { play() }
+}
+
+pub fn toggle_mute() { @is_muted = not @is_muted }
+
+pub fn jump_to(to: Beat) {
+  @beat = to
+  @jumps += 1
+}
+
+// Stops on a beat, and sounds it.
+pub fn step_to(to: Beat) {
+  @is_playing = false
+  jump_to(to)
+  audition(@note)
+}
+
+// Lets the player hear a note that they're working on, unless that would talk over the tune.
+pub fn audition(heard: Note) {
+  if @is_playing { return }
+  Speaker.wake()
+  blow(heard, audition_length, now())
+}
+
+fn blow(heard: Note, length: Duration, at: Duration) {
+  if not @is_muted { Speaker.blow(workshop.song.scale.pitch(heard), length, at) }
+}
+
+task keep_time {
+  run while @is_playing
+  restart on @jumps
+
+  var next = @beat, due = now()
+  loop {
+    // After a stall, the tune goes on from where it was, and doesn't rush to catch up.
+    due = max(due, now() + lead / 2)
+    length = 1m / workshop.song.tempo
+    blow(@train.note_at(next), length, due)
+    await sleep_until(due)
+    @beat = next
+
+    next += 1
+    due += length
+    await sleep_until(due - lead)
+  }
+}
+
+fn sleep_until(time: Duration) { await sleep(max(time - now(), 0s)) }

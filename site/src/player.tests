@@ -1,0 +1,79 @@
+import test_tabs { css, open_tab, wait }
+
+import ./helpers { QuietSpeaker, heard, sum }
+
+with test_tabs, Speaker = QuietSpeaker {}
+
+// The first song's wheels are 0 2 1, 3 3 5 4 and 0 1 2 4 5 3 1. So its sums begin 3 6 8 8 10 7 6 6,
+// which are these pitches on the pentatonic scale.
+const opening: List<Int> = [55, 62, 67, 67, 72, 64, 62, 62]
+
+test "the whistle plays the sums, evenly and at the chosen speed" {
+  tab = open_tab("/")
+  tab.type("Speed", "120")
+  expect heard().is_empty()
+  tab.click("Play")
+  wait(3700ms)
+  expect heard() == opening
+  expect sum(tab) == "2 + 4 + 0 = 6 → D4"
+
+  times = Speaker.blow.calls.map(call => call.args.at)
+  for i in 1..times.size { expect times[i] - times[i - 1] == 500ms }
+}
+
+test "Pause is silent, and Play goes on from the same beat" {
+  tab = open_tab("/")
+  tab.type("Speed", "60")
+  tab.click("Play")
+  wait(2500ms)
+  tab.click("Pause")
+  wait(5s)
+  expect heard() == [55, 62, 67] and sum(tab) == "1 + 5 + 2 = 8 → G4"
+  tab.click("Play")
+  wait(2500ms)
+  tab.click("Back to the first beat")
+  wait(500ms)
+  expect heard() == [55, 62, 67, 67, 67, 72, 55]
+}
+
+test "each step moves every wheel on by one tooth" {
+  tab = open_tab("/")
+  expect sum(tab) == "0 + 3 + 0 = 3 → G3"
+  for _ in 0..4 { tab.click("Step one beat") }
+  expect sum(tab) == "2 + 3 + 5 = 10 → C5" and heard() == opening[1..5]
+  expect tab.texts(css(".tooth.current")) == ["2", "3", "5"]
+}
+
+test "a tooth that's filed while the train runs is heard when it comes round" {
+  tab = open_tab("/")
+  tab.type("Speed", "60")
+  tab.click("Play")
+  wait(500ms)
+  tab.press_in("Green tooth 3", "7")
+  wait(2s)
+  expect heard() == [55, 62, 79]
+}
+
+test "a tooth that's filed while the train stands is heard at once" {
+  tab = open_tab("/")
+  tab.press_in("Green tooth 3", "7")
+  expect heard() == [79] and sum(tab) == "1 + 5 + 7 = 13 → G5"
+}
+
+test "another scale changes the pitch and not the sum" {
+  tab = open_tab("/")
+  tab.type("Scale", "Minor")
+  tab.click("Step one beat")
+  expect heard() == [55] and sum(tab) == "2 + 3 + 1 = 6 → G3"
+}
+
+test "a muted train runs in silence" {
+  tab = open_tab("/")
+  tab.type("Speed", "60")
+  tab.click("Mute")
+  tab.click("Play")
+  wait(1500ms)
+  tab.click("Unmute")
+  wait(1s)
+  expect heard() == [67]
+}

@@ -1,0 +1,81 @@
+// Plays the whistle through the browser. It's behind a port so that tests can listen.
+import browser
+
+import ./rules/scale { Pitch }
+import ./rules/synth
+
+var opened = Clock.monotonic()
+
+// Notes are timed from when the page opened.
+pub fn now() -> Duration { Clock.monotonic() - @opened }
+
+pub port Speaker {
+  // A browser allows sound only after a click or a key press, so a handler has to call this first.
+  wake()
+  blow(pitch: Pitch, length: Duration, at: Duration)
+}
+
+pub data WebSpeaker {}
+
+pub WebSpeaker is Speaker {
+  fn wake(self) { open_output() }
+
+  fn blow(self, pitch: Pitch, length: Duration, at: Duration) { schedule(pitch, length, at) }
+}
+
+data Output { context: AudioContext, input: GainNode }
+
+var output: Output? = none
+
+fn open_output() {
+  if @output is none and window.supports("AudioContext") { @output = new_output() }
+  if @output is some(it) and it.context.state != :running { resume(it.context) }
+}
+
+action resume(context: AudioContext) {
+  overlap if running
+
+  // If the browser refuses, the train runs in silence, and the next press tries again.
+  await context.resume() catch _ {}
+}
+
+// The whistle is heard directly, and also by way of the valley, which differs for each ear.
+fn new_output() -> Output {
+  context = AudioContext()
+  input = GainNode(context, gain: 0.8)
+  ears = [1, 2].map(seed => synth.valley(seed, 2.0, context.sample_rate))
+  valley = ConvolverNode(context, buffer: buffer_of(context, ears))
+  echo = GainNode(context, gain: 0.45)
+  input.connect(context.destination)
+  input.connect(valley)
+  valley.connect(echo)
+  echo.connect(context.destination)
+  Output { context, input }
+}
+
+fn schedule(pitch: Pitch, length: Duration, at: Duration) {
+  Output { context, input } = @output else return
+  samples = synth.whistle(pitch, length.float_seconds(), context.sample_rate)
+  source = AudioBufferSourceNode(context, buffer: buffer_of(context, [samples]))
+  source.connect(input)
+  source.start(audio_time(context, at))
+}
+
+fn buffer_of(context: AudioContext, channels: [List<F32>]) -> AudioBuffer {
+  buffer = context.create_buffer(channels.size, channels[0].size, context.sample_rate)
+  for channel, samples in channels { buffer.copy_to_channel(samples, channel) }
+  buffer
+}
+
+const max_drift_seconds = 0.03
+
+// How many seconds the audio clock is ahead of the page's.
+var offset = 0.0
+
+// The audio clock moves in jumps, so reading it for each note would make the beat uneven. It's read
+// afresh only once the two clocks have drifted apart.
+fn audio_time(context: AudioContext, at: Duration) -> F64 {
+  measured = context.current_time - now().float_seconds()
+  if (measured - @offset).abs() > max_drift_seconds { @offset = measured }
+  max(at.float_seconds() + @offset, context.current_time)
+}

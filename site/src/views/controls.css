@@ -1,0 +1,33 @@
+.controls {
+  display: grid;
+  grid-template-columns: 1fr auto 1fr;
+  align-items: center;
+  gap: 0.625rem 1rem;
+  padding: 0.625rem 0.875rem;
+}
+
+.driving, .settings, label { display: flex; align-items: center; gap: 0.5rem }
+.driving { gap: 0.25rem }
+.go { min-width: 6.5rem; margin-right: 0.375rem; font-size: 1rem }
+.settings { justify-content: end; gap: 1rem }
+input { width: 7rem; min-width: 0 }
+select { width: auto }
+
+.sum { margin: 0; font-size: 1.125rem; font-variant-numeric: tabular-nums; white-space: nowrap }
+
+.sum b {
+  display: inline-block;
+  width: 1.875rem;
+  border-radius: 1rem;
+  background: var(--paint);
+  color: var(--on-paint);
+  line-height: 1.875rem;
+  text-align: center;
+}
+
+.sum .total { --paint: var(--foreground); --on-paint: var(--background); width: 2.375rem }
+.sum strong { display: inline-block; width: 1.75rem }
+
+@media (width < 62rem) {
+  .controls { display: flex; flex-wrap: wrap; justify-content: space-around }
+}

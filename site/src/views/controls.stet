@@ -1,0 +1,78 @@
+// The driver's controls, and the sum that's being played.
+import icons { Icon }
+
+import ../player
+import ../rules/scale { Scale }
+import ../rules/song { Tempo, max_tempo, min_tempo }
+import ../workshop
+import ./icon_button { IconButton }
+import ./paint { paint_of }
+
+pub view Controls() {
+  <div class="controls">
+    <div class="driving">
+      <button class="primary go" on.click={player.toggle()}>
+        <Icon name={if player.is_playing { icons.pause } else { icons.play }}/>
+        if player.is_playing { "Pause" } else { "Play" }
+      </button>
+      <IconButton
+        icon={icons.skip_back}
+        label="Back to the first beat"
+        on.click={player.jump_to(0)}
+      />
+      <IconButton
+        icon={icons.step_forward}
+        label="Step one beat"
+        on.click={player.step_to(player.beat + 1)}
+      />
+      <IconButton
+        icon={if player.is_muted { icons.volume_x } else { icons.volume_2 }}
+        label={if player.is_muted { "Unmute" } else { "Mute" }}
+        on.click={player.toggle_mute()}
+      />
+    </div>
+    <Sum/>
+    <Settings/>
+  </div>
+}
+
+view Sum() {
+  <p class="sum">
+    for index, wheel in workshop.song.train.wheels key index {
+      if index > 0 { " + " }
+      <b class={paint_of(index).class}>{wheel.height_at(player.beat)}</b>
+    }
+    " = "
+    <b class="total">{player.note}</b>
+    " → "
+    <strong>{workshop.song.scale.note_name(player.note)}</strong>
+  </p>
+}
+
+view Settings() {
+  fn set_tempo(tempo: Tempo) { workshop.preview((edit it) => it.tempo = tempo) }
+
+  fn set_scale(scale: Scale) { workshop.change((edit it) => it.scale = scale) }
+
+  <div class="settings">
+    <label>
+      "Speed"
+      <input
+        type="range"
+        min={min_tempo}
+        max={max_tempo}
+        step="10"
+        aria-valuetext="{workshop.song.tempo} beats a minute"
+        value={workshop.song.tempo}
+        on.input={set_tempo(value)}
+        on.change={workshop.settle()}
+      />
+    </label>
+    <label>
+      "Scale"
+      <select value={workshop.song.scale} on.change={set_scale(value)}>
+        for scale in Scale.all { <option value={scale.name}>{scale.label}</option> }
+      </select>
+    </label>
+  </div>
+}
