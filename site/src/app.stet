@@ -3,6 +3,7 @@ import widgets/tooltips
 import ./speaker { Speaker, WebSpeaker }
 import ./views/controls { Controls }
 import ./views/toolbar { Toolbar }
+import ./views/tune { Tune }
 import ./views/wheels { Wheels }
 
 with Speaker = WebSpeaker {}
@@ -16,6 +17,7 @@ view Page() {
     <main>
       <div class="railway">
         <Controls/>
+        <Tune/>
       </div>
       <Wheels/>
     </main>

@@ -1,0 +1,27 @@
+.tune { padding: 0.5rem 0.875rem 0.875rem; border-top: 1px solid var(--border) }
+h2 b { color: var(--primary-text) }
+.reason { flex: 1 1 20rem }
+
+.position {
+  display: flex;
+  align-items: center;
+  align-self: center;
+  font-variant-numeric: tabular-nums;
+  white-space: nowrap;
+}
+
+.position span { margin-right: 0.25rem }
+
+.range {
+  display: flex;
+  column-gap: clamp(0px, 0.25vw - 1px, 2px);
+  height: 4.5rem;
+  border-bottom: 2px solid var(--foreground);
+  cursor: pointer;
+}
+
+.beat { position: relative; flex: 1 }
+.beat:hover { background: var(--grid-line) }
+.again > :global(.pile) { opacity: 0.28 }
+.repeat { box-shadow: -1.5px 0 var(--muted-foreground) }
+.now { z-index: 1; border-radius: 2px 2px 0 0; outline: 2px solid var(--foreground) }
