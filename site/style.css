@@ -43,7 +43,7 @@ section > header {
 }
 
 section > header > * { margin: 0 }
-h2 { font-size: 1.1875rem }
+h2 { font-family: var(--font-heading); font-size: 1.25rem }
 
 .railway {
   overflow: hidden;

@@ -1,5 +1,6 @@
 import widgets/tooltips
 
+import ./scene/scene { Scene }
 import ./speaker { Speaker, WebSpeaker }
 import ./views/controls { Controls }
 import ./views/toolbar { Toolbar }
@@ -16,6 +17,7 @@ view Page() {
     </header>
     <main>
       <div class="railway">
+        <Scene/>
         <Controls/>
         <Tune/>
       </div>

@@ -16,10 +16,22 @@ pub var is_muted = false
 pub var beat: Beat = 0
 var jumps = 0
 
+data Blast { start: Duration, length: Duration }
+
+// The note that the running train has most recently begun.
+var sounding: Blast? = none
+
 live train = workshop.song.train
 pub live cycle_length = cycle.length(@train)
 pub live beat_in_cycle = @beat % @cycle_length
 pub live note = @train.note_at(@beat)
+
+// How much of the current beat has gone by at this time, from 0 to 1.
+pub fn part_of_beat(time: Duration) -> F64 {
+  if not @is_playing { return 0.0 }
+  Blast { start, length } = @sounding else return 0.0
+  ((time - start).float_seconds() / length.float_seconds()).clamp(0.0, 1.0)
+}
 
 pub fn play() {
   Speaker.wake()
@@ -59,6 +71,7 @@ task keep_time {
   run while @is_playing
   restart on @jumps
 
+  @sounding = none
   var next = @beat, due = now()
   loop {
     // After a stall, the tune goes on from where it was, and doesn't rush to catch up.
@@ -67,6 +80,7 @@ task keep_time {
     blow(@train.note_at(next), length, due)
     await sleep_until(due)
     @beat = next
+    @sounding = Blast { start: due, length }
 
     next += 1
     due += length

@@ -12,14 +12,15 @@ pub data Bar { from: Point, to: Point }
 
 pub const wagon_length = 158.0
 pub const axle_y = -112.0
-pub const whistle_x = 112.0
+pub const whistle_x = 108.0
 
-const hub_radius = 37.0
-const rise_per_step = 4.2
+const hub_radius = 33.0
+const rise_per_step = 5.0
+const ramp_share = 0.04  // Each ramp between two teeth takes this much of the way round.
 const lowest_joint_y = -210.0
 const stem_length = 22.0
 const lowest_input_y = lowest_joint_y - 2.0 * stem_length
-const pivot_y = lowest_input_y - 8.0
+const pivot_y = lowest_input_y - 1.0
 
 pub fn wagon_x(index: Int, count: Int) -> F64 { (F64(index - count) + 0.5) * wagon_length }
 
@@ -38,7 +39,8 @@ pub fn ease(x: F64, start: F64, end: F64) -> F64 {
 // flat top, and a ramp to the next.
 pub fn rim_height(wheel: Wheel, tooth: Int, beyond: F64) -> F64 {
   (here, next) = (F64(wheel.height_at(tooth)), F64(wheel.height_at(tooth + 1)))
-  here + (next - here) * ease(beyond, 0.28, 0.72)
+  ramp = ramp_share * F64(wheel.teeth.size)
+  here + (next - here) * ease(beyond, 0.5 - ramp / 2.0, 0.5 + ramp / 2.0)
 }
 
 // A place on a wheel, which is some teeth round from the top. Wheels turn clockwise, so later teeth
