@@ -73,13 +73,20 @@ view Range(first: Beat, beats_left: Int) {
 
   <div
     class="range"
-    role="img"
-    aria-label="The tune's notes, as piles of the wheels' heights"
+    role="slider"
+    tabindex="0"
+    aria-label="Place in the tune"
+    aria-valuemin="1"
+    aria-valuemax={player.cycle_length}
+    aria-valuenow={player.beat_in_cycle + 1}
+    on.keydown.left.prevent={go_to(max(player.beat - 1, 0))}
+    on.keydown.right.prevent={go_to(player.beat + 1)}
     style.--steps={max(@highest, 7)}
   >
     for column in 0..stretch {
       <div
         class="beat"
+        role="presentation"
         class.again={column >= beats_left}
         class.repeat={column >= beats_left and (column - beats_left) % player.cycle_length == 0}
         class.now={first + column == player.beat}

@@ -65,3 +65,9 @@ test "a long tune is shown a stretch at a time" {
   expect tab.count(css(".beat:not(.again)")) == 9
   expect pile(tab, 2) == ["--height: 2;", "--height: 5;", "--height: 1;"]
 }
+
+test "the arrow keys go along the tune, and not before its start" {
+  tab = open_tab("/")
+  for key in ["left", "right", "right", "left"] { tab.press_in("Place in the tune", key) }
+  expect summary(tab)[2] == "Beat 2 of 84" and heard() == [55, 62, 67, 62]
+}
