@@ -8,6 +8,8 @@
   --paper: light-dark(#f7f1e5, #191a21);
   --card: light-dark(#fffdf8, #23252e);
   --border: light-dark(#e2d8c4, #383b48);
+  --played: light-dark(#17713f, #62cf8e);
+  --missed: light-dark(#b81d3c, #ff8298);
   --grid-line: light-dark(#3b2a1014, #ffffff12);
 }
 

@@ -3,6 +3,7 @@ import widgets/tooltips
 import ./scene/scene { Scene }
 import ./speaker { Speaker, WebSpeaker }
 import ./views/controls { Controls }
+import ./views/phrase_desk { PhraseDesk }
 import ./views/toolbar { Toolbar }
 import ./views/tune { Tune }
 import ./views/wheels { Wheels }
@@ -22,6 +23,7 @@ view Page() {
         <Tune/>
       </div>
       <Wheels/>
+      <PhraseDesk/>
     </main>
     <tooltips.Tooltips/>
   </div>

@@ -27,3 +27,12 @@ pub QuietSpeaker is Speaker {
 
 // The pitches that have been played so far, where 60 is middle C.
 pub fn heard() -> List<Int> { Speaker.blow.calls.map(call => call.args.pitch) }
+
+pub fn verdict(tab: BrowserTab) -> Text { tab.texts(css(".verdict [role=status]"))[0] }
+
+// The beats that the roll marks as missed, counting from 1.
+pub fn marked(tab: BrowserTab) -> List<Int> {
+  List
+    .filled_by(24, beat => beat + 1)
+    .filter(beat => tab.count(css(".column:nth-child({beat}) .missed")) == 1)
+}

@@ -4,6 +4,7 @@ import icons { Icon }
 import ../player
 import ../rules/scale { Scale }
 import ../rules/song { Tempo, max_tempo, min_tempo }
+import ../target
 import ../workshop
 import ./icon_button { IconButton }
 import ./paint { paint_of }
@@ -52,8 +53,6 @@ view Sum() {
 view Settings() {
   fn set_tempo(tempo: Tempo) { workshop.preview((edit it) => it.tempo = tempo) }
 
-  fn set_scale(scale: Scale) { workshop.change((edit it) => it.scale = scale) }
-
   <div class="settings">
     <label>
       "Speed"
@@ -70,7 +69,7 @@ view Settings() {
     </label>
     <label>
       "Scale"
-      <select value={workshop.song.scale} on.change={set_scale(value)}>
+      <select value={workshop.song.scale} on.change={target.set_scale(value)}>
         for scale in Scale.all { <option value={scale.name}>{scale.label}</option> }
       </select>
     </label>

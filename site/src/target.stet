@@ -1,0 +1,60 @@
+// The target phrase, as it's typed and drawn.
+import ./player
+import ./rules/notation { Problem }
+import ./rules/phrase { Phrase }
+import ./rules/scale { Scale }
+import ./rules/train { Note }
+import ./workshop
+
+// What's been typed, and the song's phrase just afterward. Those differ if the text has a mistake.
+data Draft { text: Text, phrase: Phrase }
+
+var draft: Draft? = none
+
+pub live phrase = workshop.song.phrase
+pub live misses = @phrase.misses(workshop.song.train)
+
+// A draft is set aside once the phrase has been changed in some other way.
+live typed: Text? = if @draft is some(it) and it.phrase == @phrase { it.text } else { none }
+pub live text = @typed else notation.write(@phrase, workshop.song.scale)
+pub live problem = problem_in(workshop.song.scale)
+
+pub fn problem_in(scale: Scale) -> Problem? {
+  _ = notation.read(try @typed, scale) catch problem { return problem }
+  none
+}
+
+pub fn type_text(text: Str) {
+  read = notation.read(text, workshop.song.scale) catch _ { copy @phrase }
+  workshop.preview((edit it) => it.phrase = read)
+  @draft = Draft { text, phrase: read }
+}
+
+// A mistake stays in the field until it's mended.
+pub fn finish_typing() {
+  workshop.settle()
+  if @problem is none { @draft = none }
+}
+
+// Text that was wrong in the old scale may be right in the new one.
+pub fn set_scale(scale: Scale) {
+  workshop.settle()
+  pending = if @problem is not none { copy @typed } else { none }
+  workshop.preview((edit it) => it.scale = scale)
+  if pending is some(text) { type_text(text) }
+  finish_typing()
+}
+
+pub fn draw(beat: Int, note: Note?) {
+  @draft = none
+  workshop.preview((edit it) => it.phrase.targets[beat] = note)
+  if note is some(heard) { player.audition(heard) }
+}
+
+pub fn replace(phrase: Phrase, scale: Scale) {
+  @draft = none
+  workshop.change((edit it) => {
+    it.phrase = phrase
+    it.scale = scale
+  })
+}

@@ -1,0 +1,89 @@
+import test_tabs { BrowserTab, css, open_tab, role }
+
+import ./helpers { QuietSpeaker, heard, marked, point_at_cell, verdict }
+import ./speaker { Speaker }
+
+with test_tabs, Speaker = QuietSpeaker {}
+
+const field = "Target notes"
+
+// Level 0 is the row for a free beat, so a note's level is one more than its sum.
+fn point_at_roll(tab: BrowserTab, beat: Int, level: Int) {
+  point_at_cell(tab, css(".roll .grid"), (beat, level), (24, 23))
+}
+
+// The first song begins G3 D4 G4 G4 C5, whose sums are 3 6 8 8 10.
+test "typed notes are compared with the wheels, and each miss is marked and explained" {
+  tab = open_tab("/")
+  expect verdict(tab) == "There's no phrase yet."
+  tab.type(field, "G3 7 . g A")
+  expect verdict(tab) == "The wheels play 2 of 4 notes." and marked(tab) == [2, 5]
+  expect tab.texts(css(".misses li")) == ["Beat 2 plays D4, not E4", "Beat 5 plays C5, not A4"]
+  expect tab.attribute(role(:img, "Beat 2, E4, missed"), "style") == "--note: 7;"
+  expect tab.attribute(css(".column:nth-child(2) .played"), "style") == "--note: 6;"
+}
+
+test "the marks follow the teeth as they're filed" {
+  tab = open_tab("/")
+  tab.type(field, "3 7")
+  expect marked(tab) == [2]
+  tab.press_in("Gold tooth 2", "up")
+  expect marked(tab).is_empty() and verdict(tab) == "The wheels play 2 of 2 notes."
+}
+
+test "typing is left alone until it's finished, and is then one step to undo" {
+  tab = open_tab("/")
+  tab.type(field, "g e  d")
+  expect tab.value(field) == "g e  d"
+  tab.focus("Play")
+  expect tab.value(field) == "G4 E4 D4"
+  tab.click("Undo")
+  expect tab.value(field) == "" and tab.is_disabled("Undo")
+}
+
+test "a note outside the scale is explained, and is read once the scale has it" {
+  tab = open_tab("/")
+  tab.type(field, "E F G")
+  expect tab.texts(css(".problem")) == ["“F” isn't in the Pentatonic scale, which has C D E G A."]
+  tab.click("Use the Major scale")
+  expect tab.value(field) == "E4 F4 G4" and tab.value("Scale") == "major"
+  expect tab.count(css(".problem")) == 0 and tab.count(css(".target")) == 3
+}
+
+test "a mistake stays in the field until the phrase is cleared" {
+  tab = open_tab("/")
+  tab.type(field, "what")
+  tab.click("Step one beat")
+  expect tab.value(field) == "what" and not tab.is_visible("Use the Major scale")
+  tab.click("Clear the phrase")
+  expect tab.value(field) == "" and tab.count(css(".problem")) == 0
+}
+
+test "another scale renames the targets and keeps their sums" {
+  tab = open_tab("/")
+  tab.type(field, "3 6")
+  tab.type("Scale", "Major")
+  expect tab.value(field) == "F3 B3" and verdict(tab) == "The wheels play 2 of 2 notes."
+}
+
+test "a stroke draws notes and sounds them, and the bottom row frees a beat" {
+  tab = open_tab("/")
+  tab.type(field, "what")
+  point_at_roll(tab, 1, 6)
+  tab.pointer_down()
+  point_at_roll(tab, 3, 8)
+  tab.pointer_up()
+  expect tab.value(field) == ". C4 D4 E4" and heard() == [60, 62, 64]
+
+  point_at_roll(tab, 2, 0)
+  tab.pointer_down()
+  tab.pointer_up()
+  expect tab.value(field) == ". C4 . E4"
+}
+
+test "the roll grows to show a note that the wheels can't reach" {
+  tab = open_tab("/")
+  expect tab.texts(css(".names span"))[0] == "D7"
+  tab.type(field, "28")
+  expect tab.texts(css(".names span"))[0] == "G8" and marked(tab) == [1]
+}

@@ -1,0 +1,85 @@
+// Where the player enters a phrase, and sees how the wheels measure up to it.
+import icons
+
+import ../rules/phrase { Phrase }
+import ../target
+import ../workshop
+import ./icon_button { IconButton }
+import ./roll { Roll }
+
+pub view PhraseDesk() {
+  <section aria-labelledby="phrase-title">
+    <header>
+      <h2 id="phrase-title">"Fit a phrase"</h2>
+      <p class="muted">"Type or draw how a tune begins, and hear how the wheels would go on."</p>
+    </header>
+    <div class="desk">
+      <div class="entry">
+        <PhraseField/>
+        <Roll/>
+      </div>
+      <div class="side">
+        <Verdict/>
+      </div>
+    </div>
+  </section>
+}
+
+view PhraseField() {
+  <div class="field">
+    <input
+      aria-label="Target notes"
+      aria-describedby="phrase-hint"
+      aria-invalid={target.problem is not none}
+      placeholder="G E D C D E G A"
+      autocomplete="off"
+      spellcheck="false"
+      value={target.text}
+      on.input={target.type_text(value)}
+      on.blur={target.finish_typing()}
+    />
+    <IconButton
+      icon={icons.eraser}
+      label="Clear the phrase"
+      disabled={target.text.is_empty()}
+      on.click={target.replace(Phrase(), workshop.song.scale)}
+    />
+  </div>
+  <p id="phrase-hint" class="hint">
+    if target.problem is some(problem) {
+      <span class="problem" role="alert">{problem.explain(workshop.song.scale)}</span>
+      if target.problem_in(:major) is none {
+        <button class="link" on.click={target.set_scale(:major)}>"Use the Major scale"</button>
+      }
+    } else {
+      "Use letters such as G or G4, or sums such as 8. A dot leaves a beat free."
+    }
+  </p>
+}
+
+view Verdict() {
+  live wanted = target.phrase.note_count()
+  live missed = target.misses.size
+
+  <div class="verdict" class.perfect={@wanted > 0 and @missed == 0} class.flawed={@missed > 0}>
+    <p role="status">
+      if @wanted == 0 {
+        "There's no phrase yet."
+      } else {
+        "The wheels play {@wanted - @missed} of {@wanted.with_noun("note", "notes")}."
+      }
+    </p>
+    if @missed > 0 {
+      <ul class="misses" aria-label="Missed notes" tabindex="0">
+        for beat in target.misses { <li>{describe_miss(beat)}</li> }
+      </ul>
+    }
+  </div>
+}
+
+fn describe_miss(beat: Int) -> Text {
+  wanted = target.phrase.targets[beat] else panic("only a target can be missed")
+  played = workshop.song.train.note_at(beat)
+  scale = workshop.song.scale
+  "Beat {beat + 1} plays {scale.note_name(played)}, not {scale.note_name(wanted)}"
+}
