@@ -1,3 +1,4 @@
+import widgets/toasts
 import widgets/tooltips
 
 import ./scene/scene { Scene }
@@ -25,6 +26,7 @@ view Page() {
       <Wheels/>
       <PhraseDesk/>
     </main>
+    <toasts.ToastList/>
     <tooltips.Tooltips/>
   </div>
 }

@@ -33,6 +33,14 @@ pub fn part_of_beat(time: Duration) -> F64 {
   ((time - start).float_seconds() / length.float_seconds()).clamp(0.0, 1.0)
 }
 
+// A handler that will play only after a wait calls this first, while the browser still allows it.
+pub fn get_ready() { Speaker.wake() }
+
+pub fn play_from_start() {
+  jump_to(0)
+  play()
+}
+
 pub fn play() {
   Speaker.wake()
   @is_playing = true

@@ -1,6 +1,8 @@
 // Where the player enters a phrase, and sees how the wheels measure up to it.
-import icons
+import icons { Icon }
 
+import ../fitting
+import ../player
 import ../rules/phrase { Phrase }
 import ../target
 import ../workshop
@@ -19,6 +21,7 @@ pub view PhraseDesk() {
         <Roll/>
       </div>
       <div class="side">
+        <FitButton/>
         <Verdict/>
       </div>
     </div>
@@ -37,6 +40,7 @@ view PhraseField() {
       value={target.text}
       on.input={target.type_text(value)}
       on.blur={target.finish_typing()}
+      on.keydown.enter={fitting.run()}
     />
     <IconButton
       icon={icons.eraser}
@@ -57,6 +61,26 @@ view PhraseField() {
   </p>
 }
 
+view FitButton() {
+  <button
+    class="primary fit"
+    disabled={not fitting.can_fit}
+    aria-busy={fitting.run.running}
+    on.click={fitting.run()}
+  >
+    <Icon name={icons.cog}/>
+    "Fit the wheels"
+  </button>
+  <label>
+    <input
+      type="checkbox"
+      checked={fitting.sizes == :chosen}
+      on.change={fitting.set_sizes(if checked { :chosen } else { :kept })}
+    />
+    "Let it choose their sizes"
+  </label>
+}
+
 view Verdict() {
   live wanted = target.phrase.note_count()
   live missed = target.misses.size
@@ -74,7 +98,37 @@ view Verdict() {
         for beat in target.misses { <li>{describe_miss(beat)}</li> }
       </ul>
     }
+    if advice() is some(text) { <p class="advice">{text}</p> }
   </div>
+}
+
+fn advice() -> Text? {
+  train = workshop.song.train
+  if target.misses.is_empty() {
+    if not fitting.is_fitted { return none }
+    return continuation()
+  }
+
+  if fitting.is_all_locked { return "Every wheel is locked, so there's nothing to fit." }
+  if not fitting.is_fitted { return none }
+  remedy = if fitting.sizes == :kept {
+    "letting it choose the sizes"
+  } else if train.wheels.any(wheel => wheel.is_locked) {
+    "unlocking a wheel"
+  } else if train.can_add() {
+    "adding a wheel"
+  } else {
+    "freeing some beats"
+  }
+
+  "That's the closest fit that was found. Try {remedy}."
+}
+
+fn continuation() -> Text {
+  teeth = workshop.song.train.tooth_count()
+  extra = player.cycle_length - target.phrase.length()
+  if extra <= 0 { return "{teeth} teeth play it, and then go round again." }
+  "{teeth} teeth play it, and then carry on for {extra.with_noun("beat", "beats")} of their own."
 }
 
 fn describe_miss(beat: Int) -> Text {

@@ -1,0 +1,45 @@
+// Fits the wheels to the phrase, on another thread so that the train doesn't stumble.
+import worker
+import widgets/toasts
+
+import ./player
+import ./rules/fit { Sizes, fit }
+import ./rules/phrase { Phrase }
+import ./rules/train { Train }
+import ./target
+import ./workshop
+
+data Task { train: Train, phrase: Phrase, sizes: Sizes }
+
+pub var sizes = Sizes.chosen
+var finished: Task? = none
+
+live current = Task { train: workshop.song.train, phrase: target.phrase, sizes: @sizes }
+pub live is_all_locked = workshop.song.train.wheels.all(wheel => wheel.is_locked)
+pub live can_fit = target.phrase.note_count() > 0 and target.problem is none and not @is_all_locked
+
+// Whether the wheels on the train are the ones that fitting came up with for this phrase.
+pub live is_fitted = @finished == @current
+
+pub fn set_sizes(choice: Sizes) { @sizes = choice }
+
+pub action run() {
+  skip if running
+
+  if not @can_fit { return }
+  target.finish_typing()
+  player.get_ready()
+  asked = copy @current
+  fitted = await worker.run(() => fit(asked.train, asked.phrase, asked.sizes))
+    else fit(asked.train, asked.phrase, asked.sizes)
+
+  // A wheel may have been locked or filed in the meantime, and this answer would overwrite it.
+  if @current != asked {
+    toasts.show("That fit was dropped, since things changed while it was being worked out.")
+    return
+  }
+
+  workshop.change((edit it) => it.train = fitted)
+  @finished = Task { ..asked, train: fitted }
+  player.play_from_start()
+}

@@ -1,0 +1,109 @@
+import test_tabs { BrowserTab, css, open_tab, wait }
+
+import ./helpers { QuietSpeaker, heard, marked, verdict, wheels }
+import ./speaker { Speaker }
+
+with test_tabs, Speaker = QuietSpeaker {}
+
+const field = "Target notes"
+const ode_to_joy = "E E F G G F E D C C D E E D D"
+
+fn open_with(phrase: Str) -> BrowserTab {
+  tab = open_tab("/")
+  tab.set_frame_rate(2)
+  tab.type("Scale", "Major")
+  tab.type("Speed", "60")
+  tab.type(field, phrase)
+  tab
+}
+
+fn press_fit(tab: BrowserTab) {
+  tab.click("Fit the wheels")
+  wait(20ms)
+}
+
+fn advice(tab: BrowserTab) -> List<Text> { tab.texts(css(".advice")) }
+
+// Adds up the heights on the cards, without any of the page's code.
+fn sum_on_cards(tab: BrowserTab, beat: Int) -> Int {
+  wheels(tab).sum(card => {
+    teeth = card.words().list()
+    teeth[beat % teeth.size].to_int() else panic("a tooth shows its height")
+  })
+}
+
+test "fitted wheels play the phrase from its start, and carry on" {
+  tab = open_with(ode_to_joy)
+  tab.click("Step one beat")
+  press_fit(tab)
+  expect verdict(tab) == "The wheels play 15 of 15 notes." and marked(tab).is_empty()
+  expect tab.texts(css(".tooth-count")) == ["2 teeth", "5 teeth", "12 teeth"]
+  expect advice(tab) == ["19 teeth play it, and then carry on for 45 beats of their own."]
+
+  wait(17500ms)
+  played = heard()[1..]
+  expect played[..15] == [64, 64, 65, 67, 67, 65, 64, 62, 60, 60, 62, 64, 64, 62, 62]
+  for beat in 15..18 {
+    sum = sum_on_cards(tab, beat)
+    expect played[beat] == 48 + sum / 7 * 12 + [0, 2, 4, 5, 7, 9, 11][sum % 7]
+  }
+}
+
+test "on wheels that are too small, exactly the missed notes are marked" {
+  tab = open_with(ode_to_joy)
+  tab.click("Let it choose their sizes")
+  press_fit(tab)
+  expect tab.texts(css(".tooth-count")) == ["3 teeth", "4 teeth", "7 teeth"]
+  expect verdict(tab) == "The wheels play 12 of 15 notes."
+  expect advice(tab) == ["That's the closest fit that was found. Try letting it choose the sizes."]
+  for beat, wanted in [9, 9, 10, 11, 11, 10, 9, 8, 7, 7, 8, 9, 9, 8, 8] {
+    expect marked(tab).has(beat + 1) == (sum_on_cards(tab, beat) != wanted)
+  }
+}
+
+test "a locked wheel is kept, and one Undo brings the others back" {
+  tab = open_with("9 9 10 11 11 10")
+  tab.click("Lock the gold wheel")
+  before = wheels(tab)
+  press_fit(tab)
+  expect verdict(tab) == "The wheels play 6 of 6 notes." and wheels(tab)[1] == "3 3 5 4"
+  tab.click("Undo")
+  expect wheels(tab) == before and advice(tab).is_empty()
+}
+
+test "a wheel that's locked while a fit is being worked out is kept too" {
+  tab = open_with(ode_to_joy)
+  before = wheels(tab)
+  tab.click("Fit the wheels")
+  tab.click("Lock the gold wheel")
+  wait(20ms)
+  expect wheels(tab) == before and heard().is_empty()
+  expect tab.is_visible("That fit was dropped, since things changed while it was being worked out.")
+}
+
+test "Enter fits, and doing so twice is still one step" {
+  tab = open_with("C E G E")
+  before = wheels(tab)
+  tab.press("enter")
+  tab.press("enter")
+  wait(20ms)
+  press_fit(tab)
+  expect verdict(tab) == "The wheels play 4 of 4 notes."
+  tab.click("Undo")
+  expect wheels(tab) == before and tab.value(field) == "C4 E4 G4 E4"
+}
+
+test "there's no fit without a phrase, with a mistake, or with every wheel locked" {
+  tab = open_with("")
+  expect tab.is_disabled("Fit the wheels")
+  tab.type(field, "C D x")
+  tab.press("enter")
+  wait(20ms)
+  expect tab.is_disabled("Fit the wheels") and wheels(tab)[0] == "0 2 1"
+
+  tab.type(field, "C D")
+  expect tab.is_enabled("Fit the wheels")
+  for name in ["red", "gold", "green"] { tab.click("Lock the {name} wheel") }
+  expect tab.is_disabled("Fit the wheels")
+  expect advice(tab) == ["Every wheel is locked, so there's nothing to fit."]
+}
