@@ -1,6 +1,6 @@
-import test_tabs { BrowserTab, css, open_tab, wait }
+import test_tabs { BrowserTab, css, wait }
 
-import ./helpers { QuietSpeaker, heard, marked, verdict, wheels }
+import ./helpers { QuietSpeaker, heard, marked, open_page, verdict, wheels }
 import ./speaker { Speaker }
 
 with test_tabs, Speaker = QuietSpeaker {}
@@ -9,8 +9,7 @@ const field = "Target notes"
 const ode_to_joy = "E E F G G F E D C C D E E D D"
 
 fn open_with(phrase: Str) -> BrowserTab {
-  tab = open_tab("/")
-  tab.set_frame_rate(2)
+  tab = open_page()
   tab.type("Scale", "Major")
   tab.type("Speed", "60")
   tab.type(field, phrase)

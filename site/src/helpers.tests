@@ -1,7 +1,14 @@
 // Ways for page tests to work the page and read it back.
-import test_tabs { BrowserTab, css }
+import test_tabs { BrowserTab, css, open_tab }
 
 import ./speaker { Speaker }
+
+// Drawing the scene is what makes a test slow, so this asks for few frames.
+pub fn open_page(address: Str = "/") -> BrowserTab {
+  tab = open_tab(address)
+  tab.set_frame_rate(5)
+  tab
+}
 
 // Each wheel's heights, as its card shows them, such as "0 2 1".
 pub fn wheels(tab: BrowserTab) -> List<Text> { tab.texts(css(".teeth")) }

@@ -1,6 +1,6 @@
-import test_tabs { css, open_tab, wait }
+import test_tabs { css, wait }
 
-import ./helpers { QuietSpeaker, heard, sum }
+import ./helpers { QuietSpeaker, heard, open_page, sum }
 
 with test_tabs, Speaker = QuietSpeaker {}
 
@@ -9,7 +9,7 @@ with test_tabs, Speaker = QuietSpeaker {}
 const opening: List<Int> = [55, 62, 67, 67, 72, 64, 62, 62]
 
 test "the whistle plays the sums, evenly and at the chosen speed" {
-  tab = open_tab("/")
+  tab = open_page()
   tab.type("Speed", "120")
   expect heard().is_empty()
   tab.click("Play")
@@ -22,7 +22,7 @@ test "the whistle plays the sums, evenly and at the chosen speed" {
 }
 
 test "Pause is silent, and Play goes on from the same beat" {
-  tab = open_tab("/")
+  tab = open_page()
   tab.type("Speed", "60")
   tab.click("Play")
   wait(2500ms)
@@ -37,7 +37,7 @@ test "Pause is silent, and Play goes on from the same beat" {
 }
 
 test "each step moves every wheel on by one tooth" {
-  tab = open_tab("/")
+  tab = open_page()
   expect sum(tab) == "0 + 3 + 0 = 3 → G3"
   for _ in 0..4 { tab.click("Step one beat") }
   expect sum(tab) == "2 + 3 + 5 = 10 → C5" and heard() == opening[1..5]
@@ -45,7 +45,7 @@ test "each step moves every wheel on by one tooth" {
 }
 
 test "a tooth that's filed while the train runs is heard when it comes round" {
-  tab = open_tab("/")
+  tab = open_page()
   tab.type("Speed", "60")
   tab.click("Play")
   wait(500ms)
@@ -55,20 +55,20 @@ test "a tooth that's filed while the train runs is heard when it comes round" {
 }
 
 test "a tooth that's filed while the train stands is heard at once" {
-  tab = open_tab("/")
+  tab = open_page()
   tab.press_in("Green tooth 3", "7")
   expect heard() == [79] and sum(tab) == "1 + 5 + 7 = 13 → G5"
 }
 
 test "another scale changes the pitch and not the sum" {
-  tab = open_tab("/")
+  tab = open_page()
   tab.type("Scale", "Minor")
   tab.click("Step one beat")
   expect heard() == [55] and sum(tab) == "2 + 3 + 1 = 6 → G3"
 }
 
 test "a muted train runs in silence" {
-  tab = open_tab("/")
+  tab = open_page()
   tab.type("Speed", "60")
   tab.click("Mute")
   tab.click("Play")

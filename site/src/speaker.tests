@@ -1,9 +1,9 @@
-import test_tabs { open_tab, wait }
+import test_tabs { wait }
 
-import ./helpers { sum }
+import ./helpers { open_page, sum }
 
 test "the browser's own speaker takes the notes" with test_tabs {
-  tab = open_tab("/")
+  tab = open_page()
   tab.type("Speed", "60")
   tab.click("Play")
   wait(1500ms)

@@ -1,6 +1,6 @@
-import test_tabs { BrowserTab, css, open_tab, wait }
+import test_tabs { BrowserTab, css, wait }
 
-import ../helpers { QuietSpeaker }
+import ../helpers { QuietSpeaker, open_page }
 import ../speaker { Speaker }
 
 with test_tabs, Speaker = QuietSpeaker {}
@@ -10,7 +10,7 @@ fn number(tab: BrowserTab, target: Str, name: Str) -> F64 {
 }
 
 test "the wheels on the train show the teeth that are playing" {
-  tab = open_tab("/")
+  tab = open_page()
   for _ in 0..4 { tab.click("Step one beat") }
   expect tab.texts(css(".wagon")) == ["021", "3354", "0124531"]
   expect tab.texts(css(".numeral.playing")) == ["2", "3", "5"]
@@ -20,7 +20,7 @@ test "the wheels on the train show the teeth that are playing" {
 }
 
 test "the piston stands on each wheel's share" {
-  tab = open_tab("/")
+  tab = open_page()
   for _ in 0..4 { tab.click("Step one beat") }
   step = number(tab, ".share.paint-red", "height") / 2.0
   expect step > 1.0
@@ -30,7 +30,7 @@ test "the piston stands on each wheel's share" {
 }
 
 test "a wheel rests as its note sounds, turns before the next, and settles when paused" {
-  tab = open_tab("/")
+  tab = open_page()
   tab.type("Speed", "60")
   tab.click("Play")
   wait(1300ms)
