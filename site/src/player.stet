@@ -42,6 +42,7 @@ pub fn play_from_start() {
 }
 
 pub fn play() {
+  recite.stop()
   Speaker.wake()
   @is_playing = true
 }
@@ -69,6 +70,21 @@ pub fn audition(heard: Note) {
   if @is_playing { return }
   Speaker.wake()
   blow(heard, audition_length, now())
+}
+
+// Plays some notes by themselves, with the train standing. A free beat is silent.
+pub action recite(notes: List<Note?>) {
+  restart if running
+
+  @is_playing = false
+  Speaker.wake()
+  length = 1m / workshop.song.tempo
+  var due = now() + lead / 2
+  for wanted in notes {
+    if wanted is some(heard) { blow(heard, length, due) }
+    due += length
+    await sleep_until(due - lead)
+  }
 }
 
 fn blow(heard: Note, length: Duration, at: Duration) {

@@ -51,7 +51,10 @@ pub fn draw(beat: Int, note: Note?) {
   if note is some(heard) { player.audition(heard) }
 }
 
+pub fn hear() { player.recite(@phrase.targets[..@phrase.length()]) }
+
 pub fn replace(phrase: Phrase, scale: Scale) {
+  player.recite.stop()
   @draft = none
   workshop.change((edit it) => {
     it.phrase = phrase

@@ -1,4 +1,4 @@
-import test_tabs { BrowserTab, css, open_tab, role }
+import test_tabs { BrowserTab, css, open_tab, role, wait }
 
 import ./helpers { QuietSpeaker, heard, marked, point_at_cell, verdict }
 import ./speaker { Speaker }
@@ -86,4 +86,27 @@ test "the roll grows to show a note that the wheels can't reach" {
   expect tab.texts(css(".names span"))[0] == "D7"
   tab.type(field, "28")
   expect tab.texts(css(".names span"))[0] == "G8" and marked(tab) == [1]
+}
+
+test "an opening brings its scale, and can be heard without the wheels" {
+  tab = open_tab("/")
+  tab.click("Frère Jacques")
+  expect tab.value("Scale") == "major" and tab.count(css(".target")) == 14
+  tab.click("Hear the phrase")
+  wait(10s)
+  expect heard() == [60, 62, 64, 60, 60, 62, 64, 60, 64, 65, 67, 64, 65, 67]
+  tab.click("Undo")
+  expect tab.value(field) == "" and tab.value("Scale") == "pentatonic"
+}
+
+test "Play cuts the phrase short, so that the two aren't heard together" {
+  tab = open_tab("/")
+  tab.type("Speed", "60")
+  tab.type(field, "20 20 20 20")
+  tab.click("Hear the phrase")
+  wait(500ms)
+  tab.click("Play")
+  tab.click("Pause")
+  wait(5s)
+  expect heard() == [96, 55]
 }

@@ -32,3 +32,5 @@
 .misses li { margin: 0 }
 .verdict .advice { margin-top: 0.375rem }
 .fit { font-size: 1rem }
+.openings { display: grid; grid-template-columns: repeat(auto-fit, minmax(8rem, 1fr)); gap: 0.375rem }
+.openings [aria-pressed="true"] { background: var(--foreground); color: var(--background) }

@@ -3,6 +3,7 @@ import icons { Icon }
 
 import ../fitting
 import ../player
+import ../rules/openings { Opening }
 import ../rules/phrase { Phrase }
 import ../target
 import ../workshop
@@ -21,6 +22,7 @@ pub view PhraseDesk() {
         <Roll/>
       </div>
       <div class="side">
+        <Openings/>
         <FitButton/>
         <Verdict/>
       </div>
@@ -43,6 +45,12 @@ view PhraseField() {
       on.keydown.enter={fitting.run()}
     />
     <IconButton
+      icon={icons.ear}
+      label="Hear the phrase"
+      disabled={target.phrase.note_count() == 0}
+      on.click={target.hear()}
+    />
+    <IconButton
       icon={icons.eraser}
       label="Clear the phrase"
       disabled={target.text.is_empty()}
@@ -59,6 +67,20 @@ view PhraseField() {
       "Use letters such as G or G4, or sums such as 8. A dot leaves a beat free."
     }
   </p>
+}
+
+view Openings() {
+  <div class="openings" role="group" aria-label="Phrases to try">
+    for opening in Opening.all {
+      <button
+        class="small"
+        aria-pressed={target.phrase == opening.phrase() and workshop.song.scale == opening.scale}
+        on.click={target.replace(opening.phrase(), opening.scale)}
+      >
+        {opening.label}
+      </button>
+    }
+  </div>
 }
 
 view FitButton() {

@@ -41,7 +41,7 @@
 }
 
 .footing { --steps: 1; width: 64%; height: var(--row); opacity: 0.4; translate: -50% 0 }
-.played { width: 76%; height: 3px; border-radius: 2px; background: var(--foreground) }
+.played { width: 64%; height: 3px; border-radius: 2px; background: var(--foreground) }
 .free { --note: -1; width: 4px; height: 4px; border-radius: 50%; background: currentColor }
 .gap { height: calc(var(--size) * var(--row)); border-left: 2px dashed var(--missed); translate: -50% 0 }
 
