@@ -1,12 +1,17 @@
 // Holds the song and its history. A gesture previews as it goes and then settles, so that all of it
 // is one step to undo.
+import storage
 import extra/undo
 
 import ./rules/song { Song, first_song }
+import ./rules/ticket
 import ./rules/wheel { Wheel }
 
-pub var song = first_song
-var settled = first_song
+// This is read only as the page opens, so that each tab can work on a tune of its own.
+live saved = storage.slot("song", "")
+
+pub var song = ticket.read(@saved.value) else first_song
+var settled = @song
 var history = undo.History<Song>.new(max_steps: 200)
 
 pub live can_undo = @history.can_undo() or @song != @settled
@@ -21,7 +26,12 @@ pub fn preview(make_change: fn(edit Song)) {
 pub fn settle() {
   if @song == @settled { return }
   @history.record(@settled)
+  keep()
+}
+
+fn keep() {
   @settled = @song
+  @saved.set(ticket.write(@song))
 }
 
 // Takes back a gesture that was interrupted.
@@ -36,14 +46,12 @@ pub fn change(make_change: fn(edit Song)) {
 
 pub fn go_back() {
   settle()
-  @history.undo(edit @settled)
-  @song = @settled
+  if @history.undo(edit @song) { keep() }
 }
 
 pub fn go_forward() {
   settle()
-  @history.redo(edit @settled)
-  @song = @settled
+  if @history.redo(edit @song) { keep() }
 }
 
 pub fn replace_wheel(index: Int, wheel: Wheel) {

@@ -1,6 +1,7 @@
 // The buttons that act on the whole song.
-import icons
+import icons { Icon }
 
+import ../sharing
 import ../workshop
 import ./icon_button { IconButton }
 
@@ -18,5 +19,8 @@ pub view Toolbar() {
       disabled={not workshop.can_redo}
       on.click={workshop.go_forward()}
     />
+    <button class="ghost small" on.click={sharing.copy_link()}>
+      <Icon name={icons.link}/>"Copy link"
+    </button>
   </div>
 }

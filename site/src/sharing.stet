@@ -1,0 +1,35 @@
+// Passes songs between people, as links.
+import browser
+import router
+import widgets/toasts
+
+import ./player
+import ./rules/ticket
+import ./workshop
+
+pub action copy_link() {
+  skip if running
+
+  address = "{window.origin}{window.location.pathname}#{ticket.write(workshop.song)}"
+  if await Clipboard.write(address) {
+    toasts.show("A link to this tune has been copied.", kind: :success)
+  } else {
+    toasts.show("This browser wouldn't copy the link, which is {address}", duration: 0s)
+  }
+}
+
+task open_link {
+  restart on router.fragment()
+
+  if router.fragment().is_empty() { return }
+  if ticket.read(router.fragment()) is some(song) {
+    workshop.change((edit it) => it = song)
+    player.jump_to(0)
+    toasts.show("This tune came from a link. Undo brings back the one you had.")
+  } else {
+    toasts.show("That link is damaged, so its tune couldn't be opened.", kind: :error)
+  }
+
+  // If the link stayed in the address, a reload would open it again over any changes.
+  router.replace("/")
+}

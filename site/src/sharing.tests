@@ -1,0 +1,55 @@
+import test_tabs { open_blank_tab, open_tab }
+
+import ./helpers { QuietSpeaker, verdict, wheels }
+import ./speaker { Speaker }
+
+with test_tabs, Speaker = QuietSpeaker {}
+
+const as_opened: List<Text> = ["0 2 1", "3 3 5 4", "0 1 2 4 5 3 1"]
+
+test "a song is still there after a reload, and so is an Undo" {
+  tab = open_tab("/")
+  tab.press_in("Red tooth 1", "6")
+  tab.type("Target notes", "9 . 8")
+  tab.click("Lock the gold wheel")
+  tab.click("Add a wheel")
+  tab.click("Undo")
+  tab.reload()
+  expect wheels(tab) == ["6 2 1"] + as_opened[1..] and tab.value("Target notes") == "A4 . G4"
+  expect tab.is_disabled("Remove the gold wheel") and tab.is_disabled("Undo")
+}
+
+test "a saved song that can't be read gives way to the first one" {
+  tab = open_blank_tab()
+  tab.store(:local, "song", each("\"99__major_60\"", "not JSON"))
+  tab.visit("/")
+  expect wheels(tab) == as_opened
+}
+
+test "a copied link opens the same song in another browser" {
+  tab = open_tab("/")
+  tab.click("Big Ben")
+  tab.press_in("Red tooth 1", "6")
+  tab.click("Copy link")
+  (_, some(code)) = (tab.copied() else "").cut('#') else panic("no link was copied")
+
+  friend = open_tab("/#{code}", browser: "friend")
+  expect wheels(friend) == wheels(tab) and verdict(friend) == verdict(tab)
+  expect friend.value("Target notes") == tab.value("Target notes")
+}
+
+test "a link can be undone, and doesn't come back over later changes" {
+  tab = open_tab("/")
+  tab.press_in("Red tooth 1", "6")
+  tab.visit("/#70-123__minor_100")
+  expect wheels(tab) == ["7 0", "1 2 3"] and tab.value("Speed") == "100"
+  tab.click("Undo")
+  tab.reload()
+  expect wheels(tab)[0] == "6 2 1"
+}
+
+test "a damaged link says so, and changes nothing" {
+  tab = open_tab("/#70-12")
+  expect tab.is_visible("That link is damaged, so its tune couldn't be opened.")
+  expect wheels(tab) == as_opened
+}
