@@ -15,8 +15,9 @@ pub var sizes = Sizes.chosen
 var finished: Task? = none
 
 live current = Task { train: workshop.song.train, phrase: target.phrase, sizes: @sizes }
-pub live is_all_locked = workshop.song.train.wheels.all(wheel => wheel.is_locked)
-pub live can_fit = target.phrase.note_count() > 0 and target.problem is none and not @is_all_locked
+
+pub live can_fit =
+  target.phrase.note_count() > 0 and target.problem is none and not workshop.is_all_locked
 
 // Whether the wheels on the train are the ones that fitting came up with for this phrase.
 pub live is_fitted = @finished == @current

@@ -4,6 +4,7 @@ import storage
 import extra/undo
 
 import ./rules/song { Song, first_song }
+import ./rules/surprise { surprise }
 import ./rules/ticket
 import ./rules/wheel { Wheel }
 
@@ -14,6 +15,7 @@ pub var song = ticket.read(@saved.value) else first_song
 var settled = @song
 var history = undo.History<Song>.new(max_steps: 200)
 
+pub live is_all_locked = @song.train.wheels.all(wheel => wheel.is_locked)
 pub live can_undo = @history.can_undo() or @song != @settled
 pub live can_redo = @history.can_redo() and @song == @settled
 
@@ -56,6 +58,11 @@ pub fn go_forward() {
 
 pub fn replace_wheel(index: Int, wheel: Wheel) {
   change((edit it) => it.train.replace(index, wheel))
+}
+
+pub fn shuffle_wheels() {
+  seed = Random.below(1_000_000_000)
+  change((edit it) => it.train = surprise(it.train, seed))
 }
 
 // A new wheel is flat, so the tune stays the same until it's filed. Its size is one that will

@@ -131,7 +131,7 @@ fn advice() -> Text? {
     return continuation()
   }
 
-  if fitting.is_all_locked { return "Every wheel is locked, so there's nothing to fit." }
+  if workshop.is_all_locked { return "Every wheel is locked, so there's nothing to fit." }
   if not fitting.is_fitted { return none }
   remedy = if fitting.sizes == :kept {
     "letting it choose the sizes"

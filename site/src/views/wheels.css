@@ -32,3 +32,5 @@
 }
 
 .add:hover { border-color: var(--primary); color: var(--primary-text) }
+
+.shuffle { align-self: center; margin-left: auto }

@@ -12,6 +12,14 @@ pub view Wheels() {
     <header>
       <h2 id="wheels-title">"The wheels"</h2>
       <p class="muted">"Drag over the teeth to file them. A locked wheel never changes."</p>
+      <button
+        class="small shuffle"
+        disabled={workshop.is_all_locked}
+        on.click={workshop.shuffle_wheels()}
+      >
+        <Icon name={icons.dices}/>
+        "Surprise me"
+      </button>
     </header>
     <div class="cards" tabindex="-1">
       for index, wheel in workshop.song.train.wheels key index {

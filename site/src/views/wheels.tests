@@ -82,3 +82,12 @@ test "a locked wheel can't be changed by hand" {
   tab.press_in("Gold tooth 1", "up")
   expect wheels(tab)[1] == "4 3 5 4"
 }
+
+test "a surprise changes just the unlocked wheels" {
+  tab = open_tab("/")
+  tab.click("Lock the gold wheel")
+  tab.click("Surprise me")
+  expect List.filled_by(3, i => wheels(tab)[i] == as_opened[i]) == [false, true, false]
+  tab.click("Undo")
+  expect wheels(tab) == as_opened
+}
