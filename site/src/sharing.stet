@@ -1,9 +1,10 @@
-// Passes songs between people, as links.
+// Passes songs between people, as links and as files.
 import browser
 import router
 import widgets/toasts
 
 import ./player
+import ./rules/midi
 import ./rules/ticket
 import ./workshop
 
@@ -16,6 +17,10 @@ pub action copy_link() {
   } else {
     toasts.show("This browser wouldn't copy the link, which is {address}", duration: 0s)
   }
+}
+
+pub fn download_midi() {
+  Files.download(Files.from_bytes("cog-railway.mid", "audio/midi", midi.file(workshop.song)))
 }
 
 task open_link {

@@ -53,3 +53,11 @@ test "a damaged link says so, and changes nothing" {
   expect tab.is_visible("That link is damaged, so its tune couldn't be opened.")
   expect wheels(tab) == as_opened
 }
+
+test "the MIDI file has the 84 notes of the tune" {
+  tab = open_tab("/")
+  tab.click("Save MIDI")
+  [file] = tab.downloads() else panic("there should be one download")
+  expect file.name == "cog-railway.mid" and file.body.size == 32 + 84 * 8 + 4
+  expect [0, 1, 2, 83].map(beat => file.body[34 + beat * 8]) == [55, 62, 67, 62]
+}

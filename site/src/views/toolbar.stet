@@ -22,5 +22,8 @@ pub view Toolbar() {
     <button class="ghost small" on.click={sharing.copy_link()}>
       <Icon name={icons.link}/>"Copy link"
     </button>
+    <button class="ghost small" on.click={sharing.download_midi()}>
+      <Icon name={icons.download}/>"Save MIDI"
+    </button>
   </div>
 }
