@@ -13,6 +13,8 @@
   --grid-line: light-dark(#3b2a1014, #ffffff12);
 }
 
+/* The controls stay at the top of the window, and mustn't cover what has the focus. */
+html { scroll-padding-top: 4rem }
 body { background: var(--paper) }
 
 .paint-red { --paint: light-dark(#cf4335, #e8695a); --on-paint: light-dark(#fff, #2a0c08) }
@@ -21,7 +23,7 @@ body { background: var(--paper) }
 .paint-blue { --paint: light-dark(#4a68c4, #829cf0); --on-paint: light-dark(#fff, #0d173a) }
 
 .page { max-width: 80rem; margin: 0 auto; padding: 0 clamp(0.75rem, 2vw, 1.5rem) 3rem }
-main { display: grid; grid-template-columns: minmax(0, 1fr); gap: 1.25rem }
+main > section { margin-top: 1.125rem }
 
 .masthead {
   display: flex;
@@ -32,6 +34,8 @@ main { display: grid; grid-template-columns: minmax(0, 1fr); gap: 1.25rem }
   padding: 0.625rem 0;
 }
 
+.masthead hgroup { display: flex; flex-wrap: wrap; align-items: baseline; gap: 0 0.875rem }
+.masthead p { margin: 0; color: var(--muted-foreground); font-size: inherit }
 h1 { margin: 0; font-size: clamp(1.25rem, 4vw, 1.625rem) }
 h1 span { color: var(--primary-text); font-style: italic; font-weight: 400 }
 .toolbar { display: flex; flex-wrap: wrap; align-items: center; gap: 0.125rem }
@@ -46,10 +50,3 @@ section > header {
 
 section > header > * { margin: 0 }
 h2 { font-family: var(--font-heading); font-size: 1.25rem }
-
-.railway {
-  overflow: hidden;
-  border: 1px solid var(--border);
-  border-radius: calc(var(--radius) * 1.4);
-  background: var(--card);
-}

@@ -1,9 +1,11 @@
 import widgets/toasts
 import widgets/tooltips
 
+import ./commands
 import ./scene/scene { Scene }
 import ./speaker { Speaker, WebSpeaker }
 import ./views/controls { Controls }
+import ./views/help { Help }
 import ./views/phrase_desk { PhraseDesk }
 import ./views/toolbar { Toolbar }
 import ./views/tune { Tune }
@@ -12,20 +14,22 @@ import ./views/wheels { Wheels }
 with Speaker = WebSpeaker {}
 
 view Page() {
-  <div class="page">
+  <div class="page" on.keydown={commands.press(event)}>
     <header class="masthead">
-      <h1>"Cog Railway " <span>"Melody Adder"</span></h1>
+      <hgroup>
+        <h1>"Cog Railway " <span>"Melody Adder"</span></h1>
+        <p>"Bumpy wheels add their heights to move one whistle."</p>
+      </hgroup>
       <Toolbar/>
     </header>
     <main>
-      <div class="railway">
-        <Scene/>
-        <Controls/>
-        <Tune/>
-      </div>
+      <Scene/>
+      <Controls/>
+      <Tune/>
       <Wheels/>
       <PhraseDesk/>
     </main>
+    if commands.is_help_open { <Help on.close={commands.set_help_open(false)}/> }
     <toasts.ToastList/>
     <tooltips.Tooltips/>
   </div>

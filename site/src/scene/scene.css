@@ -9,7 +9,8 @@
 
   display: block;
   width: 100%;
-  height: min(max(41vh, 16rem), 43vw, 27rem);
+  border-radius: 14px 14px 0 0;
+  height: min(max(39vh, 16rem), 43vw, 27rem);
   font-weight: 700;
   text-anchor: middle;
   stroke-linecap: round;

@@ -1,13 +1,20 @@
 .controls {
+  position: sticky;
+  top: 0;
+  z-index: 5;
   display: grid;
   grid-template-columns: 1fr auto 1fr;
   align-items: center;
   gap: 0.625rem 1rem;
   padding: 0.625rem 0.875rem;
+  border: 1px solid var(--border);
+  border-top: 0;
+  background: var(--card);
 }
 
 .driving, .settings, label { display: flex; align-items: center; gap: 0.5rem }
 .driving { gap: 0.25rem }
+.divider { height: 1.25rem; margin: 0 0.25rem; border-left: 1px solid var(--border) }
 .go { min-width: 6.5rem; margin-right: 0.375rem; font-size: 1rem }
 .settings { justify-content: end; gap: 1rem }
 input { width: 7rem; min-width: 0 }
@@ -28,6 +35,20 @@ select { width: auto }
 .sum .total { --paint: var(--foreground); --on-paint: var(--background); width: 2.375rem }
 .sum strong { display: inline-block; width: 1.75rem }
 
+/* In a narrow window the parts are stacked, and only the buttons stay in view. */
 @media (width < 62rem) {
-  .controls { display: flex; flex-wrap: wrap; justify-content: space-around }
+  .controls { display: contents }
+
+  .controls > * {
+    justify-content: center;
+    padding: 0.5rem;
+    border-inline: 1px solid var(--border);
+    background: var(--card);
+    text-align: center;
+  }
+
+  .driving { position: sticky; top: 0; z-index: 5; gap: 0 }
+  .driving, .settings { border-bottom: 1px solid var(--border) }
+  .sum { padding-bottom: 0 }
+  input { width: clamp(4rem, 22vw, 7rem) }
 }

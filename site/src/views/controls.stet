@@ -31,6 +31,19 @@ pub view Controls() {
         label={if player.is_muted { "Unmute" } else { "Mute" }}
         on.click={player.toggle_mute()}
       />
+      <span class="divider"></span>
+      <IconButton
+        icon={icons.undo_2}
+        label="Undo"
+        disabled={not workshop.can_undo}
+        on.click={workshop.go_back()}
+      />
+      <IconButton
+        icon={icons.redo_2}
+        label="Redo"
+        disabled={not workshop.can_redo}
+        on.click={workshop.go_forward()}
+      />
     </div>
     <Sum/>
     <Settings/>

@@ -1,29 +1,22 @@
-// The buttons that act on the whole song.
+// The buttons beside the page's title.
 import icons { Icon }
 
+import ../commands
 import ../sharing
-import ../workshop
-import ./icon_button { IconButton }
 
 pub view Toolbar() {
   <div class="toolbar">
-    <IconButton
-      icon={icons.undo_2}
-      label="Undo"
-      disabled={not workshop.can_undo}
-      on.click={workshop.go_back()}
-    />
-    <IconButton
-      icon={icons.redo_2}
-      label="Redo"
-      disabled={not workshop.can_redo}
-      on.click={workshop.go_forward()}
-    />
+    <button class="ghost small" on.click={commands.set_help_open(true)}>
+      <Icon name={icons.circle_question_mark}/>
+      "How it works"
+    </button>
     <button class="ghost small" on.click={sharing.copy_link()}>
-      <Icon name={icons.link}/>"Copy link"
+      <Icon name={icons.link}/>
+      "Copy link"
     </button>
     <button class="ghost small" on.click={sharing.download_midi()}>
-      <Icon name={icons.download}/>"Save MIDI"
+      <Icon name={icons.download}/>
+      "Save MIDI"
     </button>
   </div>
 }

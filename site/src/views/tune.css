@@ -1,4 +1,12 @@
-.tune { padding: 0.5rem 0.875rem 0.875rem; border-top: 1px solid var(--border) }
+.tune {
+  margin-top: 0;
+  padding: 0.5rem 0.875rem 0.875rem;
+  border: 1px solid var(--border);
+  border-top: 0;
+  border-radius: 0 0 14px 14px;
+  background: var(--card);
+}
+
 h2 b { color: var(--primary-text) }
 .reason { flex: 1 1 20rem }
 

@@ -1,0 +1,45 @@
+import test_tabs { css, role }
+
+import ./helpers { QuietSpeaker, open_page, sum, wheels }
+import ./speaker { Speaker }
+
+with test_tabs, Speaker = QuietSpeaker {}
+
+test "the keys drive the train, and undo" {
+  tab = open_page()
+  tab.press("space")
+  expect tab.is_visible("Pause")
+  tab.press("space")
+  tab.press("n")
+  expect sum(tab) == "2 + 3 + 1 = 6 → D4"
+  tab.press("b")
+  expect sum(tab) == "0 + 3 + 0 = 3 → G3"
+
+  before = wheels(tab)
+  tab.press("s")
+  after = wheels(tab)
+  tab.press("ctrl+z")
+  expect after != before and wheels(tab) == before
+  tab.press("ctrl+shift+z")
+  expect wheels(tab) == after
+}
+
+test "typing a phrase doesn't set off the shortcuts" {
+  tab = open_page()
+  tab.type("Target notes", "b f s")
+  expect tab.is_visible("Play") and wheels(tab)[0] == "0 2 1"
+}
+
+test "Space still presses a button that has the focus" {
+  tab = open_page()
+  tab.press_in("Add a wheel", "space")
+  expect wheels(tab).size == 4 and tab.is_visible("Play")
+}
+
+test "the help opens and closes" {
+  tab = open_page()
+  tab.click("How it works")
+  expect tab.has_text(role(:dialog), "Play or pause")
+  tab.press("escape")
+  expect tab.count(css("dialog")) == 0
+}

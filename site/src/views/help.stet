@@ -1,0 +1,24 @@
+import widgets/dialog
+import widgets/shortcuts
+
+import ../commands
+
+pub view Help(on.close) {
+  <dialog.Dialog aria-labelledby="help-title" on.close={on.close()}>
+    <h2 id="help-title" tabindex="-1" autofocus>"How it works"</h2>
+    <p>
+      "On each beat, every wheel turns by one tooth. The levers add up the teeth on top, and the "
+      "whistle plays that many steps up its scale."
+    </p>
+    <p>
+      "Wheels of different sizes take a long time to line up again, so fourteen teeth can make a "
+      "tune of eighty-four beats."
+    </p>
+    <p>
+      "Fitting works backward. Give it a phrase, and it looks for small wheels that add up to it. "
+      "It leaves locked wheels alone, and puts a cross on each note that it misses."
+    </p>
+    <shortcuts.Sheet commands={commands.all}/>
+    <footer><button on.click={on.close()}>"Close"</button></footer>
+  </dialog.Dialog>
+}
