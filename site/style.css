@@ -1,6 +1,6 @@
 @import "stet/look";
 
-@palette { color: #b8352c; gray: warm }
+@palette { color: #b8352c; gray: neutral }
 
 :root {
   --radius: 10px;

@@ -13,7 +13,8 @@ pub view Brush(columns: Int, levels: Int, children: view(), on.paint: Cell, ...d
   }
 
   fn press(event: PointerEvent) {
-    if event.button != 0 or @held is not none { return }
+    // On a Mac, a click with Ctrl opens a menu, and the page never hears it end.
+    if event.button != 0 or event.ctrl or @held is not none { return }
     workshop.settle()
     @held = Held { pointer: event.id, cell: cell_under(event) }
     on.paint(cell_under(event))

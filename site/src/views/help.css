@@ -1,2 +1,2 @@
 h2 { outline: none }
-h2 + p { color: inherit }
+#help-title + p { color: inherit }

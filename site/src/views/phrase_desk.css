@@ -28,7 +28,7 @@
 .flawed { --tone: var(--missed) }
 .verdict p { margin: 0 }
 .verdict [role="status"] { color: var(--tone); font-weight: 700 }
-.misses { max-height: 6.5rem; margin: 0.25rem 0 0; padding: 0; overflow-y: auto; list-style: none }
+.misses { max-height: 6.5lh; margin: 0.25rem 0 0; padding: 0; overflow-y: auto; list-style: none }
 .misses li { margin: 0 }
 .verdict .advice { margin-top: 0.375rem }
 .fit { font-size: 1rem }

@@ -1,6 +1,6 @@
 .tune {
   margin-top: 0;
-  padding: 0.5rem 0.875rem 0.875rem;
+  padding: 0.25rem 0.875rem 0.875rem;
   border: 1px solid var(--border);
   border-top: 0;
   border-radius: 0 0 14px 14px;
@@ -8,12 +8,32 @@
 }
 
 h2 b { color: var(--primary-text) }
-.reason { flex: 1 1 20rem }
+
+/* The words here change as teeth are filed. They have room for their longest form, so that the
+   cards below don't move in the middle of a stroke. */
+.tune header {
+  display: grid;
+  grid-template-columns: auto 1fr auto;
+  align-items: center;
+  margin-bottom: 0.25rem;
+}
+
+.reason { align-content: center; min-height: 2lh; line-height: 1.25 }
+
+@media (width < 62rem) {
+  .tune header { grid-template-columns: 1fr auto }
+  .reason { grid-area: 2 / 1 / auto / -1; align-content: start }
+}
+
+@media (width < 34rem) {
+  .tune header { grid-template-columns: 1fr }
+  .reason { min-height: 3lh }
+}
 
 .position {
   display: flex;
   align-items: center;
-  align-self: center;
+  min-height: 2.25rem;
   font-variant-numeric: tabular-nums;
   white-space: nowrap;
 }
