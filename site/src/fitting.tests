@@ -106,3 +106,10 @@ test "there's no fit without a phrase, with a mistake, or with every wheel locke
   expect tab.is_disabled("Fit the wheels")
   expect advice(tab) == ["Every wheel is locked, so there's nothing to fit."]
 }
+
+test "free beats count as part of the phrase, and not of what follows it" {
+  tab = open_with("3 . 8 8 . 7")
+  tab.click("Let it choose their sizes")
+  press_fit(tab)
+  expect advice(tab) == ["14 teeth play it, and then carry on for 78 beats of their own."]
+}

@@ -61,3 +61,10 @@ test "the MIDI file has the 84 notes of the tune" {
   expect file.name == "cog-railway.mid" and file.body.size == 32 + 84 * 8 + 4
   expect [0, 1, 2, 83].map(beat => file.body[34 + beat * 8]) == [55, 62, 67, 62]
 }
+
+test "the speed is saved once its slider is let go" {
+  tab = open_tab("/")
+  tab.press_in("Speed", "right")
+  tab.reload()
+  expect tab.value("Speed") == "220"
+}

@@ -110,3 +110,23 @@ test "Play cuts the phrase short, so that the two aren't heard together" {
   wait(5s)
   expect heard() == [96, 55]
 }
+
+test "the roll piles each beat's heights, and spans the gap to a missed note" {
+  tab = open_tab("/")
+  tab.type(field, ". 9 . . 4")
+  pieces = ["red", "gold", "green"].map(
+    paint => tab.attribute(css(".column:nth-child(5) .paint-{paint}"), "style") else ""
+  )
+
+  expect pieces == ["--height: 2;", "--height: 3;", "--height: 5;"]
+  expect tab.attribute(css(".column:nth-child(2) .gap"), "style") == "--note: 6; --size: 3;"
+  expect tab.attribute(css(".column:nth-child(5) .gap"), "style") == "--note: 4; --size: 6;"
+}
+
+test "the roll follows the train again on its second time round" {
+  tab = open_tab("/")
+  tab.click(css(".beat:nth-child(84)"))
+  expect tab.count(css(".column.now")) == 0
+  tab.click(css(".beat:nth-child(87)"))
+  expect tab.count(css(".column.now:nth-child(3)")) == 1
+}

@@ -41,3 +41,9 @@ test "a wheel rests as its note sounds, turns before the next, and settles when 
   tab.click("Pause")
   expect tab.attribute(css(".paint-gold .cam"), "transform") == "rotate(90)"
 }
+
+test "a locked wheel wears a padlock" {
+  tab = open_page()
+  tab.click("Lock the gold wheel")
+  expect tab.count(css(".padlock")) == 1 and tab.count(css(".paint-gold .padlock")) == 1
+}
