@@ -44,6 +44,7 @@ fn is_repeat(train: Train, beats: Beat, turn: Beat) -> Bool {
     if train.note_at(beat + beats) != train.note_at(beat) { return false }
   }
 
+  // Any beat is some whole turns past one that the loop has compared.
   prove every beat: Beat {
     exact_sum(train.wheels, beat + beats) == exact_sum(train.wheels, beat)
   } by {
@@ -61,8 +62,5 @@ proof fn whole_turns_change_nothing(wheels: [Wheel], turn: Int, turns: Int, beat
 
   prove every wheel in wheels {
     (turns * turn + beat).floor_mod(wheel.teeth.size) == beat.floor_mod(wheel.teeth.size)
-  } by {
-    spec size = wheel.teeth.size
-    division_is_unique(turns * turn + beat, size, turns * (turn / size) + beat / size, beat % size)
   }
 }

@@ -39,11 +39,7 @@ fn adopt(train: Train, proposal: Train) -> Train {
   claim keeps_locks(train, result)
 
   var adopted = copy train
-  for index in 0..train.wheels.size {
-    invariant keeps_locks(train, adopted)
-
-    adopted.replace(index, Wheel(proposal.wheels[index].teeth))
-  }
+  for index in 0..train.wheels.size { adopted.replace(index, Wheel(proposal.wheels[index].teeth)) }
 
   adopted
 }

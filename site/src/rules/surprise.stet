@@ -23,8 +23,6 @@ pub fn surprise(train: Train, seed: Int) -> Train {
   // The more wheels there are, the lower each one stays, so that the tune isn't shrill.
   tallest = min(16 / train.wheels.size, max_height)
   for index in 0..train.wheels.size {
-    invariant keeps_locks(train, made)
-
     made.replace(index, Wheel(wander(sizes[index], tallest, edit rng)))
   }
 
