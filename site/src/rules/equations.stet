@@ -44,9 +44,24 @@ fn Equation.eliminate(edit self, row: Reduced) {
 // after `max_guesses`, so none doesn't always mean that there aren't any.
 pub fn System.solve(self, preferred: [Height], max_guesses: Int) -> List<Height>? {
   rules = @given.map(Rule.new) + @reduced.map(row => Rule(row.equation))
-  var search = Search { rules, preferred, guesses_left: max_guesses }
-  search.run(List.filled(preferred.size, Span { low: 0, high: max_height }))
+  var search = Search { rules, preferred, dead_ends: List.filled(preferred.size, 0) }
+  var spans = List.filled(preferred.size, Span { low: 0, high: max_height })
+  if not search.narrow(edit spans) { return none }
+
+  // One bad early guess can use up any budget, so the search starts over now and then, knowing
+  // more each time about where the trouble is.
+  var spent = 0
+  while spent < max_guesses {
+    search.guesses_left = min(first_attempt + spent / 4, max_guesses - spent)
+    spent += search.guesses_left
+    found = search.run(spans)
+    if found is not none or search.guesses_left > 0 { return found }
+  }
+
+  none
 }
+
+const first_attempt = 50
 
 // The heights that an unknown may still have.
 data Span { low: Int, high: Int }
@@ -93,19 +108,29 @@ fn Rule.narrow(self, edit spans: List<Span>) -> Progress {
   progress
 }
 
-type Search { rules: List<Rule>, preferred: List<Height>, guesses_left: Int }
+// `dead_ends` counts, for each unknown, the guesses at it that were ruled out at once.
+type Search {
+  rules: List<Rule>,
+  preferred: List<Height>,
+  dead_ends: List<Int>,
+  guesses_left: Int = 0,
+}
 
-fn Search.run(edit self, take spans: List<Span>) -> List<Height>? {
-  if not @narrow(edit spans) { return none }
-  open = tightest(spans) else return spans.map(span => Height(span.low))
+fn Search.run(edit self, spans: [Span]) -> List<Height>? {
+  open = @most_telling(spans) else return spans.map(span => Height(span.low))
 
   Span { low, high } = spans[open]
   wanted = @preferred[open]
   for height in List.filled_by(high - low + 1, i => low + i).sorted_by(it => (it - wanted).abs()) {
     if @guesses_left == 0 { return none }
     @guesses_left -= 1
-    spans[open] = Span { low: height, high: height }
-    if @run(copy spans) is some(heights) { return heights }
+    var guessed: List<Span> = spans
+    guessed[open] = Span { low: height, high: height }
+    if not @narrow(edit guessed) {
+      @dead_ends[open] += 1
+    } else if @run(guessed) is some(heights) {
+      return heights
+    }
   }
 
   none
@@ -128,10 +153,10 @@ fn Search.narrow(self, edit spans: List<Span>) -> Bool {
   true
 }
 
-// Guessing where there's least choice finds a dead end soonest.
-fn tightest(spans: [Span]) -> Int? {
+// Guessing where there's least choice and most trouble finds a dead end soonest.
+fn Search.most_telling(self, spans: [Span]) -> Int? {
   List
     .filled_by(spans.size, unknown => unknown)
     .filter(unknown => spans[unknown].low < spans[unknown].high)
-    .min_by(unknown => spans[unknown].high - spans[unknown].low)
+    .min_by(unknown => F64(spans[unknown].high - spans[unknown].low) / F64(1 + @dead_ends[unknown]))
 }

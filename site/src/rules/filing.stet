@@ -8,7 +8,7 @@ import ./train { Train }
 import ./wheel { Beat, Height, Wheel }
 
 // These keep a hopeless search short.
-const guesses_per_phrase = 3000
+const guesses_per_phrase = 20_000
 const guesses_per_note = 100
 
 // Looks for teeth that play every note.

@@ -52,3 +52,10 @@ test "on small wheels, it misses no more than it has to" {
   phrase = Phrase(notes.map(note => some(train.Note(note))))
   expect phrase.misses(closest(flat([2, 3]), phrase, rounds: 80)).size == fewest_misses(notes)
 }
+
+// These can trade heights in so many ways that a search which never started over got lost.
+test "wheels whose sizes divide each other can be found again" {
+  hidden = Train([Wheel([0, 7, 0]), Wheel([0, 0, 6, 1]), Wheel([1, 7]), Wheel([7, 1, 0, 0])])
+  phrase = Phrase(List.filled_by(max_beats, beat => some(hidden.note_at(beat))))
+  expect exact(flat([3, 4, 2, 4]), phrase, max_guesses: 300) is not none
+}
