@@ -6,10 +6,11 @@ eighty-four beats. The page synthesizes its own sound.
 
 It's written in Stet, whose pages are experimental. It has only been tried in Chromium.
 
-    stet run --watch    # serves it at http://127.0.0.1:8080
-    stet test           # runs the tests, most of the page's in Chromium
-    stet prove          # proves the claims
-    stet release        # writes the site to site/dist
+    stet run --watch       # serves it at http://127.0.0.1:8080
+    stet test              # runs the tests, most of the page's in Chromium
+    stet test --scripts    # also listens to the built page
+    stet prove             # proves the claims
+    stet release           # writes the site to site/dist
 
 ## How to use it
 

@@ -1,0 +1,88 @@
+#!/usr/bin/env node
+// Listens to the built page. A page test stops at the Speaker port, so this covers the rest of the
+// way: it records what Web Audio puts out, and works out the pitches from the samples.
+import assert from "node:assert/strict"
+import { readFileSync } from "node:fs"
+import { test } from "node:test"
+
+import { withTab } from "./support/chromium.mjs"
+
+const recorder = readFileSync(new URL("support/recorder.js", import.meta.url), "utf8")
+const rate = 44100
+
+// Four wheels whose sums are 0 3 5 9 14 19 24 28, from the lowest note to the highest.
+const climb = "/#01234567-01123567-01123457-00124577__pentatonic_120"
+const climbPitches = [48, 55, 60, 69, 81, 93, 105, 115]
+const beatSeconds = 0.5
+
+// Opens the page, takes some steps, and returns each ear's samples from when it first woke.
+function listen(address, steps) {
+  return withTab(address, recorder, async (tab) => {
+    await steps(tab)
+    const ears = await tab.resultOf("record()")
+    return ears.map((ear) => new Float32Array(new Uint8Array(Buffer.from(ear, "base64")).buffer))
+  })
+}
+
+const between = (ear, from, to) => ear.subarray(Math.round(from * rate), Math.round(to * rate))
+const peak = (samples) => samples.reduce((most, sample) => Math.max(most, Math.abs(sample)), 0)
+
+// The amplitude of one frequency in a sound.
+function strength(samples, hertz) {
+  let across = 0
+  let up = 0
+  samples.forEach((sample, i) => {
+    const faded = sample * Math.sin((Math.PI * i) / samples.length) ** 2
+    across += faded * Math.cos((2 * Math.PI * hertz * i) / rate)
+    up += faded * Math.sin((2 * Math.PI * hertz * i) / rate)
+  })
+  return (4 * Math.hypot(across, up)) / samples.length
+}
+
+// The loudest pitch in a tenth of a second, to a quarter of a semitone, or null if it's too faint.
+// Middle C is 60.
+function pitchAt(ear, time) {
+  const samples = between(ear, time, time + 0.1)
+  let loudest = { pitch: null, level: 0.03 }
+  for (let pitch = 36; pitch <= 127; pitch += 0.25) {
+    const level = strength(samples, 440 * 2 ** ((pitch - 69) / 12))
+    if (level > loudest.level) loudest = { pitch, level }
+  }
+  return loudest.pitch
+}
+
+test("Play sounds each sum's pitch in both ears, early and late in its beat", async () => {
+  const ears = await listen(climb, async (tab) => {
+    await tab.click("Play")
+    await tab.wait(4.1)
+  })
+  for (const ear of ears) {
+    for (const into of [0.08, 0.36]) {
+      const heard = climbPitches.map((_, beat) => pitchAt(ear, beat * beatSeconds + into))
+      assert.deepEqual(heard, climbPitches)
+    }
+  }
+})
+
+test("a step sounds its note at once, and it dies away", async () => {
+  const ears = await listen(climb, async (tab) => {
+    await tab.click("Step one beat")
+    await tab.wait(3)
+    await tab.click("Step one beat")
+    await tab.wait(1)
+  })
+  for (const ear of ears) {
+    assert.deepEqual([0.04, 2.5, 3.04].map((time) => pitchAt(ear, time)), [55, null, 60])
+    const echo = peak(between(ear, 0.3, 1)) / peak(between(ear, 0, 0.2))
+    assert.ok(0.02 < echo && echo < 0.5, `the valley answers at ${echo} of the note's level`)
+    assert.ok(peak(between(ear, 2.5, 2.9)) < 0.0001, "the echo should have ended")
+  }
+})
+
+test("the lowest note doesn't clip as its echoes pile up", async () => {
+  const ears = await listen("/#00__minor_420", async (tab) => {
+    await tab.click("Play")
+    await tab.wait(4)
+  })
+  for (const ear of ears) assert.ok(0.1 < peak(ear) && peak(ear) < 1, `it peaks at ${peak(ear)}`)
+})
