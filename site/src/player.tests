@@ -1,6 +1,7 @@
 import test_tabs { css, wait }
 
 import ./helpers { QuietSpeaker, heard, open_page, sum }
+import ./model { keys_up, major_tune, teeth_in }
 
 with test_tabs, Speaker = QuietSpeaker {}
 
@@ -76,4 +77,57 @@ test "a muted train runs in silence" {
   tab.click("Unmute")
   wait(1s)
   expect heard() == [67]
+}
+
+test "every sum from 0 to 28 has its own pitch, in every scale" {
+  (scale, first, letters) = each(
+    ("pentatonic", 48, "CDEGA"),
+    ("major", 48, "CDEFGAB"),
+    ("minor", 45, "ABCDEFG"),
+    ("dorian", 50, "DEFGABC"),
+    ("alphorn", 53, "FGABCDE"),
+    ("hirajoshi", 45, "ABCEF"),
+  )
+
+  // The phrase is every sum but the lowest five, and the wheels play those and the highest.
+  sums = List.filled_by(24, beat => beat + 5)
+  tab = open_page("/#012347-000007-000007-000007_{sums.map(it => "{it}").join(".")}_{scale}_300")
+  tab.click("Play")
+  wait(1100ms)
+  tab.click("Hear the phrase")
+  tab.hide()
+  wait(5s)
+  expect heard() == ([0, 1, 2, 3, 4, 28] + sums).map(it => keys_up(first, letters, it))
+}
+
+// These take 6,930 beats to repeat, which is the longest that any wheels do.
+const longest = "0712536-703164257-0725163477-70615243770"
+
+test "a long tune goes on past 84 beats and past the strip's end, even in a hidden tab" {
+  set_time_limit(120s)
+  tab = open_page("/#{longest}__major_300")
+  tab.click("Play")
+  tab.hide()
+  wait(200ms * 130 + 100ms)
+  tab.show()
+  expect heard() == major_tune(teeth_in(longest), 0, 131)
+  expect tab.is_visible("Beat 131 of 6,930") and sum(tab) == "5 + 6 + 0 + 7 = 18 → G5"
+}
+
+test "the longest tune is exact to its last beat, and then goes round" {
+  set_time_limit(120s)
+  tab = open_page("/#{longest}__major_300")
+  tab.focus("Later beats")
+  for _ in 0..72 { tab.press("enter") }
+  expect tab.is_visible("Beat 6,913 of 6,930")
+  tab.click("Play")
+  wait(200ms * 24 + 100ms)
+  expect heard() == major_tune(teeth_in(longest), 6912, 25) and tab.is_visible("Beat 7 of 6,930")
+}
+
+test "the wheels keep turning when the notes repeat before they line up" {
+  tab = open_page("/#10-022113__major_300")
+  tab.click("Play")
+  wait(900ms)
+  expect tab.is_visible("Beat 2 of 3") and sum(tab) == "1 + 1 = 2 → E3"
 }

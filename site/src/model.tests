@@ -1,0 +1,31 @@
+// The brief's rules, worked out the slow way. This shares no code with the page, so that page tests
+// can check the one against the other.
+
+// Each wheel's heights, from a link's "021-L3354" or from cards that have been joined by "-".
+pub fn teeth_in(text: Str) -> List<List<Int>> {
+  text.split('-')
+    .list()
+    .map(wheel => wheel.bytes.filter_map(byte => byte.to_digit(10)).map(it => Int(it)))
+}
+
+pub fn sum_at(wheels: [List<Int>], beat: Int) -> Int {
+  wheels.sum(teeth => teeth[beat % teeth.size])
+}
+
+// The pitch that's this many keys up a piano from the first, counting only keys with these letters.
+pub fn keys_up(first: Int, letters: Str, count: Int) -> Int {
+  var pitch = first
+  for _ in 0..count {
+    pitch += 1
+    while not letters.has("C.D.EF.G.A.B"[pitch % 12]) { pitch += 1 }
+  }
+
+  pitch
+}
+
+// The pitches of some beats in C major.
+pub fn major_tune(wheels: [List<Int>], from: Int, count: Int) -> List<Int> {
+  List.filled_by(count, beat => keys_up(48, "CDEFGAB", sum_at(wheels, from + beat)))
+}
+
+expect major_tune(teeth_in("01-L247"), 1, 4) == [57, 60, 53, 55]
