@@ -1,12 +1,13 @@
 import test_tabs { BrowserTab, css, wait }
 
-import ./helpers { QuietSpeaker, heard, marked, open_page, verdict, wheels }
+import ./helpers { QuietSpeaker, heard, marked, open_page, point_at_cell, verdict, wheels }
 import ./speaker { Speaker }
 
 with test_tabs, Speaker = QuietSpeaker {}
 
 const field = "Target notes"
 const ode_to_joy = "E E F G G F E D C C D E E D D"
+const dropped = "That fit was dropped, since things changed while it was being worked out."
 
 fn open_with(phrase: Str) -> BrowserTab {
   tab = open_page()
@@ -77,7 +78,70 @@ test "a wheel that's locked while a fit is being worked out is kept too" {
   tab.click("Lock the gold wheel")
   wait(20ms)
   expect wheels(tab) == before and heard().is_empty()
-  expect tab.is_visible("That fit was dropped, since things changed while it was being worked out.")
+  expect tab.is_visible(dropped)
+}
+
+type Meddling =
+  | file
+  | turn
+  | resize
+  | add
+  | remove
+  | surprise
+  | retype
+  | open_other
+  | clear
+  | keep_sizes
+  | undo
+  | follow_link
+
+fn meddle(tab: BrowserTab, how: Meddling) {
+  match how {
+    :file => tab.press_in("Red tooth 1", "6")
+    :turn => tab.click("Turn the red wheel one beat later")
+    :resize => tab.click("Add a tooth to the gold wheel")
+    :add => tab.click("Add a wheel")
+    :remove => tab.click("Remove the green wheel")
+    :surprise => tab.click("Surprise me")
+    :retype => tab.type(field, "C E G A")
+    :open_other => tab.click("Big Ben")
+    :clear => tab.click("Clear the phrase")
+    :keep_sizes => tab.click("Let it choose their sizes")
+    :undo => tab.click("Undo")
+    :follow_link => tab.visit("/#70-123-45_7.9.11.9_major_60")
+  }
+}
+
+test "a fit is dropped if the wheels, the phrase or the choice of sizes change meanwhile" {
+  tab = open_with("C E G E")
+  tab.click("Fit the wheels")
+  meddle(tab, Meddling.all[each(0..Meddling.all.size)])
+  expect tab.attribute("Fit the wheels", "aria-busy") == "true"
+  before = (wheels(tab), tab.value(field))
+  wait(20ms)
+  expect (wheels(tab), tab.value(field)) == before
+  expect tab.is_visible(dropped) and tab.is_visible("Play") and advice(tab).is_empty()
+}
+
+test "a fit doesn't land in the middle of a stroke that has filed a tooth" {
+  tab = open_with("C E G E")
+  tab.click("Fit the wheels")
+  point_at_cell(tab, css(".paint-red .teeth"), (0, 6), (3, 8))
+  tab.pointer_down()
+  wait(20ms)
+  tab.pointer_up()
+  expect wheels(tab) == ["6 2 1", "3 3 5 4", "0 1 2 4 5 3 1"] and tab.is_visible(dropped)
+}
+
+test "a fit is kept if only the speed and the scale change meanwhile, and so are they" {
+  tab = open_with("C E G E")
+  tab.click("Fit the wheels")
+  tab.type("Speed", "100")
+  tab.type("Scale", "Minor")
+  expect verdict(tab) == "The wheels play 0 of 4 notes."
+  wait(20ms)
+  expect verdict(tab) == "The wheels play 4 of 4 notes." and not tab.is_visible(dropped)
+  expect tab.value("Speed") == "100" and tab.value("Scale") == "minor"
 }
 
 test "Enter fits, and doing so twice is still one step" {
