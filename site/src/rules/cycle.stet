@@ -11,13 +11,24 @@ pub spec fn lines_up_after(wheels: [Wheel], beats: Int) -> Bool {
   every wheel in wheels { beats % wheel.teeth.size == 0 }
 }
 
+// Every size from 2 to 12 divides this, so any wheels have lined up by then.
+const common_turn = 27_720
+
 // The number of beats until every wheel is back on its first tooth.
 pub fn full_turn(train: Train) -> Int {
-  claim result >= 1 and lines_up_after(train.wheels, result)
+  claim 1 <= result <= common_turn and lines_up_after(train.wheels, result)
   claim every beats in 1..result { not lines_up_after(train.wheels, beats) }
+  claim never panics
+  claim terminates
 
   var beats = 1
-  while not train.wheels.all(wheel => beats % wheel.teeth.size == 0) { beats += 1 }
+  while not train.wheels.all(wheel => beats % wheel.teeth.size == 0) {
+    invariant 1 <= beats <= common_turn
+    decreases common_turn - beats
+
+    beats += 1
+  }
+
   beats
 }
 
@@ -26,6 +37,8 @@ pub fn full_turn(train: Train) -> Int {
 pub fn length(train: Train) -> Int {
   claim result >= 1 and repeats_after(train.wheels, result)
   claim every beats in 1..result { not repeats_after(train.wheels, beats) }
+  claim never panics
+  claim terminates
 
   turn = full_turn(train)
   for beats in 1..turn {
@@ -37,7 +50,7 @@ pub fn length(train: Train) -> Int {
 
 // One full turn is enough to compare, since everything after it is the same again.
 fn is_repeat(train: Train, beats: Beat, turn: Beat) -> Bool {
-  proved require turn >= 1 and lines_up_after(train.wheels, turn)
+  proved require beats < turn <= common_turn and lines_up_after(train.wheels, turn)
   claim result == repeats_after(train.wheels, beats)
 
   for beat in 0..turn {

@@ -28,6 +28,7 @@ pub fn Phrase.misses(self, train: Train) -> List<Beat> {
   }
 
   claim every i in 1..result.size { result[i - 1] < result[i] }
+  claim never panics
 
   var missed = List<Beat>()
   for beat, target in @targets {

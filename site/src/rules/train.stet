@@ -11,6 +11,7 @@ pub type Train { pub readonly wheels: List<Wheel> } where 1 <= wheels.size <= ma
 
 pub fn Train.new(wheels: [Wheel]) -> Train {
   require 1 <= wheels.size <= max_wheels
+  claim result.wheels == wheels
 
   Train { wheels }
 }
@@ -41,12 +42,17 @@ pub fn Train.replace(edit self, index: Int, wheel: Wheel) {
 }
 
 pub fn Train.set_locked(edit self, index: Int, is_locked: Bool) {
+  require 0 <= index < @wheels.size
+  claim @wheels == (old @wheels).with_item_at(index, Wheel { ..old @wheels[index], is_locked })
+
   @wheels[index].is_locked = is_locked
 }
 
 pub fn Train.can_add(self) -> Bool { @wheels.size < max_wheels }
 
 pub fn Train.add(edit self, wheel: Wheel) {
+  claim @wheels == if old @wheels.size < max_wheels { old @wheels + [wheel] } else { old @wheels }
+
   if @can_add() { @wheels.push(wheel) }
 }
 
@@ -55,5 +61,9 @@ pub fn Train.can_remove(self, index: Int) -> Bool {
 }
 
 pub fn Train.remove(edit self, index: Int) {
+  require 0 <= index < @wheels.size
+  spec must_stay = old @wheels.size == 1 or old @wheels[index].is_locked
+  claim @wheels == if must_stay { old @wheels } else { (old @wheels).without(index) }
+
   if @can_remove(index) { _ = @wheels.remove(index) }
 }

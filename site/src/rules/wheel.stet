@@ -34,7 +34,7 @@ pub proof fn advances_one_tooth(wheel: Wheel, beat: Beat, next: Beat) {
 
 pub fn Wheel.filed(self, tooth: Int, height: Height) -> Wheel {
   require 0 <= tooth < @teeth.size
-  claim result.teeth.size == @teeth.size
+  claim result.teeth.size == @teeth.size and result.is_locked == @is_locked
   claim every i, now in result.teeth {
     now == if i == tooth { height } else { @teeth[i] }
   }
@@ -46,11 +46,17 @@ pub fn Wheel.filed(self, tooth: Int, height: Height) -> Wheel {
 
 // Teeth come off the end, and new ones carry the pattern on.
 pub fn Wheel.resized(self, count: ToothCount) -> Wheel {
+  claim result.teeth.size == count and result.is_locked == @is_locked
+  claim every tooth, height in result.teeth { height == @teeth[tooth % @teeth.size] }
+
   Wheel { ..self, teeth: List.filled_by(count, tooth => @height_at(tooth)) }
 }
 
 // The same pattern, played one beat later.
 pub fn Wheel.turned(self) -> Wheel {
+  claim result.teeth.size == @teeth.size and result.is_locked == @is_locked
+  claim every tooth, height in @teeth { result.teeth[(tooth + 1) % @teeth.size] == height }
+
   last = @teeth.size - 1
   Wheel { ..self, teeth: List.filled_by(@teeth.size, tooth => @height_at(tooth + last)) }
 }
