@@ -2,7 +2,9 @@ import widgets/toasts
 import widgets/tooltips
 
 import ./commands
+import ./rules/workbench { Workbench }
 import ./scene/scene { Scene }
+import ./sharing
 import ./speaker { Speaker, WebSpeaker }
 import ./views/controls { Controls }
 import ./views/help { Help }
@@ -10,6 +12,12 @@ import ./views/phrase_desk { PhraseDesk }
 import ./views/toolbar { Toolbar }
 import ./views/tune { Tune }
 import ./views/wheels { Wheels }
+import ./workshop
+
+// A Workbench keeps its locked wheels through everything but these, and each has just one way in.
+claim never uses Workbench.set_locked except [wheels.press_lock]
+claim never uses Workbench.open except [wheels.press_lock, sharing.open_link]
+claim never uses Workbench.new except [workshop.bench]
 
 with Speaker = WebSpeaker {}
 

@@ -40,7 +40,7 @@ pub action run() {
     return
   }
 
-  workshop.change((edit it) => it.train = fitted)
+  workshop.change(:refit(fitted))
   @finished = Task { ..asked, train: fitted }
   player.play_from_start()
 }

@@ -28,7 +28,7 @@ task open_link {
 
   if router.fragment().is_empty() { return }
   if ticket.read(router.fragment()) is some(song) {
-    workshop.change((edit it) => it = song)
+    workshop.open(song)
     player.jump_to(0)
     toasts.show("This tune came from a link. Undo brings back the one you had.")
   } else {

@@ -68,3 +68,23 @@ test "the speed is saved once its slider is let go" {
   tab.reload()
   expect tab.value("Speed") == "220"
 }
+
+test "each tab keeps its own song, and the one that was changed last is remembered" {
+  first = open_tab("/")
+  second = open_tab("/")
+  first.press_in("Red tooth 1", "6")
+  second.press_in("Red tooth 2", "5")
+  expect wheels(first)[0] == "6 2 1" and wheels(second)[0] == "0 5 1"
+
+  // Leaving the field ends a gesture that changed nothing.
+  first.focus("Target notes")
+  first.focus("Play")
+  expect wheels(open_tab("/"))[0] == "0 5 1"
+}
+
+test "a lock is saved as soon as it's pressed" {
+  tab = open_tab("/")
+  tab.click("Lock the gold wheel")
+  tab.reload()
+  expect tab.attribute("Lock the gold wheel", "aria-pressed") == "true"
+}

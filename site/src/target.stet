@@ -26,7 +26,7 @@ pub fn problem_in(scale: Scale) -> Problem? {
 
 pub fn type_text(text: Str) {
   read = notation.read(text, workshop.song.scale) catch _ { copy @phrase }
-  workshop.preview((edit it) => it.phrase = read)
+  workshop.preview(:set_phrase(read))
   @draft = Draft { text, phrase: read }
 }
 
@@ -40,14 +40,14 @@ pub fn finish_typing() {
 pub fn set_scale(scale: Scale) {
   workshop.settle()
   pending = if @problem is not none { copy @typed } else { none }
-  workshop.preview((edit it) => it.scale = scale)
+  workshop.preview(:set_scale(scale))
   if pending is some(text) { type_text(text) }
   finish_typing()
 }
 
 pub fn draw(beat: Int, note: Note?) {
   @draft = none
-  workshop.preview((edit it) => it.phrase.targets[beat] = note)
+  workshop.preview(:set_target(beat, note))
   if note is some(heard) { player.audition(heard) }
 }
 
@@ -56,8 +56,8 @@ pub fn hear() { player.recite(@phrase.targets[..@phrase.length()]) }
 pub fn replace(phrase: Phrase, scale: Scale) {
   player.recite.stop()
   @draft = none
-  workshop.change((edit it) => {
-    it.phrase = phrase
-    it.scale = scale
-  })
+  workshop.settle()
+  workshop.preview(:set_phrase(phrase))
+  workshop.preview(:set_scale(scale))
+  workshop.settle()
 }

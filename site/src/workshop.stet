@@ -1,74 +1,48 @@
-// Holds the song and its history. A gesture previews as it goes and then settles, so that all of it
-// is one step to undo.
+// Holds the page's workbench, and saves its song after each step.
 import storage
-import extra/undo
 
-import ./rules/song { Song, first_song }
-import ./rules/surprise { surprise }
+import ./rules/song { Change, Song, first_song }
 import ./rules/ticket
-import ./rules/wheel { Wheel }
+import ./rules/workbench { Workbench }
 
 // This is read only as the page opens, so that each tab can work on a tune of its own.
 live saved = storage.slot("song", "")
 
-pub var song = ticket.read(@saved.value) else first_song
-var settled = @song
-var history = undo.History<Song>.new(max_steps: 200)
+var bench = Workbench(ticket.read(@saved.value) else first_song)
 
+pub live song = @bench.song
 pub live is_all_locked = @song.train.wheels.all(wheel => wheel.is_locked)
-pub live can_undo = @history.can_undo() or @song != @settled
-pub live can_redo = @history.can_redo() and @song == @settled
+pub live can_undo = @bench.can_undo()
+pub live can_redo = @bench.can_redo()
 
-pub fn preview(make_change: fn(edit Song)) {
-  var changed = copy @song
-  make_change(edit changed)
-  @song = changed
-}
+pub fn preview(made: Change) { @bench.preview(made) }
 
-pub fn settle() {
-  if @song == @settled { return }
-  @history.record(@settled)
-  keep()
-}
+pub fn settle() { step((edit it) => it.settle()) }
 
-fn keep() {
-  @settled = @song
-  @saved.set(ticket.write(@song))
-}
-
-// Takes back a gesture that was interrupted.
-pub fn cancel() { @song = @settled }
+pub fn cancel() { @bench.cancel() }
 
 // Makes a change as one step.
-pub fn change(make_change: fn(edit Song)) {
+pub fn change(made: Change) {
   settle()
-  preview(make_change)
+  preview(made)
   settle()
 }
 
-pub fn go_back() {
-  settle()
-  if @history.undo(edit @song) { keep() }
+pub fn shuffle_wheels() { change(:surprise(Random.below(1_000_000_000))) }
+
+pub fn set_locked(index: Int, is_locked: Bool) {
+  step((edit it) => it.set_locked(index, is_locked))
 }
 
-pub fn go_forward() {
-  settle()
-  if @history.redo(edit @song) { keep() }
-}
+pub fn open(other: Song) { step((edit it) => it.open(other)) }
 
-pub fn replace_wheel(index: Int, wheel: Wheel) {
-  change((edit it) => it.train.replace(index, wheel))
-}
+pub fn go_back() { step((edit it) => it.go_back()) }
 
-pub fn shuffle_wheels() {
-  seed = Random.below(1_000_000_000)
-  change((edit it) => it.train = surprise(it.train, seed))
-}
+pub fn go_forward() { step((edit it) => it.go_forward()) }
 
-// A new wheel is flat, so the tune stays the same until it's filed. Its size is one that will
-// lengthen the tune.
-pub fn add_wheel() {
-  sizes = @song.train.wheels.map(wheel => wheel.teeth.size)
-  size = [5, 7, 3, 11, 2].first_where(prime => sizes.all(it => it % prime != 0)) else 5
-  change((edit it) => it.train.add(Wheel(List.filled(size, 0))))
+// A step that changes nothing isn't saved, since another tab may have saved a song of its own.
+fn step(take_step: fn(edit Workbench)) {
+  before = copy @bench.settled
+  take_step(edit @bench)
+  if @bench.settled != before { @saved.set(ticket.write(@bench.settled)) }
 }

@@ -35,7 +35,8 @@ pub spec fn keeps_locks(before: Train, after: Train) -> Bool {
 }
 
 // Takes the proposal's teeth for each unlocked wheel.
-fn adopt(train: Train, proposal: Train) -> Train {
+pub fn adopt(train: Train, proposal: Train) -> Train {
+  require proposal.wheels.size == train.wheels.size
   claim keeps_locks(train, result)
 
   var adopted = copy train

@@ -64,7 +64,7 @@ view Sum() {
 }
 
 view Settings() {
-  fn set_tempo(tempo: Tempo) { workshop.preview((edit it) => it.tempo = tempo) }
+  fn set_tempo(tempo: Tempo) { workshop.preview(:set_tempo(tempo)) }
 
   <div class="settings">
     <label>

@@ -41,8 +41,7 @@ fn file(index: Int, tooth: Int, height: Height) {
 
   // Undo can make a wheel smaller in the middle of a stroke.
   if tooth >= wheel.teeth.size { return }
-  filed = wheel.filed(tooth, height)
-  workshop.preview((edit it) => it.train.replace(index, filed))
+  workshop.preview(:file(index, tooth, height))
 
   // A standing train rolls to put this tooth under the lever, so the change is seen and heard.
   if not player.is_playing {

@@ -26,13 +26,17 @@ pub view Wheels() {
         <WheelCard index={index} wheel={wheel}/>
       }
       if workshop.song.train.can_add() {
-        <button class="add" on.click={workshop.add_wheel()}>
+        <button class="add" on.click={workshop.change(:add_wheel)}>
           <Icon name={icons.plus}/>
           "Add a wheel"
         </button>
       }
     </div>
   </section>
+}
+
+fn press_lock(index: Int) {
+  workshop.set_locked(index, not workshop.song.train.wheels[index].is_locked)
 }
 
 view WheelCard(index: Int, wheel: Wheel) {
@@ -46,13 +50,13 @@ view WheelCard(index: Int, wheel: Wheel) {
         icon={icons.rotate_cw}
         label="Turn the {@name} one beat later"
         disabled={wheel.is_locked}
-        on.click={workshop.replace_wheel(index, wheel.turned())}
+        on.click={workshop.change(:turn(index))}
       />
       <IconButton
         icon={icons.trash_2}
         label="Remove the {@name}"
         disabled={not workshop.song.train.can_remove(index)}
-        on.click={workshop.change((edit it) => it.train.remove(index))}
+        on.click={workshop.change(:remove_wheel(index))}
       />
     </header>
     <Teeth index={index} wheel={wheel}/>
@@ -61,20 +65,20 @@ view WheelCard(index: Int, wheel: Wheel) {
         icon={icons.minus}
         label="Take a tooth off the {@name}"
         disabled={wheel.is_locked or @count == min_teeth}
-        on.click={workshop.replace_wheel(index, wheel.resized(@count - 1))}
+        on.click={workshop.change(:resize(index, @count - 1))}
       />
       <span class="tooth-count">"{@count} teeth"</span>
       <IconButton
         icon={icons.plus}
         label="Add a tooth to the {@name}"
         disabled={wheel.is_locked or @count == max_teeth}
-        on.click={workshop.replace_wheel(index, wheel.resized(@count + 1))}
+        on.click={workshop.change(:resize(index, @count + 1))}
       />
       <button
         class="ghost small lock"
         aria-label="Lock the {@name}"
         aria-pressed={wheel.is_locked}
-        on.click={workshop.change((edit it) => it.train.set_locked(index, not wheel.is_locked))}
+        on.click={press_lock(index)}
       >
         <Icon name={if wheel.is_locked { icons.lock } else { icons.lock_open }}/>
         if wheel.is_locked { "Locked" } else { "Lock" }

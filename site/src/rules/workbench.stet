@@ -1,0 +1,76 @@
+// The song that's being worked on, and its history. A gesture previews as it goes and then settles,
+// so that all of it is one step to undo.
+import extra/undo
+
+import ./song { Change, Song, locked_wheels }
+import ./wheel { Wheel }
+
+const max_undo_steps = 200
+
+// Other files can't write these fields, so the claims cover all that the page can do to a song.
+pub type Workbench {
+  pub readonly song: Song,
+  pub readonly settled: Song,
+  history: undo.History<Song>,
+}
+  // A locked wheel never changes, short of unlocking it or replacing the whole song.
+  claim every method except [set_locked, open, go_back, go_forward] {
+    locked_wheels(@song) == locked_wheels(old @song)
+  }
+  // So taking back a gesture can't change one either.
+  claim locked_wheels(@settled) == locked_wheels(@song)
+
+pub fn Workbench.new(song: Song) -> Workbench {
+  claim result.song == song
+
+  Workbench { song, settled: song, history: undo.History<Song>.new(max_steps: max_undo_steps) }
+}
+
+pub fn Workbench.preview(edit self, change: Change) { @song.apply(change) }
+
+pub fn Workbench.settle(edit self) {
+  claim @song == old @song and @settled == @song
+
+  if @song == @settled { return }
+  @history.record(@settled)
+  @settled = @song
+}
+
+// Takes back a gesture that was interrupted.
+pub fn Workbench.cancel(edit self) { @song = @settled }
+
+pub fn Workbench.set_locked(edit self, index: Int, is_locked: Bool) {
+  require 0 <= index < @song.train.wheels.size
+  spec before = old @song.train.wheels
+  claim @song.train.wheels == before.with_item_at(index, Wheel { ..before[index], is_locked })
+
+  var changed = copy @song
+  changed.train.set_locked(index, is_locked)
+  @open(changed)
+}
+
+// Replaces the whole song, locks included, as one step.
+pub fn Workbench.open(edit self, song: Song) {
+  claim @song == song
+
+  @settle()
+  if song == @song { return }
+  @history.record(@song)
+  (@song, @settled) = (song, song)
+}
+
+pub fn Workbench.can_undo(self) -> Bool { @history.can_undo() or @song != @settled }
+
+pub fn Workbench.can_redo(self) -> Bool { @history.can_redo() and @song == @settled }
+
+pub fn Workbench.go_back(edit self) {
+  @settle()
+  @history.undo(edit @song)
+  @settled = @song
+}
+
+pub fn Workbench.go_forward(edit self) {
+  @settle()
+  @history.redo(edit @song)
+  @settled = @song
+}
