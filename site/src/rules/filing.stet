@@ -4,7 +4,7 @@ import random
 
 import ./equations { Equation, System }
 import ./phrase { Phrase }
-import ./train { Train }
+import ./train { Train, same_sizes }
 import ./wheel { Beat, Height, Wheel }
 
 // These keep a hopeless search short.
@@ -13,6 +13,8 @@ const guesses_per_note = 100
 
 // Looks for teeth that play every note.
 pub fn exact(train: Train, phrase: Phrase, max_guesses: Int) -> Train? {
+  claim if result is some(found) { same_sizes(train, found) }
+
   var system = System()
   for goal in goals(train, phrase) {
     if not system.add(goal) { return none }
@@ -24,6 +26,8 @@ pub fn exact(train: Train, phrase: Phrase, max_guesses: Int) -> Train? {
 // Looks for teeth that miss few notes. Each round takes the notes in a new order, and keeps every
 // one that can be played along with those that it has kept so far.
 pub fn closest(train: Train, phrase: Phrase, rounds: Int) -> Train {
+  claim same_sizes(train, result)
+
   if exact(train, phrase, guesses_per_phrase) is some(found) { return found }
 
   var best = copy train, order = goals(train, phrase), rng = random.new(1)
@@ -83,6 +87,8 @@ fn unlocked_heights(train: Train) -> List<Height> {
 }
 
 fn with_heights(train: Train, heights: [Height]) -> Train {
+  claim same_sizes(train, result)
+
   var filed = copy train, used = 0
   for index, wheel in train.wheels {
     if wheel.is_locked { continue }

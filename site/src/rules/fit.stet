@@ -1,9 +1,9 @@
 // Fits a train to a phrase. The searches only propose, and this file decides what's accepted, so
-// its claims hold whatever they come up with.
+// the locks are kept and no more notes are missed whatever they come up with.
 import ./filing
 import ./phrase { Phrase }
 import ./sizing
-import ./train { Train }
+import ./train { Train, same_sizes }
 import ./wheel { Wheel }
 
 pub type Sizes = kept | chosen
@@ -12,6 +12,7 @@ const rounds = 80
 
 pub fn fit(train: Train, phrase: Phrase, sizes: Sizes) -> Train {
   claim keeps_locks(train, result)
+  claim if sizes == :kept { same_sizes(train, result) }
   claim phrase.misses(result).size <= phrase.misses(train).size
 
   if phrase.note_count() == 0 { return train }
@@ -38,6 +39,9 @@ pub spec fn keeps_locks(before: Train, after: Train) -> Bool {
 pub fn adopt(train: Train, proposal: Train) -> Train {
   require proposal.wheels.size == train.wheels.size
   claim keeps_locks(train, result)
+  claim every i, wheel in result.wheels {
+    wheel.is_locked or wheel.teeth == proposal.wheels[i].teeth
+  }
 
   var adopted = copy train
   for index in 0..train.wheels.size { adopted.replace(index, Wheel(proposal.wheels[index].teeth)) }

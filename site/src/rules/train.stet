@@ -21,6 +21,12 @@ pub spec fn exact_sum(wheels: [Wheel], beat: Int) -> Int {
   wheels.sum(wheel => wheel.teeth[beat.floor_mod(wheel.teeth.size)])
 }
 
+// There are as many wheels, and each has as many teeth.
+pub spec fn same_sizes(before: Train, after: Train) -> Bool {
+  after.wheels.size == before.wheels.size
+    and every i, wheel in before.wheels { after.wheels[i].teeth.size == wheel.teeth.size }
+}
+
 pub fn Train.note_at(self, beat: Beat) -> Note {
   claim result == exact_sum(@wheels, beat)
   claim never panics
