@@ -1,5 +1,5 @@
-fn system_of(equations: [(List<Int>, Int)]) -> System {
-  var system = System()
+fn system_of(equations: [(List<Weight>, Total)]) -> System {
+  var system = System(equations[0].0.size)
   for (weights, total) in equations { expect system.add(Equation { weights, total }) }
   system
 }
@@ -26,13 +26,24 @@ test "a height that no equation mentions stays as it was" {
   expect system_of([([1, 0], 2)]).solve([6, 5], max_guesses: 100) == [2, 5]
 }
 
-type Weight = Int where 0 <= it <= 1
-type Total = Int where 0 <= it <= 15
+test "an equation whose numbers would grow too large is refused, and changes nothing" {
+  var system = system_of([([max_weight, 1, 0], 1)])
+  before = copy system
 
-test "it finds an answer just when trying every height does" (rows: [([Weight; 3], Total); 3]) {
-  var system = System(), is_consistent = true
+  // The first two are too large themselves once reduced, and the last makes the other one so.
+  expect not system.add(Equation { weights: [1, 2, 1], total: 0 })
+  expect not system.add(Equation { weights: [1, 0, 1], total: max_total })
+  expect not system.add(Equation { weights: [0, 2, 1], total: 0 })
+  expect system == before and system.solve([3, 3, 3], max_guesses: 100) == [0, 1, 3]
+}
+
+type Bit = Int where 0 <= it <= 1
+type Sum = Int where 0 <= it <= 15
+
+test "it finds an answer just when trying every height does" (rows: [([Bit; 3], Sum); 3]) {
+  var system = System(3), is_consistent = true
   for (weights, total) in rows {
-    if not system.add(Equation { weights: weights.map(it => Int(it)), total }) {
+    if not system.add(Equation { weights: weights.map(it => Weight(it)), total }) {
       is_consistent = false
     }
   }

@@ -2,9 +2,9 @@
 // one equation, whose unknowns are the teeth of the unlocked wheels.
 import random
 
-import ./equations { Equation, System }
+import ./equations { Equation, System, Weight }
 import ./phrase { Phrase }
-import ./train { Train, same_sizes }
+import ./train { Note, Train, same_sizes }
 import ./wheel { Beat, Height, Wheel }
 
 // These keep a hopeless search short.
@@ -12,10 +12,11 @@ const guesses_per_phrase = 20_000
 const guesses_per_note = 100
 
 // Looks for teeth that play every note.
-pub fn exact(train: Train, phrase: Phrase, max_guesses: Int) -> Train? {
+pub fn exact(train: Train, phrase: Phrase, max_guesses: Size) -> Train? {
   claim if result is some(found) { same_sizes(train, found) }
+  claim never panics except ["deep recursion"]
 
-  var system = System()
+  var system = System(unlocked_heights(train).size)
   for goal in goals(train, phrase) {
     if not system.add(goal) { return none }
   }
@@ -27,6 +28,7 @@ pub fn exact(train: Train, phrase: Phrase, max_guesses: Int) -> Train? {
 // one that can be played along with those that it has kept so far.
 pub fn closest(train: Train, phrase: Phrase, rounds: Int) -> Train {
   claim same_sizes(train, result)
+  claim never panics except ["deep recursion"]
 
   if exact(train, phrase, guesses_per_phrase) is some(found) { return found }
 
@@ -46,7 +48,10 @@ pub fn error(train: Train, phrase: Phrase) -> (Int, Int) {
 }
 
 fn meet_in_order(order: [Equation], take heights: List<Height>) -> List<Height> {
-  var kept = System()
+  proved require every goal in order { goal.weights.size == heights.size }
+  claim result.size == old heights.size
+
+  var kept = System(heights.size)
   for goal in order {
     var trial = copy kept
     if trial.add(goal) and trial.solve(heights, guesses_per_note) is some(found) {
@@ -58,6 +63,8 @@ fn meet_in_order(order: [Equation], take heights: List<Height>) -> List<Height> 
 }
 
 fn goals(train: Train, phrase: Phrase) -> List<Equation> {
+  claim every goal in result { goal.weights.size == unlocked_teeth(train.wheels) }
+
   var goals = List<Equation>()
   for beat, target in phrase.targets {
     if target is some(note) { goals.push(goal(train, beat, note)) }
@@ -67,8 +74,11 @@ fn goals(train: Train, phrase: Phrase) -> List<Equation> {
 }
 
 // The unlocked teeth that play on this beat have to make up what the locked ones leave.
-fn goal(train: Train, beat: Beat, note: Int) -> Equation {
-  var weights = List<Int>(), total = note
+fn goal(train: Train, beat: Beat, note: Note) -> Equation {
+  claim result.weights.size == unlocked_teeth(train.wheels)
+  claim never panics
+
+  var weights = List<Weight>(), total = note
   for wheel in train.wheels {
     if wheel.is_locked {
       total -= wheel.height_at(beat)
@@ -82,12 +92,21 @@ fn goal(train: Train, beat: Beat, note: Int) -> Equation {
   Equation { weights, total }
 }
 
+spec fn unlocked_teeth(wheels: [Wheel]) -> Int {
+  wheels.sum(wheel => if wheel.is_locked { 0 } else { wheel.teeth.size })
+}
+
 fn unlocked_heights(train: Train) -> List<Height> {
+  claim result.size == unlocked_teeth(train.wheels)
+
   train.wheels.filter(wheel => not wheel.is_locked).flat_map(wheel => wheel.teeth)
 }
 
 fn with_heights(train: Train, heights: [Height]) -> Train {
+  proved require heights.size == unlocked_teeth(train.wheels)
   claim same_sizes(train, result)
+  claim unlocked_teeth(result.wheels) == heights.size
+  claim never panics
 
   var filed = copy train, used = 0
   for index, wheel in train.wheels {

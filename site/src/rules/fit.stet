@@ -14,6 +14,8 @@ pub fn fit(train: Train, phrase: Phrase, sizes: Sizes) -> Train {
   claim keeps_locks(train, result)
   claim if sizes == :kept { same_sizes(train, result) }
   claim phrase.misses(result).size <= phrase.misses(train).size
+  claim never panics except ["deep recursion"]
+  claim terminates
 
   if phrase.note_count() == 0 { return train }
   proposal = match sizes {

@@ -11,6 +11,9 @@ const blanks_to_compare = 16
 // Looks for the fewest teeth that play every note. If no sizes do, it finds as many notes as it
 // can, and then looks for the fewest teeth that play those.
 pub fn smallest(train: Train, phrase: Phrase, rounds: Int) -> Train {
+  claim result.wheels.size == train.wheels.size
+  claim never panics except ["deep recursion"]
+
   choices = blanks(train, phrase)
   if first_exact(choices, phrase) is some(found) { return found }
 
@@ -48,7 +51,9 @@ fn blanks(train: Train, phrase: Phrase) -> List<Train> {
 }
 
 // Every list of this many sizes that never goes down, and starts no lower than `least`.
-fn size_lists(count: Int, least: ToothCount) -> List<List<ToothCount>> {
+fn size_lists(count: Size, least: ToothCount) -> List<List<ToothCount>> {
+  claim every list in result { list.size == count }
+
   if count == 0 { return [[]] }
   var lists = List<List<ToothCount>>()
   for size in least..=max_teeth {
@@ -59,6 +64,10 @@ fn size_lists(count: Int, least: ToothCount) -> List<List<ToothCount>> {
 }
 
 fn blank(train: Train, sizes: [ToothCount], height: Height) -> Train {
+  proved require sizes.size == train.wheels.count(wheel => not wheel.is_locked)
+  claim result.wheels.size == train.wheels.size
+  claim never panics
+
   var blank = copy train, used = 0
   for index, wheel in train.wheels {
     if wheel.is_locked { continue }
