@@ -8,6 +8,8 @@ const whistle_program: u8 = 78
 const loudness: u8 = 90
 
 pub fn file(song: Song) -> List<u8> {
+  claim never panics
+
   events = track(song)
   var bytes = List<u8>()
   bytes.extend("MThd")

@@ -23,6 +23,8 @@ pub fn write(phrase: Phrase, scale: Scale) -> Text {
 // A word is a sum, a note's name, a dot for a free beat, or a letter alone, which means the nearest
 // such note to the one before.
 pub fn read(text: Str, scale: Scale) -> Phrase fails Problem {
+  claim never panics
+
   var targets = List<Note?>(), previous: Note = middle_note
   spaced = text.replace(",", " ").replace("|", " ")
   for word in spaced.words() {

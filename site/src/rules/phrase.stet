@@ -9,6 +9,9 @@ pub data Phrase { targets: List<Note?> } where targets.size == max_beats
 
 pub fn Phrase.new(opening: [Note?] = []) -> Phrase {
   require opening.size <= max_beats
+  claim every beat, target in result.targets {
+    target == if beat < opening.size { opening[beat] } else { none }
+  }
 
   Phrase { targets: List.filled_by(max_beats, beat => opening.get(beat) else none) }
 }

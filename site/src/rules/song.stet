@@ -1,5 +1,5 @@
 // A song is all that the player makes, and is what gets undone, saved and shared.
-import ./fit { adopt }
+import ./fit { adopt, keeps_locks }
 import ./phrase { Phrase }
 import ./scale { Scale }
 import ./surprise { surprise }
@@ -47,6 +47,13 @@ pub fn Song.apply(edit self, change: Change) {
       if wheel.is_locked { @train.wheels.get(i) == wheel }
     }
   }
+
+  // Filing and fitting do reach the wheels that aren't locked.
+  claim if change is :file(index, tooth, height) and not old @train.wheels[index].is_locked {
+    @train.wheels[index].teeth == (old @train.wheels[index].teeth).with_item_at(tooth, height)
+  }
+
+  claim if change is :refit(fitted) and keeps_locks(old @train, fitted) { @train == fitted }
 
   match change {
     :file(index, tooth, height) => @train.replace(index, @train.wheels[index].filed(tooth, height))

@@ -16,6 +16,7 @@ const size_choices: [[ToothCount; 4]; 5] = [
 
 pub fn surprise(train: Train, seed: Int) -> Train {
   claim keeps_locks(train, result)
+  claim never panics
 
   var rng = random.new(seed), made = copy train
   sizes = size_choices[rng.below(size_choices.size)]

@@ -26,6 +26,8 @@ fn write_wheel(wheel: Wheel) -> Text {
 
 // Anyone can edit a link, so this returns none for anything that breaks a limit.
 pub fn read(text: Str) -> Song? {
+  claim never panics
+
   [wheels, targets, scale, tempo] = text.split('_').list() else return none
   Song {
     train: try read_train(wheels),
