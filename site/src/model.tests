@@ -29,3 +29,18 @@ pub fn major_tune(wheels: [List<Int>], from: Int, count: Int) -> List<Int> {
 }
 
 expect major_tune(teeth_in("01-L247"), 1, 4) == [57, 60, 53, 55]
+
+// The product of the sizes is always a repeat, so the shortest one divides it.
+pub fn shortest_repeat(wheels: [List<Int>]) -> Int {
+  var product = 1
+  for teeth in wheels { product *= teeth.size }
+  notes = List.filled_by(product, beat => sum_at(wheels, beat))
+  var beats = 1
+  while product % beats != 0 or notes[beats..] != notes[..product - beats] { beats += 1 }
+  beats
+}
+
+expect ["01-247", "10-022113", "012-210"].map(it => shortest_repeat(teeth_in(it))) == [6, 3, 1]
+
+// A white key's name, such as "C4" for 60.
+pub fn name_of(pitch: Int) -> Text { "{Char("C.D.EF.G.A.B"[pitch % 12])}{pitch / 12 - 1}" }

@@ -21,3 +21,15 @@ test "a file has the tempo, the whistle and one true cycle" {
 
 // A byte from 128 up would be read as the start of another event.
 expect Scale.all.all(scale => scale.pitch(train.max_note) < 128)
+
+test "the longest tune's file has every note, and says how long its track is" {
+  sizes = [7, 9, 10, 11]
+  train = Train(sizes.map(size => Wheel(List.filled(size, 0)).filed(0, 7)))
+  bytes = file(Song { train, scale: :major, tempo: 60 })
+  expect bytes.size == 32 + 6930 * 8 + 4 and bytes.be32(18) == u32(bytes.size - 22)
+
+  // Seven steps of the major scale are an octave.
+  for beat in 0..6930 {
+    expect Int(bytes[34 + beat * 8]) == 48 + 12 * sizes.count(size => beat % size == 0)
+  }
+}
