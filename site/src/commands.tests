@@ -1,4 +1,4 @@
-import test_tabs { css, role }
+import test_tabs { css, role, wait }
 
 import ./helpers { QuietSpeaker, open_page, sum, wheels }
 import ./speaker { Speaker }
@@ -42,4 +42,15 @@ test "the help opens and closes" {
   expect tab.has_text(role(:dialog), "Play or pause")
   tab.press("escape")
   expect tab.count(css("dialog")) == 0
+}
+
+test "the keys mute, fit and open the help" {
+  tab = open_page("/#00_1.2_major_60")
+  tab.press("m")
+  expect tab.is_visible("Unmute") and tab.is_visible("Play")
+  tab.press("f")
+  wait(20ms)
+  expect wheels(tab) == ["1 2"]
+  tab.press("?")
+  expect tab.has_text(role(:dialog), "Play or pause")
 }

@@ -131,3 +131,23 @@ test "the wheels keep turning when the notes repeat before they line up" {
   wait(900ms)
   expect tab.is_visible("Beat 2 of 3") and sum(tab) == "1 + 1 = 2 → E3"
 }
+
+// A browser allows sound only from the press itself, and not after a wait.
+test "each press that leads to a sound wakes the speaker at once" {
+  tab = open_page("/#021-3354_3.9_major_60")
+  expect Speaker.wake.calls.is_empty()
+  tab.click(each("Play", "Step one beat", "Hear the phrase", "Fit the wheels"))
+  expect not Speaker.wake.calls.is_empty()
+}
+
+test "a change of speed or scale is heard from the next note, which lasts its whole beat" {
+  tab = open_page("/#021-3354__major_60")
+  tab.click("Play")
+  wait(500ms)
+  tab.type("Speed", "120")
+  tab.type("Scale", "Minor")
+  wait(1200ms)
+  blasts = Speaker.blow.calls.map(call => call.args)
+  expect heard() == [53, 53, 55] and blasts.map(it => it.length) == [1s, 500ms, 500ms]
+  expect blasts.map(it => it.at - blasts[0].at) == [0s, 1s, 1500ms]
+}

@@ -130,3 +130,21 @@ test "the roll follows the train again on its second time round" {
   tab.click(css(".beat:nth-child(87)"))
   expect tab.count(css(".column.now:nth-child(3)")) == 1
 }
+
+test "a note that's drawn while the train runs isn't heard over the tune" {
+  tab = open_tab("/#021-3354-0124531__major_60")
+  tab.click("Play")
+  point_at_roll(tab, 0, 15)
+  tab.pointer_down()
+  tab.pointer_up()
+  expect tab.value(field) == "C5" and heard() == [53]
+}
+
+// The cross has two strokes and the tick has one, and each stroke begins with an M.
+test "a miss has a cross and a hit has a tick, however high the wheels play" {
+  tab = open_tab("/#77-77-77-70_28.28.20_major_60")
+  paths = [1, 2, 3].map(beat => tab.attribute(css(".column:nth-child({beat}) path"), "d") else "")
+  expect paths.map(path => path.bytes.count(byte => byte == 'M')) == [1, 2, 2]
+  expect tab.attribute(css(".column:nth-child(3) .played"), "style") == "--note: 28;"
+  expect tab.attribute(css(".column:nth-child(3) .gap"), "style") == "--note: 20; --size: 8;"
+}

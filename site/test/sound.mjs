@@ -10,10 +10,12 @@ import { withTab } from "./support/chromium.mjs"
 const recorder = readFileSync(new URL("support/recorder.js", import.meta.url), "utf8")
 const rate = 44100
 
-// Four wheels whose sums are 0 3 5 9 14 19 24 28, from the lowest note to the highest.
-const climb = "/#01234567-01123567-01123457-00124577__pentatonic_120"
-const climbPitches = [48, 55, 60, 69, 81, 93, 105, 115]
+// Four wheels whose sums are 0 3 5 9 13 17 24 28, from the lowest note to the highest. None is an
+// overtone of the one before, which would blur where it begins.
+const climb = "/#01234567-01123467-01123457-00123477__pentatonic_120"
+const climbPitches = [48, 55, 60, 69, 79, 88, 105, 115]
 const beatSeconds = 0.5
+const firstNoteSeconds = 0.04
 
 // Opens the page, takes some steps, and returns each ear's samples from when it first woke.
 function listen(address, steps) {
@@ -27,8 +29,9 @@ function listen(address, steps) {
 const between = (ear, from, to) => ear.subarray(Math.round(from * rate), Math.round(to * rate))
 const peak = (samples) => samples.reduce((most, sample) => Math.max(most, Math.abs(sample)), 0)
 
-// The amplitude of one frequency in a sound.
-function strength(samples, hertz) {
+// The amplitude of one pitch in a sound. Middle C is 60.
+function strength(samples, pitch) {
+  const hertz = 440 * 2 ** ((pitch - 69) / 12)
   let across = 0
   let up = 0
   samples.forEach((sample, i) => {
@@ -40,18 +43,17 @@ function strength(samples, hertz) {
 }
 
 // The loudest pitch in a tenth of a second, to a quarter of a semitone, or null if it's too faint.
-// Middle C is 60.
 function pitchAt(ear, time) {
   const samples = between(ear, time, time + 0.1)
   let loudest = { pitch: null, level: 0.03 }
   for (let pitch = 36; pitch <= 127; pitch += 0.25) {
-    const level = strength(samples, 440 * 2 ** ((pitch - 69) / 12))
+    const level = strength(samples, pitch)
     if (level > loudest.level) loudest = { pitch, level }
   }
   return loudest.pitch
 }
 
-test("Play sounds each sum's pitch in both ears, early and late in its beat", async () => {
+test("Play sounds each sum's pitch in both ears, from the start of its beat to the end", async () => {
   const ears = await listen(climb, async (tab) => {
     await tab.click("Play")
     await tab.wait(4.1)
@@ -61,6 +63,12 @@ test("Play sounds each sum's pitch in both ears, early and late in its beat", as
       const heard = climbPitches.map((_, beat) => pitchAt(ear, beat * beatSeconds + into))
       assert.deepEqual(heard, climbPitches)
     }
+    climbPitches.forEach((pitch, beat) => {
+      const start = firstNoteSeconds + beat * beatSeconds
+      const before = strength(between(ear, start - 0.04, start), pitch)
+      const after = strength(between(ear, start, start + 0.04), pitch)
+      assert.ok(before * 10 < after, `beat ${beat + 1} should begin at ${start} s`)
+    })
   }
 })
 

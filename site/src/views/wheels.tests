@@ -91,3 +91,17 @@ test "a surprise changes just the unlocked wheels" {
   tab.click("Undo")
   expect wheels(tab) == as_opened
 }
+
+test "a second finger on a wheel doesn't file it, or end the first one's stroke" {
+  tab = open_tab("/")
+  box = tab.bounding_box(css(gold_teeth))
+  tab.finger_down(css(gold_teeth), 10.0, 4.0)
+  tab.finger_down(css(gold_teeth), box.width - 10.0, 4.0, finger: 2)
+  tab.finger_move(css(gold_teeth), box.width - 10.0, box.height - 4.0, finger: 2)
+  tab.finger_up(finger: 2)
+  tab.finger_move(css(gold_teeth), 10.0, box.height - 4.0)
+  tab.finger_up()
+  expect wheels(tab)[1] == "0 3 5 4"
+  tab.click("Undo")
+  expect wheels(tab) == as_opened
+}
