@@ -30,37 +30,53 @@ keys, and there are no rests. A free beat in a phrase means that any note will d
 
 ## The rules that it keeps
 
-These are proved for every train and phrase, in site/src/rules. A proof says nothing of a call that
-panics or never ends.
+These are proved for every train and phrase, in site/src/rules. The proofs take Stet's libraries as
+given, and stop short of what's drawn and sounded. Apart from the last, they say nothing of a call
+that panics or never ends.
 
 - **Every note is the exact sum of the current whole-number tooth heights.** Each wheel moves on by
   one tooth a beat. In every scale a higher sum is a higher pitch, so no two sums sound the same.
-- **Fitting never alters a locked wheel,** and nor does *Surprise me*. A fit never misses more notes
-  than the wheels did before, because each proposal is checked against them.
+- **Fitting never alters a locked wheel,** and keeps every wheel's size if it's told to. It never
+  misses more notes than the wheels did before, which is checked on every call.
+- **Nor does any other change alter or remove a locked wheel,** whether it's filing, turning,
+  resizing, *Surprise me* or a stroke that's taken back. The song is in a `Workbench`, and any
+  method that's added to it has to prove this too. Locking and unlocking change just that one lock.
+  Undo, Redo and a link are left out, since they replace the whole song. By the claims in app.stet,
+  only the lock button can move a lock, and only a link can bring in another song.
 - **The missed notes that are listed are exactly the targets that the wheels don't play.**
 - **The cycle is the tune's shortest true repeat.** The endless tune repeats after that many beats,
   and after no fewer, even when that's sooner than the wheels line up.
+- **Fitting and finding the cycle always end, and never panic.** That leaves out running out of
+  stack in fitting's search, which goes one call deeper for each tooth. Nor can working out a sum,
+  the misses, a surprise or a MIDI file panic, or reading any link or typed phrase.
 
 These are only tested.
 
-- That the page sounds, draws and marks what those rules work out. Page tests listen to the pitches
-  that are sent to the speaker, and read back the figures, the marks and the drawings. A note is
-  sent 80 ms early, so a change within that time is heard from the note after.
-- That a fit is dropped if a wheel is locked or filed while it's being worked out.
-- That fitting finds a good answer. Its search is bounded, so it may miss the fewest teeth or the
-  fewest wrong notes. Tests have it recover hidden wheels, and match a full search on small ones.
-- That the whistle's samples are in tune, and that the drawn levers really add.
-- Reading typed notes, links, saving, Undo and the MIDI file.
+- That the page plays, draws and marks what those rules work out. Page tests compare the figures,
+  the marks and the pitches that are sent to the speaker with a plain model, on up to four wheels
+  and at both ends of the longest tune. A note is sent 80 ms early, so a change within that time is
+  heard from the note after.
+- That those pitches come out in tune, on time and in both ears. site/test/sound.mjs records the
+  built page's Web Audio in Chromium, and runs only with `--scripts`. It renders to memory, so no
+  test uses a real sound device.
+- That a fit is dropped if the wheels, their locks, the phrase or the choice of sizes change while
+  it's being worked out.
+- That fitting finds a good answer, since one that changed nothing would meet the claims. Its search
+  is bounded, so it may miss the fewest teeth or the fewest wrong notes. Tests have it recover
+  hidden wheels, and match a full search on small ones.
+- That each control asks for the right change, and that the drawn levers really add.
+- What typed notes and links mean, saving, Undo and what's in the MIDI file.
 
 ## The code
 
 | In site/src | |
 |-|-|
-| rules/ | Plain functions, with no vars or views. `fit` accepts what `sizing`, `filing` and `equations` propose |
+| rules/ | Plain functions, with no vars or views. `fit` accepts what `sizing`, `filing` and `equations` propose, and `workbench` holds the song and its history |
 | workshop, player, target, fitting, sharing, commands | The page's state |
 | speaker | Web Audio, behind a port |
 | scene/ | The train and its mountain |
 | views/ | The controls, the tune, the wheels and the phrase |
+| model.tests | The plain model, which shares no code with the page |
 
 It uses Stet's look, icons, dialog, toasts, tooltips, shortcuts and extra/undo. It leaves out
 extra/sortable, since the wheels' order makes no difference to a sum, and widgets/menus, since a

@@ -14,7 +14,7 @@ import ./views/tune { Tune }
 import ./views/wheels { Wheels }
 import ./workshop
 
-// A Workbench keeps its locked wheels through everything but these, and each has just one way in.
+// Undo and Redo aside, only these can change a locked wheel, so they're kept from other handlers.
 claim never uses Workbench.set_locked except [wheels.press_lock]
 claim never uses Workbench.open except [wheels.press_lock, sharing.open_link]
 claim never uses Workbench.new except [workshop.bench]
