@@ -88,3 +88,10 @@ test "a lock is saved as soon as it's pressed" {
   tab.reload()
   expect tab.attribute("Lock the gold wheel", "aria-pressed") == "true"
 }
+
+test "a phrase is saved as it's typed, before the field is left" {
+  tab = open_tab("/")
+  tab.type("Target notes", "C D E G")
+  tab.reload()
+  expect tab.value("Target notes") == "C4 D4 E4 G4"
+}
