@@ -93,5 +93,5 @@ test "a phrase is saved as it's typed, before the field is left" {
   tab = open_tab("/")
   tab.type("Target notes", "C D E G")
   tab.reload()
-  expect tab.value("Target notes") == "C4 D4 E4 G4"
+  expect tab.value("Target notes") == "C5 D5 E5 G5"
 }

@@ -28,6 +28,9 @@ pub fn type_text(text: Str) {
   read = notation.read(text, workshop.song.scale) catch _ { copy @phrase }
   workshop.preview(:set_phrase(read))
   @draft = Draft { text, phrase: read }
+
+  // Typing settles only when the field is left, and the tab may be closed before that.
+  workshop.save()
 }
 
 // A mistake stays in the field until it's mended.

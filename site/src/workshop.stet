@@ -1,4 +1,4 @@
-// Holds the page's workbench, and saves its song after each step.
+// Holds the page's workbench, and saves its song.
 import storage
 
 import ./rules/song { Change, Song, first_song }
@@ -10,6 +10,9 @@ live saved = storage.slot("song", "")
 
 var bench = Workbench(ticket.read(@saved.value) else first_song)
 
+// The song as this tab last saved or found it.
+var kept = @bench.song
+
 pub live song = @bench.song
 pub live is_all_locked = @song.train.wheels.all(wheel => wheel.is_locked)
 pub live can_undo = @bench.can_undo()
@@ -19,7 +22,7 @@ pub fn preview(made: Change) { @bench.preview(made) }
 
 pub fn settle() { step((edit it) => it.settle()) }
 
-pub fn cancel() { @bench.cancel() }
+pub fn cancel() { step((edit it) => it.cancel()) }
 
 // Makes a change as one step.
 pub fn change(made: Change) {
@@ -40,9 +43,14 @@ pub fn go_back() { step((edit it) => it.go_back()) }
 
 pub fn go_forward() { step((edit it) => it.go_forward()) }
 
-// A step that changes nothing isn't saved, since another tab may have saved a song of its own.
 fn step(take_step: fn(edit Workbench)) {
-  before = copy @bench.settled
   take_step(edit @bench)
-  if @bench.settled != before { @saved.set(ticket.write(@bench.settled)) }
+  save()
+}
+
+// A song that hasn't changed isn't saved again, since another tab may have saved one of its own.
+pub fn save() {
+  if @song == @kept { return }
+  @kept = @song
+  @saved.set(ticket.write(@song))
 }
