@@ -95,3 +95,11 @@ test "a phrase is saved as it's typed, before the field is left" {
   tab.reload()
   expect tab.value("Target notes") == "C5 D5 E5 G5"
 }
+
+test "listening to a friend's link doesn't erase the song that was saved" {
+  tab = open_tab("/")
+  tab.press_in("Red tooth 1", "6")
+  tab.close()
+  open_tab("/#70-123__minor_100").close()
+  expect wheels(open_tab("/"))[0] == "6 2 1"
+}
