@@ -60,3 +60,46 @@ test "every kind of edit is saved as soon as it shows" {
   tab.close()
   expect after != before and song_in(open_page()) == after
 }
+
+// All that can be done on the page without editing the song.
+fn look_around(tab: BrowserTab) {
+  for label in ["Play", "Pause", "Step one beat", "Mute", "Hear the phrase", "Save MIDI"] {
+    tab.click(label)
+  }
+
+  tab.click("Copy link")
+  tab.click(css(".beat:nth-child(9)"))
+  tab.focus(field)
+  tab.focus("Play")
+
+  // A finger that turns out to be scrolling.
+  for grid in [".roll .grid", ".paint-red .teeth"] {
+    tab.finger_down(css(grid), 10.0, 60.0)
+    tab.cancel_touch()
+  }
+}
+
+test "only an edit replaces the saved song, wherever a link is opened" {
+  set_time_limit(120s)
+  home = open_page()
+  make(home, :file)
+  own = song_in(home)
+
+  tab = if each(true, false) { home } else { open_page() }
+  tab.visit("/#70-123_8.2_minor_100")
+  linked = song_in(tab)
+  look_around(tab)
+  expect linked != own and song_in(open_page()) == own
+
+  // A reload loses neither of them.
+  tab.reload()
+  expect song_in(tab) == linked
+  tab.click("Undo")
+  expect song_in(tab) == own
+
+  tab.click("Redo")
+  make(tab, :speed)
+  edited = song_in(tab)
+  tab.reload()
+  expect edited != linked and song_in(tab) == edited and song_in(open_page()) == edited
+}
