@@ -28,13 +28,17 @@ task open_link {
 
   if router.fragment().is_empty() { return }
   if ticket.read(router.fragment()) is some(song) {
+    way_back = if song == workshop.song { "" } else { " Undo brings back the one you had." }
     workshop.open(song)
     player.jump_to(0)
-    toasts.show("This tune came from a link. Undo brings back the one you had.")
+    toasts.show("This tune came from a link.{way_back}")
+
+    // Until its song is changed and saved, the link is what brings it back after a reload.
+    await until workshop.kept != song
   } else {
     toasts.show("That link is damaged, so its tune couldn't be opened.", kind: :error)
   }
 
-  // If the link stayed in the address, a reload would open it again over any changes.
+  // If the link stayed in the address now, a reload would open it again over the changes.
   router.replace("/")
 }

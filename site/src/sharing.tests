@@ -103,3 +103,10 @@ test "listening to a friend's link doesn't erase the song that was saved" {
   open_tab("/#70-123__minor_100").close()
   expect wheels(open_tab("/"))[0] == "6 2 1"
 }
+
+test "Undo is offered only if the link took another song's place" {
+  tab = open_tab("/#021-3354-0124531__pentatonic_210")
+  expect tab.is_visible("This tune came from a link.") and tab.is_disabled("Undo")
+  tab.visit("/#70-123__minor_100")
+  expect tab.is_visible("This tune came from a link. Undo brings back the one you had.")
+}

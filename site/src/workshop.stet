@@ -10,8 +10,8 @@ live saved = storage.slot("song", "")
 
 var bench = Workbench(ticket.read(@saved.value) else first_song)
 
-// The song as this tab last saved or found it.
-var kept = @bench.song
+// The song as this tab last saved it, or found it in storage or in a link.
+pub var kept = @bench.song
 
 pub live song = @bench.song
 pub live is_all_locked = @song.train.wheels.all(wheel => wheel.is_locked)
@@ -37,7 +37,12 @@ pub fn set_locked(index: Int, is_locked: Bool) {
   step((edit it) => it.set_locked(index, is_locked))
 }
 
-pub fn open(other: Song) { step((edit it) => it.open(other)) }
+// Someone else's song isn't saved until it's changed, since it would take the place of the
+// player's.
+pub fn open(other: Song) {
+  @bench.open(other)
+  @kept = other
+}
 
 pub fn go_back() { step((edit it) => it.go_back()) }
 
