@@ -110,3 +110,12 @@ test "Undo is offered only if the link took another song's place" {
   tab.visit("/#70-123__minor_100")
   expect tab.is_visible("This tune came from a link. Undo brings back the one you had.")
 }
+
+test "a reload doesn't swap a tab's song for another tab's" {
+  first = open_tab("/")
+  second = open_tab("/")
+  first.press_in("Red tooth 1", "6")
+  second.press_in("Red tooth 2", "5")
+  first.reload()
+  expect wheels(first)[0] == "6 2 1"
+}
