@@ -1,4 +1,5 @@
 // Nothing that the player makes is lost.
+import random
 import test_tabs { BrowserTab, css, wait }
 
 import ./helpers { QuietSpeaker, open_page, verdict, wheels }
@@ -102,4 +103,26 @@ test "only an edit replaces the saved song, wherever a link is opened" {
   edited = song_in(tab)
   tab.reload()
   expect edited != linked and song_in(tab) == edited and song_in(open_page()) == edited
+}
+
+test "each tab keeps its own edits through a reload, and a new tab has the latest" {
+  set_time_limit(120s)
+  tabs = [open_page(), open_page()]
+  var latest = List<Text>(), rng = random.new(each(1, 2))
+  var edits: List<Edit> = Edit.all
+  rng.shuffle(edit edits)
+  for turn, made in edits {
+    tab = tabs[if turn < 2 { turn } else { rng.below(2) }]
+    make(tab, made)
+    latest = song_in(tab)
+    if turn % 5 != 1 { continue }
+
+    for other in tabs {
+      before = song_in(other)
+      other.reload()
+      expect song_in(other) == before
+    }
+  }
+
+  expect song_in(open_page()) == latest
 }
