@@ -119,3 +119,12 @@ test "a reload doesn't swap a tab's song for another tab's" {
   first.reload()
   expect wheels(first)[0] == "6 2 1"
 }
+
+test "a tab keeps the song that it opened with, even if it hasn't changed it" {
+  first = open_tab("/")
+  first.press_in("Red tooth 1", "6")
+  second = open_tab("/")
+  first.click("Surprise me")
+  second.reload()
+  expect wheels(second)[0] == "6 2 1"
+}

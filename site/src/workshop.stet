@@ -5,10 +5,18 @@ import ./rules/song { Change, Song, first_song }
 import ./rules/ticket
 import ./rules/workbench { Workbench }
 
-// This is read only as the page opens, so that each tab can work on a tune of its own.
-live saved = storage.slot("song", "")
+// A tab's own song outlasts a reload, and a new tab starts with the latest from any of them. These
+// are read only as the page opens, so that each tab can work on a tune of its own.
+live in_tab = storage.slot("tab_song", "", area: :session)
+live in_browser = storage.slot("song", "")
 
-var bench = Workbench(ticket.read(@saved.value) else first_song)
+var bench =
+  Workbench(ticket.read(@in_tab.value) else ticket.read(@in_browser.value) else first_song)
+
+// A tab that's only been looked at may hold the last copy of a song, once another tab has saved.
+task adopt_song {
+  if @in_tab.value.is_empty() { @in_tab.set(@in_browser.value) }
+}
 
 // The song as this tab last saved it, or found it in storage or in a link.
 pub var kept = @bench.song
@@ -57,5 +65,6 @@ fn step(take_step: fn(edit Workbench)) {
 pub fn save() {
   if @song == @kept { return }
   @kept = @song
-  @saved.set(ticket.write(@song))
+  @in_tab.set(ticket.write(@song))
+  @in_browser.set(ticket.write(@song))
 }

@@ -33,7 +33,7 @@ fn make(tab: BrowserTab, made: Edit) {
   match made {
     :file => tab.press_in("Red tooth 1", "6")
     :resize => tab.click("Add a tooth to the gold wheel")
-    :lock => tab.click("Lock the gold wheel")
+    :lock => tab.click("Lock the green wheel")
     :surprise => tab.click("Surprise me")
     :type_notes => tab.type(field, "C4 . E4")
     :draw_note => tab.click(css(".roll .grid"))
