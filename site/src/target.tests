@@ -148,3 +148,13 @@ test "a miss has a cross and a hit has a tick, however high the wheels play" {
   expect tab.attribute(css(".column:nth-child(3) .played"), "style") == "--note: 28;"
   expect tab.attribute(css(".column:nth-child(3) .gap"), "style") == "--note: 20; --size: 8;"
 }
+
+test "text that Undo's scale would read differently doesn't pass for the phrase" {
+  tab = open_tab("/#021-3354_9.8.7_major_60")
+  tab.type("Scale", "Pentatonic")
+  tab.type(field, "F G A B")
+  tab.click("Undo")
+  expect tab.value(field) == "E4 D4 C4" and verdict(tab) == "The wheels play 0 of 3 notes."
+  tab.click("Redo")
+  expect tab.value(field) == "F G A B" and tab.count(css(".problem")) == 1
+}
