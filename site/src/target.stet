@@ -19,6 +19,13 @@ live typed: Text? = if @draft is some(it) and it.phrase == @phrase { it.text } e
 pub live text = @typed else notation.write(@phrase, workshop.song.scale)
 pub live problem = problem_in(workshop.song.scale)
 
+// Unless a mistake is on show, the field says just what's marked and fitted.
+tested claim if @problem is none { reading(@text, workshop.song.scale) == @phrase }
+
+fn reading(text: Str, scale: Scale) -> Phrase? {
+  notation.read(text, scale) catch _ { return none }
+}
+
 pub fn problem_in(scale: Scale) -> Problem? {
   _ = notation.read(try @typed, scale) catch problem { return problem }
   none

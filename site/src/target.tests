@@ -158,3 +158,24 @@ test "text that Undo's scale would read differently doesn't pass for the phrase"
   tab.click("Redo")
   expect tab.value(field) == "F G A B" and tab.count(css(".problem")) == 1
 }
+
+type Way = undo | redo | link | list | opening
+
+// target.stet's claim checks the field after each event.
+test "the field keeps up with the phrase, however the scale comes to change" {
+  set_time_limit(120s)
+  tab = open_tab("/#01_9_major_60")
+  for scale in ["Pentatonic", "Minor"] { tab.type("Scale", scale) }
+  tab.click("Undo")
+  tab.type(field, "F G")
+  match Way.all[each(0..Way.all.size)] {
+    :undo => tab.click("Undo")
+    :redo => tab.click("Redo")
+    :link => tab.visit("/#01_9_dorian_60")
+    :list => tab.type("Scale", "Major")
+    :opening => tab.click("Sakura")
+  }
+
+  expect tab.count(css(".problem")) == 0
+  expect tab.count(css(".target")) == tab.value(field).words().list().size
+}
