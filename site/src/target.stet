@@ -6,21 +6,24 @@ import ./rules/scale { Scale }
 import ./rules/train { Note }
 import ./workshop
 
-// What's been typed, and the song's phrase just afterward. Those differ if the text has a mistake.
-data Draft { text: Text, phrase: Phrase }
+// What's been typed, the scale that it was read in, and the song's phrase just afterward. The text
+// and the phrase differ if there's a mistake.
+data Draft { text: Text, scale: Scale, phrase: Phrase }
 
 var draft: Draft? = none
 
 pub live phrase = workshop.song.phrase
 pub live misses = @phrase.misses(workshop.song.train)
 
-// A draft is set aside once the phrase has been changed in some other way.
-live typed: Text? = if @draft is some(it) and it.phrase == @phrase { it.text } else { none }
+// A draft is set aside while the phrase or the scale has been changed in some other way.
+live typed: Text? = if @draft is some(it) and is_current(it) { it.text } else { none }
 pub live text = @typed else notation.write(@phrase, workshop.song.scale)
 pub live problem = problem_in(workshop.song.scale)
 
 // Unless a mistake is on show, the field says just what's marked and fitted.
 tested claim if @problem is none { reading(@text, workshop.song.scale) == @phrase }
+
+fn is_current(it: Draft) -> Bool { it.phrase == @phrase and it.scale == workshop.song.scale }
 
 fn reading(text: Str, scale: Scale) -> Phrase? {
   notation.read(text, scale) catch _ { return none }
@@ -32,9 +35,10 @@ pub fn problem_in(scale: Scale) -> Problem? {
 }
 
 pub fn type_text(text: Str) {
-  read = notation.read(text, workshop.song.scale) catch _ { copy @phrase }
+  scale = workshop.song.scale
+  read = reading(text, scale) else copy @phrase
   workshop.preview(:set_phrase(read))
-  @draft = Draft { text, phrase: read }
+  @draft = Draft { text, scale, phrase: read }
 
   // Typing settles only when the field is left, and the tab may be closed before that.
   workshop.save()
