@@ -179,3 +179,11 @@ test "the field keeps up with the phrase, however the scale comes to change" {
   expect tab.count(css(".problem")) == 0
   expect tab.count(css(".target")) == tab.value(field).words().list().size
 }
+
+test "a finger that scrolls the roll leaves a mistake in the field to be mended" {
+  tab = open_tab("/")
+  tab.type(field, "C D F G A G E")
+  tab.finger_down(css(".roll .grid"), 100.0, 100.0)
+  tab.cancel_touch()
+  expect tab.value(field) == "C D F G A G E"
+}
