@@ -187,3 +187,31 @@ test "a finger that scrolls the roll leaves a mistake in the field to be mended"
   tab.cancel_touch()
   expect tab.value(field) == "C D F G A G E"
 }
+
+type Overwrite = draw | pick_opening | clear | follow_link
+
+test "whatever takes the place of typed text, taking it back brings the text back" {
+  set_time_limit(120s)
+  tab = open_tab("/")
+  tab.type(field, "C D F G A G E")
+  match Overwrite.all[each(0..Overwrite.all.size)] {
+    :draw => tab.click(css(".roll .grid"))
+    :pick_opening => tab.click("Big Ben")
+    :clear => tab.click("Clear the phrase")
+    :follow_link => tab.visit("/#01_9_pentatonic_60")
+  }
+
+  expect tab.count(css(".problem")) == 0
+  tab.focus(field)
+  tab.click("Undo")
+  expect tab.value(field) == "C D F G A G E" and tab.count(css(".problem")) == 1
+}
+
+test "a mistake doesn't come back when an edit happens to give the same phrase" {
+  tab = open_tab("/")
+  tab.type(field, "what")
+  tab.click("Big Ben")
+  tab.click("Clear the phrase")
+  tab.type("Scale", "Pentatonic")
+  expect tab.value(field) == ""
+}
