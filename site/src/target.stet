@@ -3,6 +3,7 @@ import ./player
 import ./rules/notation { Problem }
 import ./rules/phrase { Phrase }
 import ./rules/scale { Scale }
+import ./rules/song { Change }
 import ./rules/train { Note }
 import ./workshop
 
@@ -47,21 +48,26 @@ pub fn type_text(text: Str) {
 // A mistake stays in the field until it's mended.
 pub fn finish_typing() {
   workshop.settle()
-  if @problem is none { @draft = none }
+  if @typed is not none and @problem is none { @draft = none }
+}
+
+// A draft that this sets aside is kept, for Undo to bring back. Any other would hide the change.
+fn overrule_draft(change: Change) {
+  workshop.preview(change)
+  if @typed is not none { @draft = none }
 }
 
 // Text that was wrong in the old scale may be right in the new one.
 pub fn set_scale(scale: Scale) {
   workshop.settle()
   pending = if @problem is not none { copy @typed } else { none }
-  workshop.preview(:set_scale(scale))
+  overrule_draft(:set_scale(scale))
   if pending is some(text) { type_text(text) }
   finish_typing()
 }
 
 pub fn draw(beat: Int, note: Note?) {
-  @draft = none
-  workshop.preview(:set_target(beat, note))
+  if note != @phrase.targets[beat] { overrule_draft(:set_target(beat, note)) }
   if note is some(heard) { player.audition(heard) }
 }
 
@@ -69,9 +75,8 @@ pub fn hear() { player.recite(@phrase.targets[..@phrase.length()]) }
 
 pub fn replace(phrase: Phrase, scale: Scale) {
   player.recite.stop()
-  @draft = none
   workshop.settle()
-  workshop.preview(:set_phrase(phrase))
-  workshop.preview(:set_scale(scale))
+  overrule_draft(:set_phrase(phrase))
+  overrule_draft(:set_scale(scale))
   workshop.settle()
 }
