@@ -18,3 +18,27 @@ test "a stroke that begins with the cursor in the field is still one step to und
   tab.click("Undo")
   expect wheels(tab)[1] == "3 3 5 4"
 }
+
+test "a stroke is exactly one step, on either grid and whatever came just before" {
+  set_time_limit(120s)
+  tab = open_tab("/")
+  match each(0..3) {
+    0 => tab.type(field, "3 6")
+    1 => tab.type(field, "3 what")
+    else => tab.press_in("Speed", "right")
+  }
+
+  grid = css(each(".paint-gold .teeth", ".roll .grid"))
+  before = (wheels(tab), tab.texts(css(".verdict")), tab.value("Speed"))
+  point_at_cell(tab, grid, (0, 6), (8, 8))
+  tab.pointer_down()
+  point_at_cell(tab, grid, (7, 7), (8, 8))
+  tab.pointer_up()
+  expect (wheels(tab), tab.texts(css(".verdict")), tab.value("Speed")) != before
+  tab.click("Undo")
+  expect (wheels(tab), tab.texts(css(".verdict")), tab.value("Speed")) == before
+
+  // What came before is a step of its own.
+  tab.click("Undo")
+  expect tab.is_disabled("Undo") and tab.value(field) == "" and tab.value("Speed") == "210"
+}
