@@ -47,8 +47,10 @@ pub fn type_text(text: Str) {
 
 // A mistake stays in the field until it's mended.
 pub fn finish_typing() {
-  workshop.settle()
-  if @typed is not none and @problem is none { @draft = none }
+  // A stroke begins just before the field hears that it's been left, and mustn't be settled here.
+  if @typed is none { return }
+  if @phrase != workshop.settled.phrase { workshop.settle() }
+  if @problem is none { @draft = none }
 }
 
 // A draft that this sets aside is kept, for Undo to bring back. Any other would hide the change.
@@ -63,6 +65,7 @@ pub fn set_scale(scale: Scale) {
   pending = if @problem is not none { copy @typed } else { none }
   overrule_draft(:set_scale(scale))
   if pending is some(text) { type_text(text) }
+  workshop.settle()
   finish_typing()
 }
 

@@ -22,6 +22,7 @@ task adopt_song {
 pub var kept = @bench.song
 
 pub live song = @bench.song
+pub live settled = @bench.settled
 pub live is_all_locked = @song.train.wheels.all(wheel => wheel.is_locked)
 pub live can_undo = @bench.can_undo()
 pub live can_redo = @bench.can_redo()
