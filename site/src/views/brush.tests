@@ -42,3 +42,13 @@ test "a stroke is exactly one step, on either grid and whatever came just before
   tab.click("Undo")
   expect tab.is_disabled("Undo") and tab.value(field) == "" and tab.value("Speed") == "210"
 }
+
+test "lowering the roll's highest note doesn't move the rows under the pointer" {
+  tab = open_tab("/#021-3354-0124531_28_major_60")
+  grid = css(".roll .grid")
+  point_at_cell(tab, grid, (0, 15), (24, 30))
+  tab.pointer_down()
+  point_at_cell(tab, grid, (2, 15), (24, 30))
+  tab.pointer_up()
+  expect tab.value(field) == "C5 C5 C5"
+}
