@@ -52,3 +52,22 @@ test "lowering the roll's highest note doesn't move the rows under the pointer" 
   tab.pointer_up()
   expect tab.value(field) == "C5 C5 C5"
 }
+
+// The roll's lowest row is for a free beat, and the one above it is the sum 0.
+test "a level stroke draws the note that it began on, on a roll of any height" {
+  set_time_limit(120s)
+  (train, phrase, rows) = each(("01", "", 9), ("01", "..28", 30), ("01-23", "20.1.1.16", 22))
+  tab = open_tab("/#{train}_{phrase}_major_60")
+  grid = css(".roll .grid")
+  point_at_cell(tab, grid, (0, 8), (24, rows))
+  before = (tab.bounding_box(grid), tab.texts(css(".names span")))
+  tab.pointer_down()
+  for beat in 1..6 {
+    expect (tab.bounding_box(grid), tab.texts(css(".names span"))) == before
+    point_at_cell(tab, grid, (beat, 8), (24, rows))
+  }
+
+  tab.pointer_up()
+  expect tab.value(field) == "C4 C4 C4 C4 C4 C4"
+  expect tab.count(css(".names span")) == 7 * wheels(tab).size + 2
+}
