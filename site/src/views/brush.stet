@@ -5,7 +5,7 @@ import ../workshop
 
 data Held { pointer: Int, cell: Cell }
 
-pub view Brush(columns: Int, levels: Int, children: view(), on.paint: Cell, ...div) {
+pub view Brush(columns: Int, levels: Int, children: view(), on.paint: Cell, on.release, ...div) {
   var held: Held? = none
 
   fn cell_under(event: PointerEvent) -> Cell {
@@ -32,6 +32,7 @@ pub view Brush(columns: Int, levels: Int, children: view(), on.paint: Cell, ...d
   fn release(event: PointerEvent) -> Bool {
     if @held?.pointer != event.id { return false }
     @held = none
+    on.release()
     true
   }
 

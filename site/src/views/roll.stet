@@ -3,6 +3,7 @@ import icons { Icon }
 
 import ../player
 import ../rules/phrase { max_beats }
+import ../rules/stroke { Cell }
 import ../rules/train { Note }
 import ../rules/wheel { Beat, max_height }
 import ../target
@@ -13,11 +14,20 @@ import ./pile { Pile }
 live train = workshop.song.train
 live scale = workshop.song.scale
 
-live top_note =
+live needed_top =
   max(max_height * @train.wheels.size, target.phrase.targets.filter_map(it => it).max() else 0)
+
+// The rows hold still during a stroke, or the pointer would find itself on another note.
+var held_top: Int? = none
+live top_note = @held_top else @needed_top
 
 // There's a row for each note, and one below them for leaving a beat free.
 live rows = @top_note + 2
+
+fn paint(cell: Cell) {
+  @held_top = @top_note
+  target.draw(cell.column, Note.of(cell.level - 1))
+}
 
 pub view Roll() {
   <div class="roll" style.--rows={@rows}>
@@ -31,7 +41,8 @@ pub view Roll() {
       class="grid"
       columns={max_beats}
       levels={@rows}
-      on.paint={target.draw(value.column, Note.of(value.level - 1))}
+      on.paint={paint(value)}
+      on.release={@held_top = none}
     >
       for beat, wanted in target.phrase.targets key beat { <Column beat={beat} wanted={wanted}/> }
     </Brush>
