@@ -54,3 +54,13 @@ test "the keys mute, fit and open the help" {
   tab.press("?")
   expect tab.has_text(role(:dialog), "Play or pause")
 }
+
+test "holding S makes one surprise, so Undo still brings the song back" {
+  tab = open_page()
+  before = wheels(tab)
+  tab.key_down("s")
+  for _ in 0..3 { tab.key_repeat("s") }
+  tab.key_up("s")
+  tab.press("ctrl+z")
+  expect wheels(tab) == before
+}
