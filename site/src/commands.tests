@@ -64,3 +64,18 @@ test "holding S makes one surprise, so Undo still brings the song back" {
   tab.press("ctrl+z")
   expect wheels(tab) == before
 }
+
+// The surprise and the fit come first in the list, and leave two steps to undo and redo.
+test "a held key acts once, unless it steps along the tune or the history" {
+  set_time_limit(120s)
+  tab = open_page("/#01-234_1.2_major_60")
+  for command in all {
+    keys = command.keys.replace("mod", "ctrl").split('+').list().map(key => "{key}")
+    for key in keys { tab.key_down(key) }
+    wait(20ms)
+    once = tab.screen()
+    tab.key_repeat(keys[keys.size - 1])
+    expect (tab.screen() != once) == (command.id is :step | :undo | :redo)
+    for key in reverse keys { tab.key_up(key) }
+  }
+}
