@@ -32,6 +32,7 @@ pub fn press(event: KeyEvent) {
   }
 
   chosen = @listener.press(event, all) else return
+  if event.repeat and chosen is not :step | :undo | :redo { return }
   match chosen {
     :play => player.toggle()
     :step => player.step_to(player.beat + 1)
