@@ -79,3 +79,10 @@ test "a held key acts once, unless it steps along the tune or the history" {
     for key in reverse keys { tab.key_up(key) }
   }
 }
+
+test "Space plays after the speed has been set" {
+  tab = open_page()
+  tab.press_in("Speed", "right")
+  tab.press("space")
+  expect tab.is_visible("Pause")
+}
