@@ -86,3 +86,19 @@ test "Space plays after the speed has been set" {
   tab.press("space")
   expect tab.is_visible("Pause")
 }
+
+test "Space plays and pauses from each kind of control that has no use for it" {
+  tab = open_page("/#01-234_1.1_major_60")
+  for control in ["Speed", "Place in the tune", "Red tooth 1", "Missed notes"] {
+    tab.press_in(control, "space")
+    expect tab.is_visible("Pause")
+    tab.press("space")
+  }
+
+  for control in ["Let it choose their sizes", "Lock the red wheel", "Target notes"] {
+    tab.press_in(control, "space")
+    expect tab.is_visible("Play")
+  }
+
+  expect not tab.is_checked("Let it choose their sizes") and tab.is_visible("Locked")
+}
