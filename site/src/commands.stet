@@ -27,7 +27,8 @@ pub fn set_help_open(is_open: Bool) { @is_help_open = is_open }
 
 pub fn press(event: KeyEvent) {
   // Space is also how the keyboard presses a button or ticks a box.
-  if event.key == " " and document.query_selector("button:focus, input:focus") is not none {
+  if event.key == " "
+      and document.query_selector("button:focus, [type=checkbox]:focus") is not none {
     return
   }
 
