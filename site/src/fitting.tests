@@ -177,3 +177,12 @@ test "free beats count as part of the phrase, and not of what follows it" {
   press_fit(tab)
   expect advice(tab) == ["14 teeth play it, and then carry on for 78 beats of their own."]
 }
+
+test "a new phrase is fitted even if the last one is still being worked out" {
+  tab = open_with("C E G E")
+  tab.press("enter")
+  tab.type(field, "C E G A")
+  tab.press("enter")
+  wait(20ms)
+  expect verdict(tab) == "The wheels play 4 of 4 notes."
+}
