@@ -186,3 +186,14 @@ test "a new phrase is fitted even if the last one is still being worked out" {
   wait(20ms)
   expect verdict(tab) == "The wheels play 4 of 4 notes."
 }
+
+test "the latest request is the one that's fitted, whatever changed since the one before" {
+  set_time_limit(120s)
+  tab = open_with("C E G E")
+  tab.click("Fit the wheels")
+  meddle(tab, Meddling.all[each(0..Meddling.all.size)])
+  if tab.value(field).is_empty() { tab.type(field, "G A") }
+  tab.press_in("Place in the tune", "f")
+  wait(20ms)
+  expect marked(tab).is_empty() and tab.is_visible("Pause") and not tab.is_visible(dropped)
+}
