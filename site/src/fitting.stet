@@ -25,7 +25,7 @@ pub live is_fitted = @finished == @current
 pub fn set_sizes(choice: Sizes) { @sizes = choice }
 
 pub action run() {
-  skip if running
+  restart if running
 
   if not @can_fit { return }
   target.finish_typing()
