@@ -94,3 +94,11 @@ test("the lowest note doesn't clip as its echoes pile up", async () => {
   })
   for (const ear of ears) assert.ok(0.1 < peak(ear) && peak(ear) < 1, `it peaks at ${peak(ear)}`)
 })
+
+test("a quick stroke across the roll doesn't sound all of its notes on top of each other", async () => {
+  const ears = await listen("/#00__major_120", async (tab) => {
+    await tab.sweep(".roll .grid")
+    await tab.wait(1)
+  })
+  for (const ear of ears) assert.ok(0.1 < peak(ear) && peak(ear) < 1, `it peaks at ${peak(ear)}`)
+})

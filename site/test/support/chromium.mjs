@@ -87,11 +87,22 @@ async function openTab(browser, url, firstScript) {
     evaluate(`[...document.querySelectorAll("button")]
       .find((it) => (it.ariaLabel ?? it.textContent.trim()) === ${JSON.stringify(label)}).click()`)
 
+  // One quick stroke of the mouse from the left of an element to its right, half way up.
+  const sweep = (selector) =>
+    evaluate(`{
+      const grid = document.querySelector(${JSON.stringify(selector)})
+      const { left, right, top, height } = grid.getBoundingClientRect()
+      const mouse = { bubbles: true, pointerId: 1, clientY: top + height / 2 }
+      for (const [type, clientX] of [["down", left + 1], ["move", right - 1], ["up", right - 1]]) {
+        grid.dispatchEvent(new PointerEvent("pointer" + type, { ...mouse, clientX }))
+      }
+    }`)
+
   await send("Page.enable")
   await send("Page.addScriptToEvaluateOnNewDocument", { source: firstScript })
   await Promise.all([browser.next("Page.loadEventFired"), send("Page.navigate", { url })])
   await wait(3)
-  return { wait, click, resultOf }
+  return { wait, click, sweep, resultOf }
 }
 
 // Opens `address` with `firstScript` ahead of the page's own, and gives the tab to `use`.
