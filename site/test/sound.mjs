@@ -102,3 +102,28 @@ test("a quick stroke across the roll doesn't sound all of its notes on top of ea
   })
   for (const ear of ears) assert.ok(0.1 < peak(ear) && peak(ear) < 1, `it peaks at ${peak(ear)}`)
 })
+
+// Notes here last a second. The tune goes 60, 69, 74 from the start, and the phrase is one 64.
+const slow = "/#1350-4661_7_pentatonic_60"
+const slowPitches = [60, 69, 74, 64]
+
+// Presses a button at a time, and lists the pitches that are still loud once the echo has faded.
+async function loudAfter(label, time) {
+  const [ear] = await listen(slow, async (tab) => {
+    await tab.click("Play")
+    await tab.wait(time)
+    await tab.click(label)
+    await tab.wait(0.8)
+  })
+  const samples = between(ear, time + 0.6, time + 0.7)
+  return slowPitches.filter((pitch) => strength(samples, pitch) > 0.1)
+}
+
+// At 1.1 s the second note has just begun. At 2 s the third has been sent, and isn't yet due.
+for (const time of [1.1, 2]) {
+  test(`the whistle plays one note at a time, whatever interrupts it at ${time} s`, async () => {
+    assert.deepEqual(await loudAfter("Back to the first beat", time), [60])
+    assert.deepEqual(await loudAfter("Hear the phrase", time), [64])
+    assert.deepEqual(await loudAfter("Step one beat", time), [])
+  })
+}
