@@ -12,6 +12,8 @@ pub fn now() -> Duration { Clock.monotonic() - @opened }
 pub port Speaker {
   // A browser allows sound only after a click or a key press, so a handler has to call this first.
   wake()
+
+  // There's one whistle, so a note cuts off any that was sent before it.
   blow(pitch: Pitch, length: Duration, at: Duration)
 }
 
@@ -57,8 +59,33 @@ fn schedule(pitch: Pitch, length: Duration, at: Duration) {
   Output { context, input } = @output else return
   samples = synth.whistle(pitch, length.float_seconds(), context.sample_rate)
   source = AudioBufferSourceNode(context, buffer: buffer_of(context, [samples]))
-  source.connect(input)
-  source.start(audio_time(context, at))
+  valve = GainNode(context)
+  source.connect(valve)
+  valve.connect(input)
+
+  start = audio_time(context, at)
+  cut_off(start)
+  source.start(start)
+  @voices.retain(voice => voice.end > context.current_time)
+  @voices.push(Voice { source, valve, start, end: start + length.float_seconds() })
+}
+
+// A note that's sounding or waiting to, with its times on the audio clock.
+data Voice { source: AudioBufferSourceNode, valve: GainNode, start: F64, end: F64 }
+
+var voices: List<Voice> = []
+
+const fade_seconds = 0.005
+
+// A note that has begun by then is faded, since stopping it would click.
+fn cut_off(time: F64) {
+  for voice in @voices {
+    if voice.start >= time {
+      voice.source.stop(time)
+    } else {
+      _ = voice.valve.gain.set_target_at_time(0.0, time, fade_seconds)
+    }
+  }
 }
 
 fn buffer_of(context: AudioContext, channels: [List<F32>]) -> AudioBuffer {
