@@ -127,3 +127,7 @@ for (const time of [1.1, 2]) {
     assert.deepEqual(await loudAfter("Step one beat", time), [])
   })
 }
+
+test("a note that was about to begin isn't played after Pause", async () => {
+  assert.deepEqual(await loudAfter("Pause", 2), [])
+})
