@@ -126,6 +126,11 @@ for (const time of [1.1, 2]) {
     assert.deepEqual(await loudAfter("Hear the phrase", time), [64])
     assert.deepEqual(await loudAfter("Step one beat", time), [])
   })
+
+  test(`Pause and Mute silence the whistle at ${time} s`, async () => {
+    assert.deepEqual(await loudAfter("Pause", time), [])
+    assert.deepEqual(await loudAfter("Mute", time), [])
+  })
 }
 
 test("a note that was about to begin isn't played after Pause", async () => {
