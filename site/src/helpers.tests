@@ -30,6 +30,8 @@ pub QuietSpeaker is Speaker {
   fn wake(self) {}
 
   fn blow(self, _pitch: Int, _length: Duration, _at: Duration) {}
+
+  fn hush(self) {}
 }
 
 // The pitches that have been played so far, where 60 is middle C.

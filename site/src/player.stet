@@ -47,11 +47,19 @@ pub fn play() {
   @is_playing = true
 }
 
-pub fn toggle() {
-  if @is_playing { @is_playing = false } else { play() }
+fn pause() {
+  @is_playing = false
+  Speaker.hush()
 }
 
-pub fn toggle_mute() { @is_muted = not @is_muted }
+pub fn toggle() {
+  if @is_playing { pause() } else { play() }
+}
+
+pub fn toggle_mute() {
+  @is_muted = not @is_muted
+  if @is_muted { Speaker.hush() }
+}
 
 pub fn jump_to(to: Beat) {
   @beat = to
@@ -60,7 +68,7 @@ pub fn jump_to(to: Beat) {
 
 // Stops on a beat, and sounds it.
 pub fn step_to(to: Beat) {
-  @is_playing = false
+  pause()
   jump_to(to)
   audition(@note)
 }
@@ -76,7 +84,7 @@ pub fn audition(heard: Note) {
 pub action recite(notes: List<Note?>) {
   restart if running
 
-  @is_playing = false
+  pause()
   Speaker.wake()
   length = 1m / workshop.song.tempo
   var due = now() + lead / 2

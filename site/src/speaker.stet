@@ -15,6 +15,9 @@ pub port Speaker {
 
   // There's one whistle, so a note cuts off any that was sent before it.
   blow(pitch: Pitch, length: Duration, at: Duration)
+
+  // Cuts off whatever has been sent.
+  hush()
 }
 
 pub data WebSpeaker {}
@@ -23,6 +26,8 @@ pub WebSpeaker is Speaker {
   fn wake(self) { open_output() }
 
   fn blow(self, pitch: Pitch, length: Duration, at: Duration) { schedule(pitch, length, at) }
+
+  fn hush(self) { cut_off_now() }
 }
 
 data Output { context: AudioContext, input: GainNode }
@@ -105,4 +110,8 @@ fn audio_time(context: AudioContext, at: Duration) -> F64 {
   measured = context.current_time - now().float_seconds()
   if (measured - @offset).abs() > max_drift_seconds { @offset = measured }
   max(at.float_seconds() + @offset, context.current_time)
+}
+
+fn cut_off_now() {
+  if @output is some(it) { cut_off(it.context.current_time) }
 }
