@@ -151,3 +151,13 @@ test "a change of speed or scale is heard from the next note, which lasts its wh
   expect heard() == [53, 53, 55] and blasts.map(it => it.length) == [1s, 500ms, 500ms]
   expect blasts.map(it => it.at - blasts[0].at) == [0s, 1s, 1500ms]
 }
+
+// The second beat is due 1,040 ms after Play, and its note is sent 80 ms before that.
+test "a tooth that's filed just before its beat is the one that's heard" {
+  tab = open_page("/#021-3354__major_60")
+  tab.click("Play")
+  wait(1s)
+  tab.press_in("Red tooth 2", "4")
+  wait(100ms)
+  expect sum(tab) == "4 + 3 = 7 → C4" and heard().last() == 60
+}
