@@ -1,7 +1,7 @@
 import test_tabs { css, wait }
 
 import ./helpers { QuietSpeaker, heard, open_page, sum }
-import ./model { keys_up, major_tune, teeth_in }
+import ./model { keys_up, major_tune, name_of, teeth_in }
 
 with test_tabs, Speaker = QuietSpeaker {}
 
@@ -160,4 +160,31 @@ test "a tooth that's filed just before its beat is the one that's heard" {
   tab.press_in("Red tooth 2", "4")
   wait(100ms)
   expect sum(tab) == "4 + 3 = 7 → C4" and heard().last() == 60
+}
+
+test "each note is the one on show as it begins, whatever changed in its last moments" {
+  set_time_limit(120s)
+  tab = open_page("/#021-3354__major_60")
+  tab.click("Play")
+  wait(50ms)
+  warning = each(10ms, 70ms)
+  for change in 0..8 {
+    if change == 7 { tab.click("Mute") }
+    wait(990ms - warning)
+    match change {
+      0 => tab.click("Turn the red wheel one beat later")
+      1 => tab.press_in("Gold tooth 3", "0")
+      2 => tab.click("Take a tooth off the gold wheel")
+      3 => tab.type("Scale", "Minor")
+      4 => tab.click("Surprise me")
+      5 => tab.click("Undo")
+      6 => tab.click("Remove the gold wheel")
+      else => tab.click("Unmute")
+    }
+
+    wait(warning + 10ms)
+    blasts = Speaker.blow.calls.map(call => call.args)
+    (first, last) = (blasts[0], blasts[blasts.size - 1])
+    expect last.at - first.at == 1s * (change + 1) and sum(tab).ends_with(name_of(last.pitch))
+  }
 }
