@@ -1,5 +1,6 @@
 // Runs the train, a beat at a time.
 import ./rules/cycle
+import ./rules/scale { Pitch }
 import ./rules/train { Note }
 import ./rules/wheel { Beat }
 import ./speaker { Speaker, now }
@@ -95,8 +96,13 @@ pub action recite(notes: List<Note?>) {
   }
 }
 
+// It's none while the whistle is muted.
+fn pitch_of(heard: Note) -> Pitch? {
+  if @is_muted { none } else { workshop.song.scale.pitch(heard) }
+}
+
 fn blow(heard: Note, length: Duration, at: Duration) {
-  if not @is_muted { Speaker.blow(workshop.song.scale.pitch(heard), length, at) }
+  if pitch_of(heard) is some(pitch) { Speaker.blow(pitch, length, at) }
 }
 
 task keep_time {
@@ -109,14 +115,22 @@ task keep_time {
     // After a stall, the tune goes on from where it was, and doesn't rush to catch up.
     due = max(due, now() + lead / 2)
     length = 1m / workshop.song.tempo
-    blow(@train.note_at(next), length, due)
-    await sleep_until(due)
+    await race(() => keep_sending(next, length, due), () => sleep_until(due))
     @beat = next
     @sounding = Blast { start: due, length }
 
     next += 1
     due += length
     await sleep_until(due - lead)
+  }
+}
+
+// Sends a beat's note, and sends another in its place if it changes before it's due.
+fn keep_sending(coming: Beat, length: Duration, due: Duration) {
+  loop {
+    sent = pitch_of(@train.note_at(coming))
+    blow(@train.note_at(coming), length, due)
+    await until pitch_of(@train.note_at(coming)) != sent
   }
 }
 
