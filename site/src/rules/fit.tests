@@ -48,3 +48,16 @@ test "locked wheels come through any fit" (train: Train, opening: [train.Note?; 
 
   if sizes == :kept { expect sizes_of(fitted) == sizes_of(train) }
 }
+
+// What some wheels play, with one note moved.
+fn with_slip(hidden: Train, slip: Int) -> Phrase {
+  var phrase = Phrase(List.filled_by(24, beat => some(hidden.note_at(beat))))
+  phrase.targets[slip] = (hidden.note_at(slip) + 5) % 15
+  phrase
+}
+
+test "one wrong note doesn't cost others, when both wheels need eight teeth" {
+  hidden = Train([Wheel([3, 7, 4, 2, 0, 5, 6, 0]), Wheel([6, 6, 1, 7, 3, 2, 1, 7])])
+  phrase = with_slip(hidden, 20)
+  expect phrase.misses(fit(flat([3, 4]), phrase, :chosen)) == [20]
+}
