@@ -1,4 +1,7 @@
+import random
+
 import ./cycle
+import ./wheel { Height }
 
 fn flat(sizes: [Int]) -> Train { Train(sizes.map(size => Wheel(List.filled(size, 3)))) }
 
@@ -60,4 +63,16 @@ test "one wrong note doesn't cost others, when both wheels need eight teeth" {
   hidden = Train([Wheel([3, 7, 4, 2, 0, 5, 6, 0]), Wheel([6, 6, 1, 7, 3, 2, 1, 7])])
   phrase = with_slip(hidden, 20)
   expect phrase.misses(fit(flat([3, 4]), phrase, :chosen)) == [20]
+}
+
+test "a tune with one wrong note loses at most one, whichever two sizes it was made on" {
+  set_time_limit(120s)
+  small = each(2..=12)
+  var rng = random.new(small)
+  for large in small..=12 {
+    hidden =
+      Train([small, large].map(size => Wheel(List.filled_by(size, _ => Height(rng.below(8))))))
+    phrase = with_slip(hidden, rng.below(24))
+    expect phrase.misses(fit(flat([3, 4]), phrase, :chosen)).size <= 1
+  }
 }
