@@ -6,7 +6,7 @@ import ./train { Train }
 import ./wheel { Height, ToothCount, Wheel, max_height, max_teeth, min_teeth }
 
 const guesses_per_blank = 300
-const blanks_to_compare = 16
+const rounds_per_trial = 4
 
 // Looks for the fewest teeth that play every note. If no sizes do, it finds as many notes as it
 // can, and then looks for the fewest teeth that play those.
@@ -31,14 +31,16 @@ fn first_exact(choices: [Train], phrase: Phrase) -> Train? {
   none
 }
 
-// Wheels that take longest to line up have most freedom, so those get a brief trial.
+// A wheel can play whatever one of half its size can. So only wheels that can't be doubled get a
+// brief trial, and between them they stand for every size.
 fn most_promising(train: Train, choices: [Train], phrase: Phrase) -> Train {
-  var freest = choices.sorted_by(it => -cycle.full_turn(it))
-  freest.truncate(blanks_to_compare)
+  var freest = choices.filter(it => not it.wheels.any(can_double))
   freest.push(train)
-  trials = freest.map(it => filing.closest(it, phrase, rounds: 2))
+  trials = freest.map(it => filing.closest(it, phrase, rounds_per_trial))
   trials.min_by(it => filing.error(it, phrase)) else panic("the train itself is one of the trials")
 }
+
+fn can_double(wheel: Wheel) -> Bool { not wheel.is_locked and 2 * wheel.teeth.size <= max_teeth }
 
 // The train with flat wheels of every size in place of its unlocked ones. The fewest teeth come
 // first, and among equals, the sizes that can make the longest tune.
