@@ -14,10 +14,12 @@ import ./views/tune { Tune }
 import ./views/wheels { Wheels }
 import ./workshop
 
-// Undo and Redo aside, only these can change a locked wheel, so they're kept from other handlers.
+// Only these can change a locked wheel, so they're kept from other handlers.
 claim never uses Workbench.set_locked except [wheels.press_lock]
 claim never uses Workbench.open except [wheels.press_lock, sharing.open_link]
 claim never uses Workbench.new except [workshop.bench]
+claim never uses Workbench.go_back except [commands.press, controls.Controls]
+claim never uses Workbench.go_forward except [commands.press, controls.Controls]
 
 with Speaker = WebSpeaker {}
 

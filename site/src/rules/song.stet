@@ -55,6 +55,18 @@ pub fn Song.apply(edit self, change: Change) {
 
   claim if change is :refit(fitted) and keeps_locks(old @train, fitted) { @train == fitted }
 
+  // Each change leaves the rest of the song alone.
+  claim @phrase == old @phrase or change is :set_target(_, _) | :set_phrase(_)
+  claim @scale == old @scale or change is :set_scale(_)
+  claim @tempo == old @tempo or change is :set_tempo(_)
+  claim if change is :set_target(_, _) | :set_phrase(_) | :set_scale(_) | :set_tempo(_) {
+    @train == old @train
+  }
+
+  claim if change is :file(index, _, _) | :turn(index) | :resize(index, _) {
+    @train.wheels == (old @train.wheels).with_item_at(index, @train.wheels[index])
+  }
+
   match change {
     :file(index, tooth, height) => @train.replace(index, @train.wheels[index].filed(tooth, height))
     :turn(index) => @train.replace(index, @train.wheels[index].turned())

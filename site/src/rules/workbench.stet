@@ -43,6 +43,7 @@ pub fn Workbench.set_locked(edit self, index: Int, is_locked: Bool) {
   require 0 <= index < @song.train.wheels.size
   spec before = old @song.train.wheels
   claim @song.train.wheels == before.with_item_at(index, Wheel { ..before[index], is_locked })
+  claim @song == Song { ..old @song, train: @song.train }
 
   var changed = copy @song
   changed.train.set_locked(index, is_locked)
