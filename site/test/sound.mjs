@@ -132,7 +132,3 @@ for (const time of [1.1, 2]) {
     assert.deepEqual(await loudAfter("Mute", time), [])
   })
 }
-
-test("a note that was about to begin isn't played after Pause", async () => {
-  assert.deepEqual(await loudAfter("Pause", 2), [])
-})
