@@ -12,6 +12,18 @@ It's written in Stet, whose pages are experimental. It has only been tried in Ch
     stet prove             # proves the claims
     stet release           # writes the site to site/dist
 
+## Open questions
+
+The brief doesn't settle these.
+
+- **Should the browser keep more than one song?** It keeps the last one that was changed, and Undo
+  lasts only until a reload. So editing a friend's link, or working in a second tab, loses the
+  earlier song once its tab is closed. A shelf of songs or a saved history would prevent that.
+- **Should a phrase with a mistake in it be saved?** A reload keeps only the last phrase that could
+  be read, and not the text.
+- **Should a fit come near a note that it has to miss?** It tries for the most notes and then the
+  fewest teeth, so a missed note may be played far from its target.
+
 ## How to use it
 
 - **Press Play.** The strip under the train is the whole tune, and a click on it goes to that beat.
@@ -22,11 +34,13 @@ It's written in Stet, whose pages are experimental. It has only been tried in Ch
   their sizes unless you tell it not to.
 - **Lock a wheel** to keep it from fitting, from *Surprise me* and from your own hand. Undo and a
   shared link replace the whole song, locks included.
-- **Keep it** as a link or a MIDI file. The browser also remembers the song that was changed last,
-  in whichever tab. *How it works* lists the keys.
+- **Keep it** as a link or a MIDI file. Each tab also keeps its song through a reload, and a new tab
+  starts with the one that was changed last. A link's song takes the place of yours only once you
+  change it. *How it works* lists the keys.
 
 A phrase is a list of sums, so another scale renames its notes. The scales keep to a piano's white
-keys, and there are no rests. A free beat in a phrase means that any note will do.
+keys, and there are no rests. A free beat in a phrase means that any note will do. There's one
+whistle, so each note cuts off the last.
 
 ## The rules that it keeps
 
@@ -42,7 +56,12 @@ that panics or never ends.
   resizing, *Surprise me* or a stroke that's taken back. The song is in a `Workbench`, and any
   method that's added to it has to prove this too. Locking and unlocking change just that one lock.
   Undo, Redo and a link are left out, since they replace the whole song. By the claims in app.stet,
-  only the lock button can move a lock, and only a link can bring in another song.
+  only the lock button can move a lock, only a link can bring in another song, and only the driver's
+  controls and the shortcuts can undo or redo.
+- **A change leaves the rest of the song alone.** Filing, turning or resizing touches one wheel. No
+  change to the wheels alters the phrase, the scale or the speed, and none of those alters another
+  or the wheels. The page does set the phrase and the scale together, for an opening and for text
+  that only the new scale can read.
 - **The missed notes that are listed are exactly the targets that the wheels don't play.**
 - **The cycle is the tune's shortest true repeat.** The endless tune repeats after that many beats,
   and after no fewer, even when that's sooner than the wheels line up.
@@ -54,16 +73,18 @@ These are only tested.
 
 - That the page plays, draws and marks what those rules work out. Page tests compare the figures,
   the marks and the pitches that are sent to the speaker with a plain model, on up to four wheels
-  and at both ends of the longest tune. A note is sent 80 ms early, so a change within that time is
-  heard from the note after.
-- That those pitches come out in tune, on time and in both ears. site/test/sound.mjs records the
-  built page's Web Audio in Chromium, and runs only with `--scripts`. It renders to memory, so no
-  test uses a real sound device.
+  and at both ends of the longest tune. A note is sent 80 ms early, and is sent again if it changes
+  before it's due.
+- That those pitches come out in tune, on time, one at a time and in both ears, and stop on Pause or
+  Mute. site/test/sound.mjs records the built page's Web Audio in Chromium, and runs only with
+  `--scripts`. It renders to memory, so no test uses a real sound device.
+- That the phrase in the field is the one that's marked and fitted, unless a mistake is on show.
+  Page tests check this after every event.
 - That a fit is dropped if the wheels, their locks, the phrase or the choice of sizes change while
-  it's being worked out.
+  it's being worked out, and that asking again starts it afresh.
 - That fitting finds a good answer, since one that changed nothing would meet the claims. Its search
   is bounded, so it may miss the fewest teeth or the fewest wrong notes. Tests have it recover
-  hidden wheels, and match a full search on small ones.
+  hidden wheels, even with one note wrong, and match a full search on small ones.
 - That each control asks for the right change, and that the drawn levers really add.
 - What typed notes and links mean, saving, Undo and what's in the MIDI file.
 
