@@ -197,3 +197,35 @@ test "the latest request is the one that's fitted, whatever changed since the on
   wait(20ms)
   expect marked(tab).is_empty() and tab.is_visible("Pause") and not tab.is_visible(dropped)
 }
+
+fn fit_link(code: Str, sizes: Sizes) -> BrowserTab {
+  tab = open_page("/#{code}")
+  if sizes == :kept { tab.click("Let it choose their sizes") }
+  press_fit(tab)
+  tab
+}
+
+fn misses(tab: BrowserTab) -> List<Text> { tab.texts(css(".misses li")) }
+
+test "a note that's out of reach is played as near as the wheel can" {
+  tab = fit_link("33_9.2_major_210", :kept)
+  expect wheels(tab) == ["7 2"] and misses(tab) == ["Beat 1 plays C4, not E4"]
+}
+
+test "a note that's below a locked wheel's tooth has nothing added to it" {
+  tab = fit_link("L55-44_2.8_major_210", :kept)
+  expect wheels(tab) == ["5 5", "0 3"] and misses(tab) == ["Beat 1 plays A3, not E3"]
+  expect tab.attribute("Lock the red wheel", "aria-pressed") == "true"
+}
+
+// `5 4` is 13 steps off where this is 18, but it misses four notes.
+test "no note is given up to bring the others nearer" {
+  tab = fit_link("33_0.4.0.4.7.4.6.4.5_major_210", :kept)
+  expect wheels(tab) == ["0 4"] and marked(tab) == [5, 7, 9]
+}
+
+test "chosen wheels are the smallest first, and then come as near as they can" {
+  tab = fit_link("021-3354-0124531_28.0.28.0_major_210", :chosen)
+  expect wheels(tab) == ["7 0", "7 0", "7 0"]
+  expect misses(tab) == ["Beat 1 plays C6, not C7", "Beat 3 plays C6, not C7"]
+}

@@ -1,6 +1,7 @@
 import random
 
 import ./cycle
+import ./openings { Opening }
 import ./wheel { Height }
 
 fn flat(sizes: [Int]) -> Train { Train(sizes.map(size => Wheel(List.filled(size, 3)))) }
@@ -75,4 +76,16 @@ test "a tune with one wrong note loses at most one, whichever two sizes it was m
     phrase = with_slip(hidden, rng.below(24))
     expect phrase.misses(fit(flat([3, 4]), phrase, :chosen)).size <= 1
   }
+}
+
+test "Big Ben on the first wheels, with the green one locked, is two steps off" {
+  green = Wheel { teeth: [0, 1, 2, 4, 5, 3, 1], is_locked: true }
+  phrase = Opening.big_ben.phrase()
+  fitted = fit(Train([Wheel([0, 2, 1]), Wheel([3, 3, 5, 4]), green]), phrase, :chosen)
+  expect (phrase.misses(fitted).size, phrase.distance(fitted)) == (2, 2)
+}
+
+test "the player's own wheels are brought nearer, when the search finds none better" {
+  fitted = fit(Train([Wheel([3, 2])]), Phrase([9, 2]), each(Sizes.kept, Sizes.chosen))
+  expect fitted.wheels == [Wheel([7, 2])]
 }
