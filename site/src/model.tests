@@ -12,6 +12,21 @@ pub fn sum_at(wheels: [List<Int>], beat: Int) -> Int {
   wheels.sum(teeth => teeth[beat % teeth.size])
 }
 
+// How many targets the wheels miss, and by how many steps in all.
+pub fn shortfall(wheels: [List<Int>], targets: [Int?]) -> (Int, Int) {
+  var missed = 0, steps = 0
+  for beat, target in targets {
+    off = ((target else continue) - sum_at(wheels, beat)).abs()
+    if off > 0 { missed += 1 }
+    steps += off
+  }
+
+  (missed, steps)
+}
+
+expect shortfall(teeth_in("04"), [0, 4, 0, 4, 7, 4, 6, 4, 5]) == (3, 18)
+expect shortfall(teeth_in("54"), [0, 4, 0, 4, 7, 4, 6, 4, 5]) == (4, 13)
+
 // The pitch that's this many keys up a piano from the first, counting only keys with these letters.
 pub fn keys_up(first: Int, letters: Str, count: Int) -> Int {
   var pitch = first

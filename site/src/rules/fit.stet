@@ -4,7 +4,7 @@ import ./filing
 import ./phrase { Phrase }
 import ./sizing
 import ./train { Train, same_sizes }
-import ./wheel { Wheel }
+import ./wheel { Height, Wheel }
 
 pub type Sizes = kept | chosen
 
@@ -14,6 +14,7 @@ pub fn fit(train: Train, phrase: Phrase, sizes: Sizes) -> Train {
   claim keeps_locks(train, result)
   claim if sizes == :kept { same_sizes(train, result) }
   claim phrase.misses(result).size <= phrase.misses(train).size
+  claim no_tooth_betters(result, phrase)
   claim never panics except ["deep recursion"]
   claim terminates
 
@@ -35,6 +36,28 @@ pub spec fn keeps_locks(before: Train, after: Train) -> Bool {
   after.wheels.size == before.wheels.size and every i, wheel in before.wheels {
     if wheel.is_locked { after.wheels[i] == wheel } else { not after.wheels[i].is_locked }
   }
+}
+
+// No single tooth of an unlocked wheel can be filed so as to miss fewer notes, or to miss as many
+// by fewer steps in all.
+spec fn no_tooth_betters(train: Train, phrase: Phrase) -> Bool {
+  every index, wheel in train.wheels {
+    wheel.is_locked or every tooth in 0..wheel.teeth.size {
+      every height: Height {
+        not is_closer(
+          Train(train.wheels.with_item_at(index, wheel.filed(tooth, height))),
+          train,
+          phrase,
+        )
+      }
+    }
+  }
+}
+
+spec fn is_closer(one: Train, other: Train, phrase: Phrase) -> Bool {
+  (missed, missed_by_other) = (phrase.misses(one).size, phrase.misses(other).size)
+  missed < missed_by_other
+    or (missed == missed_by_other and phrase.distance(one) < phrase.distance(other))
 }
 
 // Takes the proposal's teeth for each unlocked wheel.

@@ -1,5 +1,6 @@
 import random
 
+import ../model
 import ./cycle
 import ./openings { Opening }
 import ./wheel { Height }
@@ -88,4 +89,25 @@ test "Big Ben on the first wheels, with the green one locked, is two steps off" 
 test "the player's own wheels are brought nearer, when the search finds none better" {
   fitted = fit(Train([Wheel([3, 2])]), Phrase([9, 2]), each(Sizes.kept, Sizes.chosen))
   expect fitted.wheels == [Wheel([7, 2])]
+}
+
+test "no fit is bettered by filing one tooth" (
+  train: Train,
+  opening: [train.Note?; 8],
+  sizes: Sizes,
+) {
+  set_time_limit(120s)
+  fitted = fit(train, Phrase(opening), sizes)
+  teeth = fitted.wheels.map(wheel => wheel.teeth.map(height => Int(height)))
+  targets = opening.map(target => target.map(note => Int(note)))
+  for index, wheel in fitted.wheels {
+    if wheel.is_locked { continue }
+    for tooth in 0..wheel.teeth.size {
+      var filed = copy teeth
+      for height in 0..=7 {
+        filed[index][tooth] = height
+        expect model.shortfall(filed, targets) >= model.shortfall(teeth, targets)
+      }
+    }
+  }
 }

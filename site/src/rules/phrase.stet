@@ -43,6 +43,10 @@ pub fn Phrase.misses(self, train: Train) -> List<Beat> {
 
 // How many steps the train is from its targets, in all.
 pub fn Phrase.distance(self, train: Train) -> Int {
+  claim result == range_list(0, max_beats).sum(beat => {
+    if @targets[beat] is some(note) { (note - exact_sum(train.wheels, beat)).abs() } else { 0 }
+  })
+
   var steps = 0
   for beat, target in @targets {
     if target is some(note) { steps += (note - train.note_at(beat)).abs() }
