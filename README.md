@@ -21,8 +21,6 @@ The brief doesn't settle these.
   earlier song once its tab is closed. A shelf of songs or a saved history would prevent that.
 - **Should a phrase with a mistake in it be saved?** A reload keeps only the last phrase that could
   be read, and not the text.
-- **Should a fit come near a note that it has to miss?** It tries for the most notes and then the
-  fewest teeth, so a missed note may be played far from its target.
 
 ## How to use it
 
@@ -31,7 +29,8 @@ The brief doesn't settle these.
   wheels, a wheel has 2 to 12 teeth, and a tooth is 0 to 7 high.
 - **Fit a phrase** of up to 24 beats. Type it, draw it or pick an opening, and press *Fit the
   wheels*. The train then plays it and carries on. Fitting keeps the number of wheels, and chooses
-  their sizes unless you tell it not to.
+  their sizes unless you tell it not to. It tries first for the most notes, then for the fewest
+  teeth if it's choosing sizes, and then to play the missed notes near their targets.
 - **Lock a wheel** to keep it from fitting, from *Surprise me* and from your own hand. Undo and a
   shared link replace the whole song, locks included.
 - **Keep it** as a link or a MIDI file. Each tab also keeps its song through a reload, and a new tab
@@ -52,6 +51,11 @@ that panics or never ends.
   one tooth a beat. In every scale a higher sum is a higher pitch, so no two sums sound the same.
 - **Fitting never alters a locked wheel,** and keeps every wheel's size if it's told to. It never
   misses more notes than the wheels did before, which is checked on every call.
+- **You can't better a fit by filing one unlocked tooth.** No other height for it would miss fewer
+  notes, or miss as many by fewer scale steps in all. That holds even if the search found nothing
+  better than your own wheels. The rule stops at one tooth: filing two together, or other sizes, may
+  still do better. Bringing the misses nearer never adds to their number, and never touches wheels
+  that play every note.
 - **Nor does any other change alter or remove a locked wheel,** whether it's filing, turning,
   resizing, *Surprise me* or a stroke that's taken back. The song is in a `Workbench`, and any
   method that's added to it has to prove this too. Locking and unlocking change just that one lock.
@@ -82,9 +86,10 @@ These are only tested.
   Page tests check this after every event.
 - That a fit is dropped if the wheels, their locks, the phrase or the choice of sizes change while
   it's being worked out, and that asking again starts it afresh.
-- That fitting finds a good answer, since one that changed nothing would meet the claims. Its search
-  is bounded, so it may miss the fewest teeth or the fewest wrong notes. Tests have it recover
-  hidden wheels, even with one note wrong, and match a full search on small ones.
+- That fitting finds a good answer, since one that only filed a tooth at a time would meet the
+  claims. Its search is bounded, so it may miss the fewest teeth, the fewest wrong notes or the
+  nearest ones. Tests have it recover hidden wheels, even with one note wrong, and miss no more
+  notes than a full search on small ones.
 - That each control asks for the right change, and that the drawn levers really add.
 - What typed notes and links mean, saving, Undo and what's in the MIDI file.
 

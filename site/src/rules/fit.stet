@@ -1,10 +1,11 @@
 // Fits a train to a phrase. The searches only propose, and this file decides what's accepted, so
-// the locks are kept and no more notes are missed whatever they come up with.
+// whatever they come up with, the locks are kept, no more notes are missed, and no single tooth
+// could do better.
 import ./filing
 import ./phrase { Phrase }
 import ./sizing
 import ./train { Train, same_sizes }
-import ./wheel { Height, Wheel }
+import ./wheel { Height, Wheel, max_height }
 
 pub type Sizes = kept | chosen
 
@@ -18,6 +19,11 @@ pub fn fit(train: Train, phrase: Phrase, sizes: Sizes) -> Train {
   claim never panics except ["deep recursion"]
   claim terminates
 
+  touch_up(search(train, phrase, sizes), phrase)
+}
+
+// The wheels that the search comes up with, or the player's own if they're as good.
+fn search(train: Train, phrase: Phrase, sizes: Sizes) -> Train {
   if phrase.note_count() == 0 { return train }
   proposal = match sizes {
     :kept => filing.closest(train, phrase, rounds)
@@ -29,6 +35,49 @@ pub fn fit(train: Train, phrase: Phrase, sizes: Sizes) -> Train {
     or (phrase.misses(fitted).size == phrase.misses(train).size
       and is_neater(fitted, train, phrase))
   if is_better { fitted } else { train }
+}
+
+// The search leaves a missed note wherever it falls. This files one tooth at a time, for as long as
+// that helps.
+fn touch_up(train: Train, phrase: Phrase) -> Train {
+  claim no_tooth_betters(result, phrase)
+  claim result == train or is_closer(result, train, phrase)
+  claim if phrase.misses(train).is_empty() { result == train }
+
+  var best = copy train
+  loop {
+    decreases (phrase.misses(best).size, phrase.distance(best))
+
+    filed = filings(best).min_by(it => filing.error(it, phrase)) else return best
+    if filing.error(filed, phrase) >= filing.error(best, phrase) { return best }
+    best = filed
+  }
+}
+
+// The train with each unlocked tooth in turn at each height.
+fn filings(train: Train) -> List<Train> {
+  claim every filed in result { keeps_locks(train, filed) and same_sizes(train, filed) }
+  claim every index, wheel in train.wheels {
+    wheel.is_locked or every tooth in 0..wheel.teeth.size {
+      every height: Height {
+        result.has(Train(train.wheels.with_item_at(index, wheel.filed(tooth, height))))
+      }
+    }
+  }
+
+  var all = List<Train>()
+  for index, wheel in train.wheels {
+    if wheel.is_locked { continue }
+    for tooth in 0..wheel.teeth.size {
+      for height in 0..=max_height {
+        var filed = copy train
+        filed.replace(index, wheel.filed(tooth, height))
+        all.push(filed)
+      }
+    }
+  }
+
+  all
 }
 
 // Every wheel is still there, no lock has moved, and each locked wheel is exactly as it was.

@@ -3,6 +3,7 @@ import random
 import ../model
 import ./cycle
 import ./openings { Opening }
+import ./song { first_song }
 import ./wheel { Height }
 
 fn flat(sizes: [Int]) -> Train { Train(sizes.map(size => Wheel(List.filled(size, 3)))) }
@@ -110,4 +111,17 @@ test "no fit is bettered by filing one tooth" (
       }
     }
   }
+}
+
+test "the openings, which miss no note, keep the wheels that they've always had" {
+  fitted = Opening.all.map(opening => fit(first_song.train, opening.phrase(), :chosen))
+  expect fitted.map(it => it.wheels.map(wheel => wheel.teeth.map(h => "{h}").join("")).join("-"))
+    == [
+      "23-54533-223562302112",
+      "35-2304647-2061201776",
+      "21-1570-420642066",
+      "012-30002216-56453370155",
+      "22-2232222-53300453",
+      "32646-420027-3657205",
+    ]
 }
