@@ -45,3 +45,11 @@ pub fn marked(tab: BrowserTab) -> List<Int> {
     .filled_by(24, beat => beat + 1)
     .filter(beat => tab.count(css(".column:nth-child({beat}) .missed")) == 1)
 }
+
+// The entries of Earlier songs, from the top.
+pub fn earlier_songs(tab: BrowserTab) -> List<Text> {
+  tab.click("Earlier songs")
+  entries = tab.texts(css("dialog li"))
+  tab.click("Close")
+  entries
+}

@@ -3,8 +3,10 @@ import browser
 import router
 import widgets/toasts
 
+import ./earlier
 import ./player
 import ./rules/midi
+import ./rules/song { Song }
 import ./rules/ticket
 import ./workshop
 
@@ -23,15 +25,23 @@ pub fn download_midi() {
   Files.download(Files.from_bytes("cog-railway.mid", "audio/midi", midi.file(workshop.song)))
 }
 
+pub fn follow_link_to(song: Song) { router.replace("/#{ticket.write(song)}") }
+
 task open_link {
   restart on router.fragment()
 
   if router.fragment().is_empty() { return }
   if ticket.read(router.fragment()) is some(song) {
     way_back = if song == workshop.song { "" } else { " Undo brings back the one you had." }
+    source = if earlier.songs.has(song) {
+      "is one of your earlier songs"
+    } else {
+      "came from a link"
+    }
+
     workshop.open(song)
     player.jump_to(0)
-    toasts.show("This tune came from a link.{way_back}")
+    toasts.show("This tune {source}.{way_back}")
 
     // Until its song is changed and saved, the link is what brings it back after a reload.
     await until workshop.kept != song
