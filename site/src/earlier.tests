@@ -1,5 +1,6 @@
 // A saved song is never lost to another song or another tab.
-import test_tabs { BrowserTab, css, wait }
+import random
+import test_tabs { BrowserTab, css, role, wait }
 
 import ./helpers { QuietSpeaker, earlier_songs, open_page, wheels }
 import ./speaker { Speaker }
@@ -90,4 +91,89 @@ test "Redo doesn't lose the saved song to a link's" {
   tab.click("Undo")
   tab.click("Redo")
   expect wheels(open_page()) == ["7 0", "1 2 3"] and earlier_songs(tab) == [own]
+}
+
+// These read songs as the text of their links.
+fn on_show(tab: BrowserTab) -> Text {
+  tab.click("Copy link")
+  (tab.copied() else "").cut('#').1 else panic("no link was copied")
+}
+
+fn saved(tab: BrowserTab) -> Text { (tab.stored(:local, "song") else "").replace("\"", "") }
+
+fn listed(tab: BrowserTab) -> List<Text> {
+  (tab.stored(:local, "earlier_songs") else "").lines().map(line => "{line}")
+}
+
+type Move = file | lock | undo | redo | open_link | choose_entry | reload
+
+// For each step that a tab can undo or redo, whether it swaps one song for another.
+data Steps { back: List<Bool> = [], forward: List<Bool> = [] }
+
+test "whatever two tabs do, a saved song is either edited or put on the list" {
+  set_time_limit(120s)
+  tabs = [open_page(), open_page()]
+  var rng = random.new(each(0..4)), steps = [Steps {}, Steps {}], expected = List<Text>()
+  for _ in 0..40 {
+    who = if rng.below(4) == 0 { 1 } else { 0 }
+    (tab, move) = (tabs[who], Move.all[rng.below(Move.all.size)])
+    (before, was_saved) = (on_show(tab), saved(tab))
+    match move {
+      :file => tab.press_in("Red tooth 1", "{rng.below(8)}")
+      :lock => tab.click("Lock the gold wheel")
+      :undo => tab.press("ctrl+z")
+      :redo => tab.press("ctrl+shift+z")
+      :open_link => tab.visit("/#7{rng.below(8)}-123__minor_100")
+      :choose_entry => if not expected.is_empty() { choose(tab, 1 + rng.below(expected.size)) }
+      :reload => tab.reload()
+    }
+
+    after = on_show(tab)
+    edit mine = steps[who]
+    var is_swap = move is :open_link | :choose_entry | :reload
+    if move == :reload {
+      // A link that's still in the address is opened again.
+      mine = Steps { back: if tab.is_enabled("Undo") { [true] } else { [] } }
+    } else if move == :undo and mine.back.pop() is some(step) {
+      mine.forward.push(step)
+      is_swap = step
+    } else if move == :redo and mine.forward.pop() is some(step) {
+      mine.back.push(step)
+      is_swap = step
+    } else if after != before {
+      mine = Steps { back: mine.back + [is_swap] }
+    }
+
+    is_save = after != before and move is :file | :lock | :undo | :redo
+    is_edited = was_saved == before and not is_swap
+    if is_save and not is_edited and was_saved != after and not was_saved.is_empty() {
+      expected = [was_saved] + expected.filter(song => song != was_saved)
+      expected.truncate(10)
+    }
+
+    expect listed(tab) == expected
+    expect saved(tab) == if is_save { after } else { was_saved }
+  }
+}
+
+test "a tab that slept through another's saves loses none of them" {
+  tab = with_own_song()
+  tab.store(:local, "song", "\"01__major_60\"", is_heard: false)
+  tab.store(:local, "earlier_songs", "02__major_60", is_heard: false)
+  tab.press_in("Red tooth 2", "5")
+  expect listed(tab) == ["01__major_60", "02__major_60"] and saved(tab) == on_show(tab)
+}
+
+test "a song that there's no room for on the list stays saved until there is" {
+  tab = with_own_song()
+  mine = saved(tab)
+  tab.visit(friends_link)
+  tab.set_storage_full(true)
+  tab.press_in("Red tooth 1", "5")
+  expect saved(tab) == mine and earlier_songs(tab).is_empty() and not tab.is_visible(notice)
+  expect tab.count(role(:alert)) > 0
+
+  tab.set_storage_full(false)
+  tab.press_in("Red tooth 1", "4")
+  expect listed(tab) == [mine] and saved(tab) == "40-123__minor_100"
 }
