@@ -7,11 +7,16 @@ import ./wheel { Wheel }
 
 const max_undo_steps = 200
 
+data Version { song: Song, origin: Int }
+
 // Other files can't write these fields, so the claims cover all that the page can do to a song.
 pub type Workbench {
   pub readonly song: Song,
   pub readonly settled: Song,
-  history: undo.History<Song>,
+  // Which of the songs that have been opened this one was made from. It tells an Undo that takes
+  // back an edit from one that swaps the song for another.
+  pub readonly origin: Int = 0,
+  history: undo.History<Version>,
 }
   // A locked wheel never changes, short of unlocking it or replacing the whole song.
   claim every method except [set_locked, open, go_back, go_forward] {
@@ -19,11 +24,12 @@ pub type Workbench {
   }
   // So taking back a gesture can't change one either.
   claim locked_wheels(@settled) == locked_wheels(@song)
+  claim every method except [open, go_back, go_forward] { @origin == old @origin }
 
 pub fn Workbench.new(song: Song) -> Workbench {
   claim result.song == song
 
-  Workbench { song, settled: song, history: undo.History<Song>.new(max_steps: max_undo_steps) }
+  Workbench { song, settled: song, history: undo.History<Version>.new(max_steps: max_undo_steps) }
 }
 
 pub fn Workbench.preview(edit self, change: Change) { @song.apply(change) }
@@ -32,7 +38,7 @@ pub fn Workbench.settle(edit self) {
   claim @song == old @song and @settled == @song
 
   if @song == @settled { return }
-  @history.record(@settled)
+  @history.record(Version { song: @settled, origin: @origin })
   @settled = @song
 }
 
@@ -47,17 +53,22 @@ pub fn Workbench.set_locked(edit self, index: Int, is_locked: Bool) {
 
   var changed = copy @song
   changed.train.set_locked(index, is_locked)
+
+  // It's the same song with another lock.
+  origin = copy @origin
   @open(changed)
+  @origin = origin
 }
 
 // Replaces the whole song, locks included, as one step.
 pub fn Workbench.open(edit self, song: Song) {
   claim @song == song
+  claim (@origin == old @origin) == (song == old @song)
 
   @settle()
   if song == @song { return }
-  @history.record(@song)
-  (@song, @settled) = (song, song)
+  @history.record(Version { song: @song, origin: @origin })
+  (@song, @settled, @origin) = (song, song, @origin + 1)
 }
 
 pub fn Workbench.can_undo(self) -> Bool { @history.can_undo() or @song != @settled }
@@ -66,12 +77,14 @@ pub fn Workbench.can_redo(self) -> Bool { @history.can_redo() and @song == @sett
 
 pub fn Workbench.go_back(edit self) {
   @settle()
-  @history.undo(edit @song)
-  @settled = @song
+  var version = Version { song: @song, origin: @origin }
+  @history.undo(edit version)
+  (@song, @settled, @origin) = (version.song, version.song, version.origin)
 }
 
 pub fn Workbench.go_forward(edit self) {
   @settle()
-  @history.redo(edit @song)
-  @settled = @song
+  var version = Version { song: @song, origin: @origin }
+  @history.redo(edit version)
+  (@song, @settled, @origin) = (version.song, version.song, version.origin)
 }

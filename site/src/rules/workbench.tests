@@ -56,3 +56,17 @@ test "the last two hundred steps can be undone" {
   while bench.can_undo() { bench.go_back() }
   expect bench.song.tempo == 100
 }
+
+test "Undo and Redo change the origin only when they pass a song that was opened" {
+  var bench = Workbench(first_song), origins = List<Int>()
+  bench.preview(:set_tempo(60))
+  bench.open(Song { ..first_song, scale: :minor })
+  bench.set_locked(0, true)
+  bench.preview(:set_tempo(70))
+  for step in 0..8 {
+    if step < 4 { bench.go_back() } else { bench.go_forward() }
+    origins.push(bench.origin)
+  }
+
+  expect origins == [1, 1, 0, 0, 0, 1, 1, 1]
+}
