@@ -114,10 +114,11 @@ test "whatever two tabs do, a saved song is either edited or put on the list" {
   set_time_limit(120s)
   tabs = [open_page(), open_page()]
   var rng = random.new(each(0..4)), steps = [Steps {}, Steps {}], expected = List<Text>()
+  var showing = tabs.map(on_show)
   for _ in 0..40 {
     who = if rng.below(4) == 0 { 1 } else { 0 }
     (tab, move) = (tabs[who], Move.all[rng.below(Move.all.size)])
-    (before, was_saved) = (on_show(tab), saved(tab))
+    (before, was_saved) = (copy showing[who], saved(tab))
     match move {
       :file => tab.press_in("Red tooth 1", "{rng.below(8)}")
       :lock => tab.click("Lock the gold wheel")
@@ -129,6 +130,7 @@ test "whatever two tabs do, a saved song is either edited or put on the list" {
     }
 
     after = on_show(tab)
+    showing[who] = after
     edit mine = steps[who]
     var is_swap = move is :open_link | :choose_entry | :reload
     if move == :reload {
@@ -169,9 +171,11 @@ test "a song that there's no room for on the list stays saved until there is" {
   mine = saved(tab)
   tab.visit(friends_link)
   tab.set_storage_full(true)
-  tab.press_in("Red tooth 1", "5")
-  expect saved(tab) == mine and earlier_songs(tab).is_empty() and not tab.is_visible(notice)
-  expect tab.count(role(:alert)) > 0
+  for height in ["6", "5"] {
+    tab.press_in("Red tooth 1", height)
+    expect saved(tab) == mine and listed(tab).is_empty() and not tab.is_visible(notice)
+    expect tab.count(role(:alert)) > 0
+  }
 
   tab.set_storage_full(false)
   tab.press_in("Red tooth 1", "4")

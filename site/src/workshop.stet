@@ -1,12 +1,13 @@
 // Holds the page's workbench, and saves its song.
 import storage
 
+import ./earlier
 import ./rules/song { Change, Song, first_song }
 import ./rules/ticket
 import ./rules/workbench { Workbench }
 
-// A tab's own song outlasts a reload, and a new tab starts with the latest from any of them. These
-// are read only as the page opens, so that each tab can work on a tune of its own.
+// A tab's own song outlasts a reload, and a new tab starts with the latest from any of them. A tab
+// takes its song from these only as it opens, so that each can work on a tune of its own.
 live in_tab = storage.slot("tab_song", "", area: :session)
 live in_browser = storage.slot("song", "")
 
@@ -58,14 +59,27 @@ pub fn go_back() { step((edit it) => it.go_back()) }
 pub fn go_forward() { step((edit it) => it.go_forward()) }
 
 fn step(take_step: fn(edit Workbench)) {
+  origin = copy @bench.origin
   take_step(edit @bench)
-  save()
+  save(is_edit: @bench.origin == origin)
 }
 
 // A song that hasn't changed isn't saved again, since another tab may have saved one of its own.
-pub fn save() {
+pub fn save(is_edit: Bool = true) {
   if @song == @kept { return }
+  edited: Song? = if is_edit { copy @kept } else { none }
   @kept = @song
   @in_tab.set(ticket.write(@song))
-  @in_browser.set(ticket.write(@song))
+  save_in_browser(@song, edited)
+}
+
+// Only an edit of the saved song may write over it. Otherwise it has to go on the list first.
+fn save_in_browser(latest: Song, edited: Song?) {
+  // A tab that was asleep may not have heard of another's save.
+  @in_browser.read_again()
+  if ticket.read(@in_browser.value) is some(saved) and saved != edited and saved != latest {
+    if not earlier.keep(saved) { return }
+  }
+
+  @in_browser.set(ticket.write(latest))
 }
