@@ -8,19 +8,16 @@ It's written in Stet, whose pages are experimental. It has only been tried in Ch
 
     stet run --watch       # serves it at http://127.0.0.1:8080
     stet test              # runs the tests, most of the page's in Chromium
-    stet test --scripts    # also listens to the built page
+    stet test --scripts    # also listens to the built page, and fills its storage
     stet prove             # proves the claims
     stet release           # writes the site to site/dist
 
-## Open questions
+## What the owner has settled
 
-The brief doesn't settle these.
-
-- **Should the browser keep more than one song?** It keeps the last one that was changed, and Undo
-  lasts only until a reload. So editing a friend's link, or working in a second tab, loses the
-  earlier song once its tab is closed. A shelf of songs or a saved history would prevent that.
-- **Should a phrase with a mistake in it be saved?** A reload keeps only the last phrase that could
-  be read, and not the text.
+- **The browser keeps more than one song.** Up to ten that were replaced are in *Earlier songs*.
+- **A fit comes near a note that it has to miss,** as far as filing any one tooth can bring it.
+- **A phrase with a mistake in it isn't saved.** A reload keeps the last phrase that could be read,
+  and not the text.
 
 ## How to use it
 
@@ -35,7 +32,13 @@ The brief doesn't settle these.
   shared link replace the whole song, locks included.
 - **Keep it** as a link or a MIDI file. Each tab also keeps its song through a reload, and a new tab
   starts with the one that was changed last. A link's song takes the place of yours only once you
-  change it. *How it works* lists the keys.
+  change it, or come back to it by Undo or Redo. *How it works* lists the keys.
+- **Go back to an earlier song.** Before a save replaces the browser's song, that song goes on the
+  list beside *Copy link*, unless it's the one that was just edited or the same as the new one. An
+  Undo or a Redo that passes a link swaps one song for another, so it doesn't count as an edit. All
+  tabs share the list. It holds ten songs, newest first, and an eleventh drops the oldest. An entry
+  opens as its link would, and one that can't be read is left out. If the browser has no room for a
+  song on the list, it stays as the saved one, and the page says that it couldn't save.
 
 A phrase is a list of sums, so another scale renames its notes. The scales keep to a piano's white
 keys, and there are no rests. A free beat in a phrase means that any note will do. There's one
@@ -61,17 +64,20 @@ that panics or never ends.
   method that's added to it has to prove this too. Locking and unlocking change just that one lock.
   Undo, Redo and a link are left out, since they replace the whole song. By the claims in app.stet,
   only the lock button can move a lock, only a link can bring in another song, and only the driver's
-  controls and the shortcuts can undo or redo.
+  controls and the shortcuts can undo or redo. An earlier song is opened by its link.
 - **A change leaves the rest of the song alone.** Filing, turning or resizing touches one wheel. No
   change to the wheels alters the phrase, the scale or the speed, and none of those alters another
   or the wheels. The page does set the phrase and the scale together, for an opening and for text
   that only the new scale can read.
+- **The list of earlier songs has ten at most, and none twice.** A song that's put there goes to the
+  top, and the others keep their order. None drops off until ten more have gone on after it. That
+  a save puts the right song there is only tested.
 - **The missed notes that are listed are exactly the targets that the wheels don't play.**
 - **The cycle is the tune's shortest true repeat.** The endless tune repeats after that many beats,
   and after no fewer, even when that's sooner than the wheels line up.
 - **Fitting and finding the cycle always end, and never panic.** That leaves out running out of
   stack in fitting's search, which goes one call deeper for each tooth. Nor can working out a sum,
-  the misses, a surprise or a MIDI file panic, or reading any link or typed phrase.
+  the misses, a surprise or a MIDI file panic, or reading any link, typed phrase or stored list.
 
 These are only tested.
 
@@ -90,6 +96,10 @@ These are only tested.
   claims. Its search is bounded, so it may miss the fewest teeth, the fewest wrong notes or the
   nearest ones. Tests have it recover hidden wheels, even with one note wrong, and miss no more
   notes than a full search on small ones.
+- That a saved song isn't lost to another song or another tab. Page tests compare the saved song and
+  the list with a model, as two tabs take turns at edits, links, Undo and reloads.
+  site/test/quota.mjs does it with Chromium's storage all but full. A browser has no lock on that
+  storage, so if two tabs save within a few milliseconds, one may miss the other's song.
 - That each control asks for the right change, and that the drawn levers really add.
 - What typed notes and links mean, saving, Undo and what's in the MIDI file.
 
@@ -97,8 +107,8 @@ These are only tested.
 
 | In site/src | |
 |-|-|
-| rules/ | Plain functions, with no vars or views. `fit` accepts what `sizing`, `filing` and `equations` propose, and `workbench` holds the song and its history |
-| workshop, player, target, fitting, sharing, commands | The page's state |
+| rules/ | Plain functions, with no vars or views. `fit` accepts what `sizing`, `filing` and `equations` propose, `workbench` holds the song and its history, and `shelf` the earlier songs |
+| workshop, earlier, player, target, fitting, sharing, commands | The page's state |
 | speaker | Web Audio, behind a port |
 | scene/ | The train and its mountain |
 | views/ | The controls, the tune, the wheels and the phrase |
@@ -106,5 +116,6 @@ These are only tested.
 
 It uses Stet's look, icons, dialog, toasts, tooltips, shortcuts and extra/undo. It leaves out
 extra/sortable, since the wheels' order makes no difference to a sum, and widgets/menus, since a
-plain `<select>` does for the scale. The teeth are sliders of its own, because one stroke has to
-cross several of them.
+plain `<select>` does for the scale. *Earlier songs* is a list of buttons in a dialog, and not an
+extra/data_table, since it has ten rows in one order, and choosing one is all there is to do. The
+teeth are sliders of its own, because one stroke has to cross several of them.
