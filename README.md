@@ -28,6 +28,14 @@ It's written in Stet, whose pages are experimental. It has only been tried in Ch
   wheels*. The train then plays it and carries on. Fitting keeps the number of wheels, and chooses
   their sizes unless you tell it not to. It tries first for the most notes, then for the fewest
   teeth if it's choosing sizes, and then to play the missed notes near their targets.
+- **Steer how the tune goes on** with two wishes: a range of notes, and a least length of 2 to 6,930
+  beats. They're part of the song, and setting one changes no wheel. The page says whether the whole
+  tune meets each. A fit with wishes tries for the most notes, then the range, then the length, and
+  only then the fewest teeth. It never misses more notes than it would with no wishes.
+- **Ask for *Another fit*** to get a tune that's new, that misses no more notes than *Fit the wheels*
+  would, and that meets each wish that it would meet. If none is found, nothing changes. A tab
+  forgets the tunes that it has given on a reload, and when the phrase, the wishes, the locks, the
+  number of wheels or the choice of sizes change, even if they're then changed back.
 - **Lock a wheel** to keep it from fitting, from *Surprise me* and from your own hand. Undo and a
   shared link replace the whole song, locks included.
 - **Keep it** as a link or a MIDI file. Each tab also keeps its song through a reload, and a new tab
