@@ -57,5 +57,19 @@ pub fn shortest_repeat(wheels: [List<Int>]) -> Int {
 
 expect ["01-247", "10-022113", "012-210"].map(it => shortest_repeat(teeth_in(it))) == [6, 3, 1]
 
+pub fn one_cycle(wheels: [List<Int>]) -> List<Int> {
+  List.filled_by(shortest_repeat(wheels), beat => sum_at(wheels, beat))
+}
+
+// How far a range would have to be widened, a step at a time, to hold all of the notes.
+pub fn steps_past(notes: [Int], lowest: Int, highest: Int) -> Int {
+  var below = 0, above = 0
+  while notes.any(note => note < lowest - below) { below += 1 }
+  while notes.any(note => note > highest + above) { above += 1 }
+  below + above
+}
+
+expect steps_past(one_cycle(teeth_in("16")), 2, 4) == 3
+
 // A white key's name, such as "C4" for 60.
 pub fn name_of(pitch: Int) -> Text { "{Char("C.D.EF.G.A.B"[pitch % 12])}{pitch / 12 - 1}" }
