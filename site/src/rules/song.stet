@@ -5,6 +5,7 @@ import ./scale { Scale }
 import ./surprise { surprise }
 import ./train { Note, Train }
 import ./wheel { Beat, Height, ToothCount, Wheel }
+import ./wishes { Wishes }
 
 pub const min_tempo = 60
 pub const max_tempo = 420
@@ -12,7 +13,7 @@ pub const max_tempo = 420
 // Beats a minute.
 pub type Tempo = Int where min_tempo <= it <= max_tempo
 
-pub data Song { train: Train, phrase: Phrase = Phrase(), scale: Scale, tempo: Tempo }
+pub data Song { train: Train, phrase: Phrase = Phrase(), scale: Scale, tempo: Tempo, wishes: Wishes = Wishes {} }
 
 pub const first_song = Song {
   train: Train([Wheel([0, 2, 1]), Wheel([3, 3, 5, 4]), Wheel([0, 1, 2, 4, 5, 3, 1])]),
@@ -33,6 +34,7 @@ pub type Change =
   | set_phrase(Phrase)
   | set_scale(Scale)
   | set_tempo(Tempo)
+  | set_wishes(Wishes)
 
 pub spec fn locked_wheels(song: Song) -> [Wheel] {
   song.train.wheels.filter(wheel => wheel.is_locked)
@@ -59,7 +61,8 @@ pub fn Song.apply(edit self, change: Change) {
   claim @phrase == old @phrase or change is :set_target(_, _) | :set_phrase(_)
   claim @scale == old @scale or change is :set_scale(_)
   claim @tempo == old @tempo or change is :set_tempo(_)
-  claim if change is :set_target(_, _) | :set_phrase(_) | :set_scale(_) | :set_tempo(_) {
+  claim @wishes == if change is :set_wishes(wishes) { wishes } else { old @wishes }
+  claim if change is :set_target(_, _) | :set_phrase(_) | :set_scale(_) | :set_tempo(_) | :set_wishes(_) {
     @train == old @train
   }
 
@@ -79,6 +82,7 @@ pub fn Song.apply(edit self, change: Change) {
     :set_phrase(phrase) => @phrase = phrase
     :set_scale(scale) => @scale = scale
     :set_tempo(tempo) => @tempo = tempo
+    :set_wishes(wishes) => @wishes = wishes
   }
 }
 

@@ -1,12 +1,17 @@
 // A song as one short line of text, which is what's saved and what a link carries. Its parts are
-// the wheels, the targets, the scale and the tempo, as in "021-L3354_9..10_major_210".
+// the wheels, the targets, the scale and the tempo, as in "021-L3354_9..10_major_210". A part
+// follows for each wish that's set, as in "_R7-11_B48".
 import ./phrase { Phrase, max_beats }
+import ./range { Range }
 import ./scale { Scale }
 import ./song { Song, Tempo }
 import ./train { Note, Train, max_wheels }
 import ./wheel { Height, Wheel, max_teeth, min_teeth }
+import ./wishes { Length, Wishes }
 
 const lock_mark = "L"
+const range_mark = "R"
+const length_mark = "B"
 
 pub fn write(song: Song) -> Text {
   wheels = song.train.wheels.map(write_wheel).join("-")
@@ -16,7 +21,14 @@ pub fn write(song: Song) -> Text {
     ""
   })
 
-  "{wheels}_{targets.join(".")}_{song.scale.name}_{song.tempo}"
+  "{wheels}_{targets.join(".")}_{song.scale.name}_{song.tempo}{write_wishes(song.wishes)}"
+}
+
+fn write_wishes(wishes: Wishes) -> Text {
+  var text = ""
+  if wishes.range is some(range) { text.add("_{range_mark}{range.lowest}-{range.highest}") }
+  if wishes.least_length is some(beats) { text.add("_{length_mark}{beats}") }
+  text
 }
 
 fn write_wheel(wheel: Wheel) -> Text {
@@ -28,14 +40,40 @@ fn write_wheel(wheel: Wheel) -> Text {
 pub fn read(text: Str) -> Song? {
   claim never panics
 
-  [wheels, targets, scale, tempo] = text.split('_').list() else return none
+  parts = text.split('_').list()
+  [wheels, targets, scale, tempo, ..] = parts else return none
   Song {
     train: try read_train(wheels),
     phrase: try read_phrase(targets),
     scale: try Scale.from_name(scale),
     tempo: try Tempo.of(try tempo.to_int()),
+    wishes: try read_wishes(parts[4..]),
   }
 }
+
+fn read_wishes(parts: [Str]) -> Wishes? {
+  match parts {
+    [] => Wishes {}
+    [range] if range.starts_with(range_mark) => Wishes { range: try read_range(range) }
+    [length] => Wishes { least_length: try read_length(length) }
+    [range, length] => Wishes {
+      range: try read_range(range),
+      least_length: try read_length(length),
+    }
+    else => none
+  }
+}
+
+fn read_range(text: Str) -> Range? {
+  (lowest, highest) = (try text.strip_prefix(range_mark)).cut('-')
+  Range.between(try read_note(lowest), try read_note(try highest))
+}
+
+fn read_length(text: Str) -> Length? {
+  Length.of(try (try text.strip_prefix(length_mark)).to_int())
+}
+
+fn read_note(text: Str) -> Note? { Note.of(try text.to_int()) }
 
 fn read_train(text: Str) -> Train? {
   var wheels = List<Wheel>()
@@ -56,7 +94,7 @@ fn read_wheel(text: Str) -> Wheel? {
 fn read_phrase(text: Str) -> Phrase? {
   var targets = List<Note?>()
   for part in text.split('.') {
-    targets.push(if part.is_empty() { none } else { some(try Note.of(try part.to_int())) })
+    targets.push(if part.is_empty() { none } else { some(try read_note(part)) })
   }
 
   if targets.size <= max_beats { Phrase(targets) } else { none }

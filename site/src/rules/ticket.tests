@@ -10,9 +10,46 @@ test "links that are out there keep their meaning" {
   expect read("021-L3354_9..10_major_210") == song
 }
 
-test "every song reads back" (train: Train, targets: [Note?; 24], scale: Scale, tempo: Tempo) {
-  song = Song { train, phrase: Phrase(targets), scale, tempo }
+test "every song reads back" (
+  train: Train,
+  targets: [Note?; 24],
+  scale: Scale,
+  tempo: Tempo,
+  wishes: Wishes,
+) {
+  song = Song { train, phrase: Phrase(targets), scale, tempo, wishes }
   expect read(write(song)) == song
+}
+
+test "each wish that's set adds a part" {
+  (ending, wishes) = each(
+    ("_R0-28", Wishes { range: Range.between(0, 28) }),
+    ("_B2", Wishes { least_length: 2 }),
+    ("_R7-7_B6930", Wishes { range: Range.between(7, 7), least_length: 6930 }),
+  )
+
+  song = Song { train: Train([Wheel([0, 1])]), scale: :major, tempo: 60, wishes }
+  expect write(song) == "01__major_60{ending}" and read("01__major_60{ending}") == song
+}
+
+test "a ticket with an impossible wish is damaged" {
+  ending = each(
+    "",
+    "R8-7",
+    "R0-29",
+    "R-1-5",
+    "R5",
+    "R5-",
+    "B1",
+    "B6931",
+    "B4.5",
+    "B",
+    "48",
+    "B4_B4",
+    "R1-2_R1-2",
+    "R1-2_B4_",
+  )
+  expect read("01__major_60_{ending}") is none
 }
 
 test "a damaged ticket is refused" {
