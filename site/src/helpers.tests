@@ -53,3 +53,13 @@ pub fn earlier_songs(tab: BrowserTab) -> List<Text> {
   tab.click("Close")
   entries
 }
+
+pub fn ask_for_range(tab: BrowserTab, lowest: Str, highest: Str) {
+  tab.type("Lowest note", lowest)
+  tab.type("Highest note", highest)
+}
+
+pub fn ask_for_length(tab: BrowserTab, text: Str) {
+  tab.type("Least length", text)
+  tab.press("enter")
+}

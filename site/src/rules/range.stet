@@ -1,5 +1,6 @@
 // A range of notes, and how a tune lies against one.
 import ./cycle
+import ./phrase { Phrase }
 import ./train { Note, Train, exact_sum }
 import ./wheel { Beat }
 
@@ -15,6 +16,12 @@ pub fn Range.has(self, note: Note) -> Bool { @lowest <= note <= @highest }
 // The steps by which this goes below the other and above it, in all.
 pub fn Range.steps_past(self, other: Range) -> Int {
   max(other.lowest - @lowest, 0) + max(@highest - other.highest, 0)
+}
+
+// It's none if the phrase has no notes.
+pub fn of_phrase(phrase: Phrase) -> Range? {
+  notes = phrase.targets.filter_map(target => target)
+  Range.between(try notes.min(), try notes.max())
 }
 
 // No note of the endless tune is outside the range.

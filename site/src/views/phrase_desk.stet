@@ -9,6 +9,7 @@ import ../target
 import ../workshop
 import ./icon_button { IconButton }
 import ./roll { Roll }
+import ./wish_fields { WishFields }
 
 pub view PhraseDesk() {
   <section aria-labelledby="phrase-title">
@@ -23,6 +24,7 @@ pub view PhraseDesk() {
       </div>
       <div class="side">
         <Openings/>
+        <WishFields/>
         <FitButton/>
         <Verdict/>
       </div>

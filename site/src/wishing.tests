@@ -1,0 +1,122 @@
+import test_tabs { BrowserTab, css, open_tab, role }
+
+import ./helpers { QuietSpeaker, ask_for_length, ask_for_range, open_page, wheels }
+import ./speaker { Speaker }
+
+with test_tabs, Speaker = QuietSpeaker {}
+
+const refusal = "Use a whole number from 2 to 6930."
+
+// The lowest note, the highest and the least length, as their fields show them.
+fn fields(tab: BrowserTab) -> List<Text> {
+  ends = ["Lowest note", "Highest note"].map(label => {
+    tab.texts(css(".wish option[value='{tab.value(label)}']"))[0]
+  })
+
+  [ends[0], ends[1], tab.value("Least length")]
+}
+
+test "each change to a wish is one step, and changes no wheel" {
+  tab = open_page()
+  before = wheels(tab)
+  ask_for_range(tab, "G3", "C5")
+  ask_for_length(tab, "84")
+  tab.click("Clear the range")
+  tab.click("Clear the least length")
+  expect fields(tab) == ["Any", "Any", ""]
+  for earlier in [
+    ["Any", "Any", "84"],
+    ["G3", "C5", "84"],
+    ["G3", "C5", ""],
+    ["G3", "G8", ""],
+    ["Any", "Any", ""],
+  ] {
+    tab.click("Undo")
+    expect fields(tab).join(" ") == earlier.join(" ") and wheels(tab) == before
+  }
+
+  expect tab.is_disabled("Undo")
+}
+
+test "wishes go by a link to another browser, where another scale renames the range" {
+  tab = open_page()
+  ask_for_range(tab, "G3", "C5")
+  ask_for_length(tab, "84")
+  ask_for_length(tab, "85")
+  tab.click("Copy link")
+  code = "021-3354-0124531__pentatonic_210_R3-10_B85"
+  expect (tab.copied() else "").ends_with("/#{code}")
+
+  other = open_tab("/#{code}", browser: "other")
+  expect fields(other) == ["G3", "C5", "85"]
+  other.type("Scale", "Major")
+  expect fields(other) == ["F3", "F4", "85"]
+
+  tab.click("Undo")
+  expect fields(tab) == ["G3", "C5", "84"]
+}
+
+test "wishes outlast a reload, and come back with an earlier song" {
+  tab = open_page()
+  ask_for_range(tab, "G3", "C5")
+  ask_for_length(tab, "6930")
+  tab.reload()
+  expect fields(tab) == ["G3", "C5", "6930"]
+
+  tab.visit("/#0707-707070__major_210")
+  expect fields(tab) == ["Any", "Any", ""]
+  tab.click("Lock the red wheel")
+  tab.click("Earlier songs")
+  tab.click(css("dialog li button"))
+  expect fields(tab) == ["G3", "C5", "6930"]
+}
+
+test "Match the phrase takes its lowest and highest notes, if it has any" {
+  tab = open_page("/#0707-707070__major_210")
+  expect tab.is_disabled("Match the phrase")
+  tab.type("Target notes", "E . G C4 D")
+  tab.click("Match the phrase")
+  expect fields(tab) == ["C4", "G4", ""]
+  tab.click("Undo")
+  expect fields(tab) == ["Any", "Any", ""] and tab.value("Target notes") == "E4 . G4 C4 D4"
+}
+
+test "the ends of the range may meet, but not cross" {
+  tab = open_page("/#01__major_60_R1-27")
+  expect tab.texts(css("option:disabled")) == ["C7", "C3"]
+  tab.type("Lowest note", "B6")
+  expect fields(tab) == ["B6", "B6", ""]
+}
+
+test "a length that isn't a whole number from 2 to 6930 is explained, and not taken" {
+  tab = open_page("/#01__major_60_B48")
+  for text in ["1", "6931", "0", "-5", "4.5", "1e2", "many", "99999999999999999999"] {
+    ask_for_length(tab, text)
+    expect tab.is_visible(refusal) and tab.value("Least length") == text
+  }
+
+  tab.click("Copy link")
+  expect (tab.copied() else "").ends_with("_B48")
+  ask_for_length(tab, " 2 ")
+  expect not tab.is_visible(refusal) and tab.value("Least length") == "2"
+  ask_for_length(tab, "x")
+  tab.click("Undo")
+  expect not tab.is_visible(refusal) and tab.value("Least length") == "48"
+  ask_for_length(tab, "")
+  tab.click("Copy link")
+  expect (tab.copied() else "").ends_with("/#01__major_60")
+}
+
+test "openings, Clear the phrase and Surprise me leave the wishes alone" {
+  tab = open_page("/#01__major_60_R7-11_B48")
+  for button in ["Big Ben", "Clear the phrase", "Surprise me"] {
+    tab.click(button)
+    expect fields(tab) == ["C4", "G4", "48"]
+  }
+}
+
+test "typing a note's letter in the range doesn't set off a shortcut" {
+  tab = open_page("/#00_1.2_major_60")
+  tab.press_in("Lowest note", "f")
+  expect tab.attribute("Fit the wheels", "aria-busy") == "false" and wheels(tab) == ["0 0"]
+}
