@@ -63,3 +63,5 @@ pub fn ask_for_length(tab: BrowserTab, text: Str) {
   tab.type("Least length", text)
   tab.press("enter")
 }
+
+pub fn wish_verdict(tab: BrowserTab) -> List<Text> { tab.texts(css(".wish-verdict p")) }

@@ -7,6 +7,10 @@ pub fn listed(numbers: [Int]) -> Text {
   "{words[..words.size - 1].join(", ")} and {words[words.size - 1]}"
 }
 
+pub fn beats(count: Int) -> Text {
+  if count == 1 { "1 beat" } else { "{count.with_commas()} beats" }
+}
+
 // How long some beats last, to the nearest second, such as "2 min 5 s".
 pub fn running_time(beats: Int, tempo: Int) -> Text {
   if beats * 60 < tempo { return "under a second" }

@@ -10,6 +10,7 @@ import ../workshop
 import ./icon_button { IconButton }
 import ./roll { Roll }
 import ./wish_fields { WishFields }
+import ./wish_verdict { WishVerdict }
 
 pub view PhraseDesk() {
   <section aria-labelledby="phrase-title">
@@ -123,6 +124,7 @@ view Verdict() {
       </ul>
     }
     if advice() is some(text) { <p class="advice">{text}</p> }
+    <WishVerdict/>
   </div>
 }
 

@@ -1,6 +1,6 @@
 .tune {
   margin-top: 0;
-  padding: 0.25rem 0.875rem 0.875rem;
+  padding: 0.25rem 0.875rem 0.5rem;
   border: 1px solid var(--border);
   border-top: 0;
   border-radius: 0 0 14px 14px;
@@ -48,6 +48,8 @@ h2 b { color: var(--primary-text) }
   cursor: pointer;
 }
 
+.compass { margin: 0.5rem 0 0 }
+.compass b { color: var(--foreground) }
 .beat { position: relative; flex: 1 }
 .beat:hover { background: var(--grid-line) }
 .again > :global(.pile) { opacity: 0.28 }

@@ -3,8 +3,9 @@ import icons
 
 import ../player
 import ../rules/cycle
+import ../rules/range
 import ../rules/wheel { Beat }
-import ../rules/words
+import ../rules/words { beats }
 import ../workshop
 import ./icon_button { IconButton }
 import ./pile { Pile }
@@ -23,12 +24,21 @@ pub view Tune() {
       <p class="muted reason">{reason()}</p>
       <Position/>
     </header>
-    <Range first={@lap_start + @stretch_start} beats_left={player.cycle_length - @stretch_start}/>
+    <Strip first={@lap_start + @stretch_start} beats_left={player.cycle_length - @stretch_start}/>
+    <Compass/>
   </section>
 }
 
-fn beats(count: Int) -> Text {
-  if count == 1 { "1 beat" } else { "{count.with_commas()} beats" }
+view Compass() {
+  live notes = range.of_tune(@train)
+  live scale = workshop.song.scale
+
+  <p class="muted compass">
+    "Lowest note "
+    <b>{@scale.note_name(@notes.lowest)}</b>
+    ", highest "
+    <b>{@scale.note_name(@notes.highest)}</b>
+  </p>
 }
 
 fn reason() -> Text {
@@ -68,7 +78,7 @@ view Position() {
 }
 
 // The beats after `beats_left` are the tune coming round again, and are drawn faintly.
-view Range(first: Beat, beats_left: Int) {
+view Strip(first: Beat, beats_left: Int) {
   live highest = List.filled_by(stretch, column => @train.note_at(first + column)).max() else 0
 
   <div
