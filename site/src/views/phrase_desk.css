@@ -1,6 +1,7 @@
 .desk {
   display: grid;
   grid-template-columns: minmax(0, 1fr) 19rem;
+  grid-template-rows: auto 1fr;
   gap: 1rem 1.25rem;
   padding: 0.875rem;
   border: 1px solid var(--border);
@@ -9,6 +10,7 @@
 }
 
 @media (width < 62rem) { .desk { grid-template-columns: minmax(0, 1fr) } }
+@media (width >= 62rem) { .side { grid-row: span 2 } }
 
 .field { display: flex; align-items: center; gap: 0.25rem }
 .field input { flex: 1; min-width: 0; font-size: 1rem; word-spacing: 0.25em }

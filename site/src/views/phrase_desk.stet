@@ -29,6 +29,7 @@ pub view PhraseDesk() {
         <FitButton/>
         <Verdict/>
       </div>
+      <WishVerdict/>
     </div>
   </section>
 }
@@ -124,7 +125,6 @@ view Verdict() {
       </ul>
     }
     if advice() is some(text) { <p class="advice">{text}</p> }
-    <WishVerdict/>
   </div>
 }
 

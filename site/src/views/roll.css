@@ -18,6 +18,10 @@
 
 /* A finger scrolls the roll, and a tap places a note. */
 .grid {
+  --step: var(--row);
+  --ground: calc(1.5 * var(--row));
+
+  position: relative;
   display: flex;
   background:
     linear-gradient(var(--grid-line) 0 0) bottom / 100% var(--row) no-repeat,
@@ -46,6 +50,7 @@
 .gap { height: calc(var(--size) * var(--row)); border-left: 2px dashed var(--missed); translate: -50% 0 }
 
 .target {
+  z-index: 1;
   display: grid;
   place-items: center;
   width: 1.25rem;

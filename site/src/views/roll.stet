@@ -7,15 +7,18 @@ import ../rules/stroke { Cell }
 import ../rules/train { Note }
 import ../rules/wheel { Beat, max_height }
 import ../target
+import ../wishing
 import ../workshop
 import ./brush { Brush }
 import ./pile { Pile }
+import ./range_marks { RangeBand, StrayMark }
 
 live train = workshop.song.train
 live scale = workshop.song.scale
 
-live needed_top =
-  max(max_height * @train.wheels.size, target.phrase.targets.filter_map(it => it).max() else 0)
+live highest_asked =
+  max(target.phrase.targets.filter_map(it => it).max() else 0, wishing.range?.highest else 0)
+live needed_top = max(max_height * @train.wheels.size, @highest_asked)
 
 // The rows hold still during a stroke, or the pointer would find itself on another note.
 var held_top: Int? = none
@@ -45,6 +48,7 @@ pub view Roll() {
       on.release={@held_top = none}
     >
       for beat, wanted in target.phrase.targets key beat { <Column beat={beat} wanted={wanted}/> }
+      <RangeBand/>
     </Brush>
     <div class="numbers" aria-hidden="true">
       for beat in 0..max_beats { <span>{beat + 1}</span> }
@@ -58,6 +62,7 @@ view Column(beat: Beat, wanted: Note?) {
   <div class="column" class.now={beat == player.beat_in_cycle}>
     <div class="footing"><Pile train={@train} beat={beat}/></div>
     <span class="played" style.--note={@played}></span>
+    <StrayMark note={@played}/>
     if wanted is some(note) {
       is_missed = target.misses.has(beat)
       if is_missed {

@@ -41,6 +41,10 @@ h2 b { color: var(--primary-text) }
 .position span { margin-right: 0.25rem }
 
 .range {
+  --step: calc(100% / var(--steps));
+  --ground: 0px;
+
+  position: relative;
   display: flex;
   column-gap: clamp(0px, 0.25vw - 1px, 2px);
   height: 4.5rem;

@@ -6,9 +6,11 @@ import ../rules/cycle
 import ../rules/range
 import ../rules/wheel { Beat }
 import ../rules/words { beats }
+import ../wishing
 import ../workshop
 import ./icon_button { IconButton }
 import ./pile { Pile }
+import ./range_marks { RangeBand, StrayMark }
 
 // A longer tune is shown a stretch at a time.
 const stretch = 96
@@ -81,6 +83,9 @@ view Position() {
 view Strip(first: Beat, beats_left: Int) {
   live highest = List.filled_by(stretch, column => @train.note_at(first + column)).max() else 0
 
+  // A range has to fit too, with a step to spare for its marks.
+  live top = if wishing.range is some(wanted) { max(@highest, wanted.highest) + 1 } else { @highest }
+
   <div
     class="range"
     role="slider"
@@ -91,7 +96,7 @@ view Strip(first: Beat, beats_left: Int) {
     aria-valuenow={player.beat_in_cycle + 1}
     on.keydown.left.prevent={go_to(max(player.beat - 1, 0))}
     on.keydown.right.prevent={go_to(player.beat + 1)}
-    style.--steps={max(@highest, 7)}
+    style.--steps={max(@top, 7)}
   >
     for column in 0..stretch {
       <div
@@ -103,8 +108,10 @@ view Strip(first: Beat, beats_left: Int) {
         on.click={go_to(first + column)}
       >
         <Pile train={@train} beat={first + column}/>
+        <StrayMark note={@train.note_at(first + column)}/>
       </div>
     }
+    <RangeBand/>
   </div>
 }
 
