@@ -32,6 +32,17 @@ pub fn full_turn(train: Train) -> Int {
   beats
 }
 
+// The least common multiple of some numbers, each of which divides a wheel's size.
+pub fn common_multiple(numbers: [Int]) -> Size {
+  proved require every number in numbers { number >= 1 }
+
+  var repeats = common_turn
+  for number in numbers { repeats = repeats.gcd(common_turn / number) }
+  common_turn / repeats
+}
+
+expect common_multiple([]) == 1 and common_multiple([4, 6, 1, 9]) == 36
+
 // The tune's shortest true repeat. That can be less than a full turn, since a wheel may repeat
 // within itself, and one wheel's bumps may fill another's dips.
 pub fn length(train: Train) -> Int {

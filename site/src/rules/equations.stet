@@ -106,9 +106,9 @@ pub fn System.solve(self, preferred: [Height], max_guesses: Size) -> List<Height
 const first_attempt = 50
 
 // The heights that an unknown may still have.
-data Span { low: Height, high: Height } where low <= high
+pub data Span { low: Height, high: Height } where low <= high
 
-spec fn choices_left(spans: [Span]) -> Int { spans.sum(span => span.high - span.low) }
+pub spec fn choices_left(spans: [Span]) -> Int { spans.sum(span => span.high - span.low) }
 
 // An equation without its zero weights, which are most of them.
 data Rule { terms: List<Term>, total: Total } where terms.size <= max_unknowns
@@ -129,7 +129,7 @@ fn Rule.new(equation: Equation) -> Rule {
   Rule { terms, total: equation.total }
 }
 
-type Progress = impossible | narrowed | unchanged
+pub type Progress = impossible | narrowed | unchanged
 
 // Rules out each height that the other terms couldn't make up for.
 fn Rule.narrow(self, edit spans: List<Span>) -> Progress {

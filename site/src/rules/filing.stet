@@ -92,11 +92,11 @@ fn goal(train: Train, beat: Beat, note: Note) -> Equation {
   Equation { weights, total }
 }
 
-spec fn unlocked_teeth(wheels: [Wheel]) -> Int {
+pub spec fn unlocked_teeth(wheels: [Wheel]) -> Int {
   wheels.sum(wheel => if wheel.is_locked { 0 } else { wheel.teeth.size })
 }
 
-fn unlocked_heights(train: Train) -> List<Height> {
+pub fn unlocked_heights(train: Train) -> List<Height> {
   claim result.size == unlocked_teeth(train.wheels)
 
   train.wheels.filter(wheel => not wheel.is_locked).flat_map(wheel => wheel.teeth)

@@ -1,0 +1,39 @@
+import ../model
+import ./wheel { Wheel }
+
+const open = Span { low: 0, high: 7 }
+
+fn settled(height: Height) -> Span { Span { low: height, high: height } }
+
+test "a wheel has the room that a locked one leaves it, and the steps that are allowed" {
+  train = Train([Wheel { teeth: [0, 7], is_locked: true }, Wheel([0, 0, 0])])
+  (allowed, room) = each((0, settled(3)), (1, Span { low: 2, high: 4 }))
+  var spans = List.filled(3, open)
+  expect Fence(train, Range { lowest: 3, highest: 10 }).narrow(edit spans, none, allowed)
+    == :narrowed
+  expect spans == [room, room, room]
+}
+
+test "steps that are spent above the range can't be spent below it" {
+  fence = Fence(Train([Wheel([0, 0])]), Range { lowest: 3, highest: 4 })
+  var spans: List<Span> = [open, open]
+  expect fence.narrow(edit spans, Range.between(6, 6), 3) == :narrowed
+  expect spans[1] == Span { low: 2, high: 7 }
+}
+
+test "settled teeth pass just when their tune is near enough" (train: Train, range: Range) {
+  notes = model.one_cycle(train.wheels.map(wheel => wheel.teeth.map(height => Int(height))))
+  steps = model.steps_past(notes, range.lowest, range.highest)
+  fence = Fence(train, range)
+  heights = filing.unlocked_heights(train)
+  var spans = heights.map(settled)
+  expect fence.narrow(edit spans, none, steps) == :unchanged
+  if steps > 0 {
+    expect fence.narrow(edit spans, none, steps - 1) == :impossible
+  }
+
+  // Nor is any of them ruled out while others are still open.
+  for unknown in 0..spans.size by 2 { spans[unknown] = open }
+  expect fence.narrow(edit spans, none, steps) != :impossible
+  for unknown, span in spans { expect span.low <= heights[unknown] <= span.high }
+}
