@@ -79,6 +79,12 @@ fn Equation.eliminate(edit self, row: Reduced) -> Bool {
   true
 }
 
+pub fn System.rules(self) -> List<Rule> {
+  claim every rule in result { is_within(rule, @unknowns) }
+
+  @given.map(Rule.new) + @reduced.map(row => Rule(row.equation))
+}
+
 // Looks for heights that satisfy every equation, and stay near the preferred ones. It gives up
 // after `max_guesses`, so none doesn't always mean that there aren't any.
 pub fn System.solve(self, preferred: [Height], max_guesses: Size) -> List<Height>? {
@@ -87,8 +93,7 @@ pub fn System.solve(self, preferred: [Height], max_guesses: Size) -> List<Height
   claim never panics except ["deep recursion"]
   claim terminates
 
-  rules = @given.map(Rule.new) + @reduced.map(row => Rule(row.equation))
-  var search = Search { rules, preferred, dead_ends: List.filled(preferred.size, 0) }
+  var search = Search { rules: @rules(), preferred, dead_ends: List.filled(preferred.size, 0) }
   var spans = List.filled(preferred.size, Span { low: 0, high: max_height })
   if not search.narrow(edit spans) { return none }
 
@@ -108,13 +113,15 @@ const first_attempt = 50
 // The heights that an unknown may still have.
 pub data Span { low: Height, high: Height } where low <= high
 
+pub fn Span.at(height: Height) -> Span { Span { low: height, high: height } }
+
 pub spec fn choices_left(spans: [Span]) -> Int { spans.sum(span => span.high - span.low) }
 
 // An equation without its zero weights, which are most of them.
-data Rule { terms: List<Term>, total: Total } where terms.size <= max_unknowns
+pub type Rule { terms: List<Term>, total: Total } where terms.size <= max_unknowns
 data Term { unknown: Size, weight: Weight } where weight != 0
 
-spec fn is_within(rule: Rule, unknowns: Int) -> Bool {
+pub spec fn is_within(rule: Rule, unknowns: Int) -> Bool {
   every term in rule.terms { term.unknown < unknowns }
 }
 
@@ -163,6 +170,24 @@ fn Rule.narrow(self, edit spans: List<Span>) -> Progress {
   progress
 }
 
+pub fn narrow_once(rules: [Rule], edit spans: List<Span>) -> Progress {
+  proved require every rule in rules { is_within(rule, spans.size) }
+  claim spans.size == old spans.size and choices_left(spans) <= choices_left(old spans)
+  claim if result == :narrowed { choices_left(spans) < choices_left(old spans) }
+  claim never panics
+
+  var progress = Progress.unchanged
+  for rule in rules {
+    match rule.narrow(edit spans) {
+      :impossible => return :impossible
+      :narrowed => progress = :narrowed
+      :unchanged => {}
+    }
+  }
+
+  progress
+}
+
 // `dead_ends` counts, for each unknown, the guesses at it that were ruled out at once.
 type Search { rules: List<Rule>, preferred: List<Height>, dead_ends: List<Size>, guesses: Size = 0 }
   claim every count in @dead_ends { count <= @guesses }
@@ -186,7 +211,7 @@ fn Search.run(edit self, spans: [Span], limit: Size) -> List<Height>? {
     if @guesses >= limit { return none }
     @guesses += 1
     var guessed: List<Span> = spans
-    guessed[open] = Span { low: height, high: height }
+    guessed[open] = Span.at(height)
     if not @narrow(edit guessed) {
       @dead_ends[open] += 1
     } else if @run(guessed, limit) is some(heights) {
@@ -208,14 +233,9 @@ fn Search.narrow(self, edit spans: List<Span>) -> Bool {
   while has_changed {
     decreases choices_left(spans) + if has_changed { 1 } else { 0 }
 
-    has_changed = false
-    for rule in @rules {
-      match rule.narrow(edit spans) {
-        :impossible => return false
-        :narrowed => has_changed = true
-        :unchanged => {}
-      }
-    }
+    progress = narrow_once(@rules, edit spans)
+    if progress == :impossible { return false }
+    has_changed = progress == :narrowed
   }
 
   true

@@ -53,7 +53,7 @@ fn phase_of(train: Train, beat: Size, count: Size) -> Phase {
     teeth =
       List.filled_by(wheel.teeth.size, it => Size(it)).filter(it => it % stride == beat % stride)
     if wheel.is_locked {
-      (dip, peak) = reach(teeth, wheel.teeth.map(height => Span { low: height, high: height }))
+      (dip, peak) = reach(teeth, wheel.teeth.map(Span.at))
       phase.locked_low += dip
       phase.locked_high += peak
     } else {

@@ -3,11 +3,9 @@ import ./wheel { Wheel }
 
 const open = Span { low: 0, high: 7 }
 
-fn settled(height: Height) -> Span { Span { low: height, high: height } }
-
 test "a wheel has the room that a locked one leaves it, and the steps that are allowed" {
   train = Train([Wheel { teeth: [0, 7], is_locked: true }, Wheel([0, 0, 0])])
-  (allowed, room) = each((0, settled(3)), (1, Span { low: 2, high: 4 }))
+  (allowed, room) = each((0, Span.at(3)), (1, Span { low: 2, high: 4 }))
   var spans = List.filled(3, open)
   expect Fence(train, Range { lowest: 3, highest: 10 }).narrow(edit spans, none, allowed)
     == :narrowed
@@ -26,7 +24,7 @@ test "settled teeth pass just when their tune is near enough" (train: Train, ran
   steps = model.steps_past(notes, range.lowest, range.highest)
   fence = Fence(train, range)
   heights = filing.unlocked_heights(train)
-  var spans = heights.map(settled)
+  var spans = heights.map(Span.at)
   expect fence.narrow(edit spans, none, steps) == :unchanged
   if steps > 0 {
     expect fence.narrow(edit spans, none, steps - 1) == :impossible

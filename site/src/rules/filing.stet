@@ -16,12 +16,19 @@ pub fn exact(train: Train, phrase: Phrase, max_guesses: Size) -> Train? {
   claim if result is some(found) { same_sizes(train, found) }
   claim never panics except ["deep recursion"]
 
+  with_heights(train, try (try system(train, phrase)).solve(unlocked_heights(train), max_guesses))
+}
+
+// The equations for every note. It's none if they contradict each other.
+pub fn system(train: Train, phrase: Phrase) -> System? {
+  claim if result is some(found) { found.unknowns == unlocked_teeth(train.wheels) }
+
   var system = System(unlocked_heights(train).size)
   for goal in goals(train, phrase) {
     if not system.add(goal) { return none }
   }
 
-  with_heights(train, try system.solve(unlocked_heights(train), max_guesses))
+  system
 }
 
 // Looks for teeth that miss few notes. Each round takes the notes in a new order, and keeps every
@@ -102,7 +109,7 @@ pub fn unlocked_heights(train: Train) -> List<Height> {
   train.wheels.filter(wheel => not wheel.is_locked).flat_map(wheel => wheel.teeth)
 }
 
-fn with_heights(train: Train, heights: [Height]) -> Train {
+pub fn with_heights(train: Train, heights: [Height]) -> Train {
   proved require heights.size == unlocked_teeth(train.wheels)
   claim same_sizes(train, result)
   claim unlocked_teeth(result.wheels) == heights.size

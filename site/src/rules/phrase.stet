@@ -41,6 +41,13 @@ pub fn Phrase.misses(self, train: Train) -> List<Beat> {
   missed
 }
 
+// The phrase with each note that the train misses left free.
+pub fn Phrase.played_by(self, train: Train) -> Phrase {
+  var played = copy self
+  for beat in @misses(train) { played.targets[beat] = none }
+  played
+}
+
 // How many steps the train is from its targets, in all.
 pub fn Phrase.distance(self, train: Train) -> Int {
   claim result == range_list(0, max_beats).sum(beat => {

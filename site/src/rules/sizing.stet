@@ -18,8 +18,7 @@ pub fn smallest(train: Train, phrase: Phrase, rounds: Int) -> Train {
   if first_exact(choices, phrase) is some(found) { return found }
 
   near = filing.closest(most_promising(train, choices, phrase), phrase, rounds)
-  var playable = copy phrase
-  for beat in phrase.misses(near) { playable.targets[beat] = none }
+  playable = phrase.played_by(near)
   first_exact(choices.filter(it => it.tooth_count() < near.tooth_count()), playable) else near
 }
 

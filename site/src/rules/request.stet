@@ -1,0 +1,22 @@
+// All that a fit depends on, and the order in which it cares about things.
+import ./fit { Sizes }
+import ./phrase { Phrase }
+import ./train { Train }
+import ./wishes { Wishes }
+
+pub data Request { train: Train, phrase: Phrase, sizes: Sizes, wishes: Wishes = Wishes {} }
+
+// Less is better, and each field counts only if those before it are equal.
+pub data Rank { missed: Size, steps_outside: Size, beats_short: Size, teeth: Int, distance: Int }
+
+pub Rank is Ordered
+
+pub fn Request.rank(self, train: Train) -> Rank {
+  Rank {
+    missed: @phrase.misses(train).size,
+    steps_outside: @wishes.steps_outside(train),
+    beats_short: @wishes.beats_short(train),
+    teeth: train.tooth_count(),
+    distance: @phrase.distance(train),
+  }
+}

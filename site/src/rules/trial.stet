@@ -1,0 +1,107 @@
+// One choice of sizes and of the notes to play, and the heights that it leaves open to each tooth.
+import ./cycle
+import ./equations { Rule, Span, choices_left, is_within }
+import ./fence { Fence }
+import ./filing { unlocked_teeth }
+import ./phrase { Phrase }
+import ./range { Range }
+import ./train { Train, max_note }
+import ./wheel { Wheel, max_height }
+
+pub type Trial {
+  pub readonly blank: Train,
+  pub readonly start: List<Span>,
+  // How many of the notes each unlocked tooth has a part in.
+  pub readonly duties: List<Size>,
+  played: Range?,
+  rules: List<Rule>,
+  fence: Fence,
+}
+  claim @start.size == @duties.size == @fence.unknowns == unlocked_teeth(@blank.wheels)
+  claim every rule in @rules { is_within(rule, @start.size) }
+
+// Wheels of the blank's sizes are to play the notes that the guide plays. It's none if they can't.
+pub fn Trial.prepare(blank: Train, guide: Train, phrase: Phrase, wanted: Range?) -> Trial? {
+  claim if result is some(trial) { trial.blank == blank }
+
+  played = phrase.played_by(guide)
+  rules = (try filing.system(blank, played)).rules()
+  var start = List<Span>(), duties = List<Size>()
+  for wheel in blank.wheels {
+    if wheel.is_locked { continue }
+    for tooth in 0..wheel.teeth.size {
+      gaps = gaps_at(wheel, tooth, guide, phrase)
+      start.push(first_span(gaps))
+      duties.push(gaps.count(gap => gap == 0))
+    }
+  }
+
+  fence = Fence(blank, wanted else Range { lowest: 0, highest: max_note })
+  Trial { blank, start, duties, played: range.of_phrase(played), rules, fence }
+}
+
+// How far each target that this tooth has a part in is above the guide's note.
+fn gaps_at(wheel: Wheel, tooth: Int, guide: Train, phrase: Phrase) -> List<Int> {
+  var gaps = List<Int>()
+  for beat, target in phrase.targets {
+    if target is some(note) and wheel.tooth_at(beat) == tooth {
+      gaps.push(note - guide.note_at(beat))
+    }
+  }
+
+  gaps
+}
+
+// A tooth that has only missed notes will be filed toward them, whatever the wishes are.
+fn first_span(gaps: [Int]) -> Span {
+  pull = if gaps.has(0) { 0 } else { gaps.count(gap => gap > 0) - gaps.count(gap => gap < 0) }
+  Span { low: if pull > 0 { max_height } else { 0 }, high: if pull < 0 { 0 } else { max_height } }
+}
+
+// Narrows until nothing changes. Returns false if the notes can't be played, or not without going
+// more than `allowed` steps past the range.
+pub fn Trial.narrow(self, edit spans: List<Span>, allowed: Size) -> Bool {
+  proved require spans.size == @start.size
+  claim spans.size == old spans.size
+  claim never panics
+  claim terminates
+
+  var has_changed = true
+  while has_changed {
+    decreases choices_left(spans) + if has_changed { 1 } else { 0 }
+
+    fenced = @fence.narrow(edit spans, @played, allowed)
+    if fenced == :impossible { return false }
+    ruled = equations.narrow_once(@rules, edit spans)
+    if ruled == :impossible { return false }
+    has_changed = fenced == :narrowed or ruled == :narrowed
+  }
+
+  true
+}
+
+// However the open teeth are settled, the cycle is no longer than this.
+pub fn Trial.longest_cycle(self, spans: [Span]) -> Size {
+  proved require spans.size == @start.size
+
+  var repeats = List<Int>(), used = 0
+  for wheel in @blank.wheels {
+    if wheel.is_locked {
+      repeats.push(longest_repeat(wheel.teeth.map(Span.at)))
+    } else {
+      repeats.push(longest_repeat(spans[used..used + wheel.teeth.size]))
+      used += wheel.teeth.size
+    }
+  }
+
+  cycle.common_multiple(repeats)
+}
+
+fn longest_repeat(teeth: [Span]) -> Size {
+  if teeth.any(span => span.low < span.high) { return teeth.size }
+  for beats in 1..teeth.size {
+    if teeth.size % beats == 0 and teeth[beats..] == teeth[..teeth.size - beats] { return beats }
+  }
+
+  teeth.size
+}
