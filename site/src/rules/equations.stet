@@ -203,7 +203,7 @@ fn Search.run(edit self, spans: [Span], limit: Size) -> List<Height>? {
   claim terminates
   decreases max(limit - @guesses, 0)
 
-  open = @most_telling(spans) else return spans.map(span => span.low)
+  open = most_telling(spans, @dead_ends) else return spans.map(span => span.low)
 
   Span { low, high } = spans[open]
   wanted = @preferred[open]
@@ -242,9 +242,11 @@ fn Search.narrow(self, edit spans: List<Span>) -> Bool {
 }
 
 // Guessing where there's least choice and most trouble finds a dead end soonest.
-fn Search.most_telling(self, spans: [Span]) -> Int? {
+pub fn most_telling(spans: [Span], dead_ends: [Size]) -> Int? {
+  proved require dead_ends.size == spans.size
+
   List
     .filled_by(spans.size, unknown => unknown)
     .filter(unknown => spans[unknown].low < spans[unknown].high)
-    .min_by(unknown => F64(spans[unknown].high - spans[unknown].low) / F64(1 + @dead_ends[unknown]))
+    .min_by(unknown => F64(spans[unknown].high - spans[unknown].low) / F64(1 + dead_ends[unknown]))
 }

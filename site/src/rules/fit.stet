@@ -39,7 +39,7 @@ fn search(train: Train, phrase: Phrase, sizes: Sizes) -> Train {
 
 // The search leaves a missed note wherever it falls. This files one tooth at a time, for as long as
 // that helps.
-fn touch_up(train: Train, phrase: Phrase) -> Train {
+pub fn touch_up(train: Train, phrase: Phrase) -> Train {
   claim no_tooth_betters(result, phrase)
   claim result == train or is_closer(result, train, phrase)
   claim if phrase.misses(train).is_empty() { result == train }
@@ -89,7 +89,7 @@ pub spec fn keeps_locks(before: Train, after: Train) -> Bool {
 
 // No single tooth of an unlocked wheel can be filed so as to miss fewer notes, or to miss as many
 // by fewer steps in all.
-spec fn no_tooth_betters(train: Train, phrase: Phrase) -> Bool {
+pub spec fn no_tooth_betters(train: Train, phrase: Phrase) -> Bool {
   every index, wheel in train.wheels {
     wheel.is_locked or every tooth in 0..wheel.teeth.size {
       every height: Height {

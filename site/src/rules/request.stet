@@ -1,10 +1,16 @@
 // All that a fit depends on, and the order in which it cares about things.
 import ./fit { Sizes }
 import ./phrase { Phrase }
-import ./train { Train }
+import ./train { Train, same_sizes }
 import ./wishes { Wishes }
 
 pub data Request { train: Train, phrase: Phrase, sizes: Sizes, wishes: Wishes = Wishes {} }
+
+// There are as many wheels as the request has, and they're of its sizes if those are to be kept.
+pub spec fn has_shape(train: Train, request: Request) -> Bool {
+  train.wheels.size == request.train.wheels.size
+    and (request.sizes == :chosen or same_sizes(request.train, train))
+}
 
 // Less is better, and each field counts only if those before it are equal.
 pub data Rank { missed: Size, steps_outside: Size, beats_short: Size, teeth: Int, distance: Int }

@@ -43,7 +43,7 @@ fn can_double(wheel: Wheel) -> Bool { not wheel.is_locked and 2 * wheel.teeth.si
 
 // The train with flat wheels of every size in place of its unlocked ones. The fewest teeth come
 // first, and among equals, the sizes that can make the longest tune.
-fn blanks(train: Train, phrase: Phrase) -> List<Train> {
+pub fn blanks(train: Train, phrase: Phrase) -> List<Train> {
   unlocked = train.wheels.count(wheel => not wheel.is_locked)
   height = middle_height(train, phrase)
   size_lists(unlocked, min_teeth)

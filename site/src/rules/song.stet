@@ -13,7 +13,13 @@ pub const max_tempo = 420
 // Beats a minute.
 pub type Tempo = Int where min_tempo <= it <= max_tempo
 
-pub data Song { train: Train, phrase: Phrase = Phrase(), scale: Scale, tempo: Tempo, wishes: Wishes = Wishes {} }
+pub data Song {
+  train: Train,
+  phrase: Phrase = Phrase(),
+  scale: Scale,
+  tempo: Tempo,
+  wishes: Wishes = Wishes {},
+}
 
 pub const first_song = Song {
   train: Train([Wheel([0, 2, 1]), Wheel([3, 3, 5, 4]), Wheel([0, 1, 2, 4, 5, 3, 1])]),
@@ -62,7 +68,11 @@ pub fn Song.apply(edit self, change: Change) {
   claim @scale == old @scale or change is :set_scale(_)
   claim @tempo == old @tempo or change is :set_tempo(_)
   claim @wishes == if change is :set_wishes(wishes) { wishes } else { old @wishes }
-  claim if change is :set_target(_, _) | :set_phrase(_) | :set_scale(_) | :set_tempo(_) | :set_wishes(_) {
+  claim if change is :set_target(_, _)
+      | :set_phrase(_)
+      | :set_scale(_)
+      | :set_tempo(_)
+      | :set_wishes(_) {
     @train == old @train
   }
 

@@ -35,6 +35,11 @@ pub fn Wishes.steps_outside(self, train: Train) -> Int {
 pub fn Wishes.beats_short(self, train: Train) -> Int {
   claim result >= 0 and (result == 0) == meets_length(train, self)
 
+  if @least_length is none { 0 } else { @shortfall(cycle.length(train)) }
+}
+
+// The same, for any cycle that's this long.
+pub fn Wishes.shortfall(self, length: Size) -> Size {
   least = @least_length else return 0
-  max(least - cycle.length(train), 0)
+  max(least - length, 0)
 }

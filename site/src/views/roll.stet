@@ -18,6 +18,7 @@ live scale = workshop.song.scale
 
 live highest_asked =
   max(target.phrase.targets.filter_map(it => it).max() else 0, wishing.range?.highest else 0)
+
 live needed_top = max(max_height * @train.wheels.size, @highest_asked)
 
 // The rows hold still during a stroke, or the pointer would find itself on another note.

@@ -84,7 +84,11 @@ view Strip(first: Beat, beats_left: Int) {
   live highest = List.filled_by(stretch, column => @train.note_at(first + column)).max() else 0
 
   // A range has to fit too, with a step to spare for its marks.
-  live top = if wishing.range is some(wanted) { max(@highest, wanted.highest) + 1 } else { @highest }
+  live top = if wishing.range is some(wanted) {
+    max(@highest, wanted.highest) + 1
+  } else {
+    @highest
+  }
 
   <div
     class="range"

@@ -99,7 +99,9 @@ view LengthField() {
     if @refused is none {
       "The fewest beats before it repeats."
     } else {
-      <span class="refusal" role="alert">"Use a whole number from {min_length} to {max_length}."</span>
+      <span class="refusal" role="alert">
+        "Use a whole number from {min_length} to {max_length}."
+      </span>
     }
   </p>
 }
