@@ -3,18 +3,21 @@ import worker
 import widgets/toasts
 
 import ./player
-import ./rules/fit { Sizes, fit }
-import ./rules/phrase { Phrase }
-import ./rules/train { Train }
+import ./rules/answer
+import ./rules/fit { Sizes }
+import ./rules/request { Request }
 import ./target
 import ./workshop
 
-data Task { train: Train, phrase: Phrase, sizes: Sizes }
-
 pub var sizes = Sizes.chosen
-var finished: Task? = none
+var finished: Request? = none
 
-live current = Task { train: workshop.song.train, phrase: target.phrase, sizes: @sizes }
+live current = Request {
+  train: workshop.song.train,
+  phrase: target.phrase,
+  sizes: @sizes,
+  wishes: workshop.song.wishes,
+}
 
 pub live can_fit =
   target.phrase.note_count() > 0 and target.problem is none and not workshop.is_all_locked
@@ -31,8 +34,7 @@ pub action run() {
   target.finish_typing()
   player.get_ready()
   asked = copy @current
-  fitted = await worker.run(() => fit(asked.train, asked.phrase, asked.sizes))
-    else fit(asked.train, asked.phrase, asked.sizes)
+  fitted = await worker.run(() => answer.best(asked)) else answer.best(asked)
 
   // A wheel may have been locked or filed in the meantime, and this answer would overwrite it.
   if @current != asked {
@@ -41,6 +43,6 @@ pub action run() {
   }
 
   workshop.change(:refit(fitted))
-  @finished = Task { ..asked, train: fitted }
+  @finished = Request { ..asked, train: fitted }
   player.play_from_start()
 }

@@ -1,6 +1,9 @@
 import test_tabs { BrowserTab, css, wait }
 
-import ./helpers { QuietSpeaker, heard, marked, open_page, point_at_cell, verdict, wheels }
+import ./helpers {
+  QuietSpeaker, ask_for_length, ask_for_range, heard, marked, open_page, point_at_cell, verdict,
+  wheels, wish_verdict,
+}
 import ./speaker { Speaker }
 
 with test_tabs, Speaker = QuietSpeaker {}
@@ -92,6 +95,8 @@ type Meddling =
   | open_other
   | clear
   | keep_sizes
+  | wish_range
+  | wish_length
   | undo
   | follow_link
 
@@ -107,12 +112,14 @@ fn meddle(tab: BrowserTab, how: Meddling) {
     :open_other => tab.click("Big Ben")
     :clear => tab.click("Clear the phrase")
     :keep_sizes => tab.click("Let it choose their sizes")
+    :wish_range => tab.click("Match the phrase")
+    :wish_length => ask_for_length(tab, "48")
     :undo => tab.click("Undo")
     :follow_link => tab.visit("/#70-123-45_7.9.11.9_major_60")
   }
 }
 
-test "a fit is dropped if the wheels, the phrase or the choice of sizes change meanwhile" {
+test "a fit is dropped if the wheels, the phrase, a wish or the choice of sizes change meanwhile" {
   tab = open_with("C E G E")
   tab.click("Fit the wheels")
   meddle(tab, Meddling.all[each(0..Meddling.all.size)])
@@ -228,4 +235,40 @@ test "chosen wheels are the smallest first, and then come as near as they can" {
   tab = fit_link("021-3354-0124531_28.0.28.0_major_210", :chosen)
   expect wheels(tab) == ["7 0", "7 0", "7 0"]
   expect misses(tab) == ["Beat 1 plays C6, not C7", "Beat 3 plays C6, not C7"]
+}
+
+test "the range comes before the length, and a locked wheel before both" {
+  tab = open_page("/#L07-000_3.10_major_210")
+  tab.click("Let it choose their sizes")
+  ask_for_range(tab, "F3", "F4")
+  ask_for_length(tab, "6")
+  press_fit(tab)
+  expect wheels(tab) == ["0 7", "3 3 3"]
+  expect tab.attribute("Lock the red wheel", "aria-pressed") == "true"
+  expect wish_verdict(tab) == [
+    "The range F3–F4 is met. No beat is outside.",
+    "The least length of 6 isn't met. The tune repeats after 2 beats.",
+  ]
+
+  tab.type("Highest note", "G4")
+  press_fit(tab)
+  expect wheels(tab) == ["0 7", "3 3 4"]
+  expect wish_verdict(tab) == [
+    "The range F3–G4 is met. No beat is outside.",
+    "The least length of 6 is met. The tune repeats after 6 beats.",
+  ]
+}
+
+test "a phrase that's outside the range is played all the same" {
+  tab = fit_link("00_1.6_major_210_R2-4", :kept)
+  expect wheels(tab) == ["1 6"] and verdict(tab) == "The wheels play 2 of 2 notes."
+  expect wish_verdict(tab)
+    == ["The range E3–G3 isn't met. 2 of 2 beats are outside, and the first is beat 1."]
+}
+
+test "a length that's been typed counts for the fit, without Enter" {
+  tab = open_with("C4 E4 G4 C5")
+  tab.type("Least length", "100")
+  press_fit(tab)
+  expect wish_verdict(tab)[0].starts_with("The least length of 100 is met.")
 }
