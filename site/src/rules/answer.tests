@@ -1,3 +1,5 @@
+import random
+
 import ../model
 import ./cycle
 import ./fit { Sizes }
@@ -84,5 +86,64 @@ test "no wish costs a note or alters a locked wheel" (
   for index, wheel in train.wheels {
     if wheel.is_locked { expect fitted.wheels[index] == wheel }
     if sizes == :kept { expect fitted.wheels[index].teeth.size == wheel.teeth.size }
+  }
+}
+
+test "when one of two notes has to go, the range chooses which" {
+  (wanted, wheel) = each(("3-6", "63"), ("1-3", "13"))
+  expect teeth_of(best(request_for("00_1.3.6.3_major_60_R{wanted}", :kept)))
+    == model.teeth_in(wheel)
+}
+
+test "the range chooses on each of twelve teeth, when every one has two notes" {
+  code = "000000000000_0.6.1.7.0.5.1.6.0.7.1.5.6.0.7.1.5.0.6.1.7.0.5.1_major_60_R5-7"
+  expect teeth_of(best(request_for(code, :kept))) == model.teeth_in("667755667755")
+}
+
+// Every way to file wheels of two and three teeth, or the second alone if the first is locked.
+fn all_filings(train: Train) -> List<List<List<Int>>> {
+  List
+    .filled_by(8.pow(5), n => {
+      teeth: List<List<Int>> = [[n % 8, n / 8 % 8], [n / 64 % 8, n / 512 % 8, n / 4096]]
+      teeth
+    })
+    .filter(teeth => not train.wheels[0].is_locked or teeth[0] == teeth_of(train)[0])
+}
+
+fn can_be_bettered(teeth: [List<Int>], targets: [Int?]) -> Bool {
+  for index, wheel in teeth {
+    for tooth in 0..wheel.size {
+      var filed: List<List<Int>> = teeth
+      for height in 0..=7 {
+        filed[index][tooth] = height
+        if model.shortfall(filed, targets) < model.shortfall(teeth, targets) { return true }
+      }
+    }
+  }
+
+  false
+}
+
+fn small_request(seed: Int) -> Request {
+  var rng = random.new(seed), targets = List<Text>()
+  for _ in 0..rng.below(9) {
+    targets.push(if rng.chance(0.3) { "" } else { "{rng.between(2, 12)}" })
+  }
+
+  targets.push("{rng.between(2, 16)}")
+  first = if rng.chance(0.3) { "L{rng.below(8)}{rng.below(8)}" } else { "00" }
+  lowest = rng.between(2, 9)
+  wishes = "R{lowest}-{lowest + rng.below(7)}_B{rng.between(2, 7)}"
+  request_for("{first}-000_{targets.join(".")}_major_60_{wishes}", :kept)
+}
+
+test "on small wheels, no fit suits the wishes better" {
+  set_time_limit(120s)
+  request = small_request(each(0..200))
+  targets = targets_of(request)
+  found = score(teeth_of(best(request)), request)
+  for teeth in all_filings(request.train) {
+    if model.shortfall(teeth, targets).0 > found.0 { continue }
+    expect score(teeth, request) >= found or can_be_bettered(teeth, targets)
   }
 }

@@ -49,6 +49,18 @@ pub fn closest(train: Train, phrase: Phrase, rounds: Int) -> Train {
   best
 }
 
+// Takes the notes on these beats in turn, and keeps each that can be played along with the others.
+pub fn in_order(train: Train, phrase: Phrase, beats: [Beat]) -> Train {
+  claim same_sizes(train, result)
+
+  var order = List<Equation>()
+  for beat in beats {
+    if phrase.targets.get(beat) is some(some(note)) { order.push(goal(train, beat, note)) }
+  }
+
+  with_heights(train, meet_in_order(order, unlocked_heights(train)))
+}
+
 // Fewer misses are better, and after that nearer ones.
 pub fn error(train: Train, phrase: Phrase) -> (Int, Int) {
   (phrase.misses(train).size, phrase.distance(train))

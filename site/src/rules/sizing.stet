@@ -30,13 +30,18 @@ fn first_exact(choices: [Train], phrase: Phrase) -> Train? {
   none
 }
 
-// A wheel can play whatever one of half its size can. So only wheels that can't be doubled get a
-// brief trial, and between them they stand for every size.
+// Gives each of the freest sizes a brief trial.
 fn most_promising(train: Train, choices: [Train], phrase: Phrase) -> Train {
-  var freest = choices.filter(it => not it.wheels.any(can_double))
-  freest.push(train)
-  trials = freest.map(it => filing.closest(it, phrase, rounds_per_trial))
+  var tried = freest(choices)
+  tried.push(train)
+  trials = tried.map(it => filing.closest(it, phrase, rounds_per_trial))
   trials.min_by(it => filing.error(it, phrase)) else panic("the train itself is one of the trials")
+}
+
+// A wheel can play whatever one of half its size can. So between them, the wheels that can't be
+// doubled stand for every size.
+pub fn freest(choices: [Train]) -> List<Train> {
+  choices.filter(it => not it.wheels.any(can_double))
 }
 
 fn can_double(wheel: Wheel) -> Bool { not wheel.is_locked and 2 * wheel.teeth.size <= max_teeth }

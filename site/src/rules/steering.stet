@@ -7,6 +7,7 @@ import ./filing
 import ./fit { touch_up }
 import ./request { Rank, Request, has_shape }
 import ./sizing
+import ./swapping
 import ./train { Train }
 import ./trial { Trial }
 import ./wheel { Height }
@@ -17,6 +18,9 @@ const max_work = 100_000
 const work_to_prepare = 10
 const first_attempt = 40
 const passes = 12
+
+// Past this many leads, a guide is only tried on its own sizes.
+const max_leads = 4_000
 
 type Search {
   request: Request,
@@ -31,19 +35,22 @@ type Search {
 // grows with each guess at it that's ruled out at once.
 data Attempt { preferred: List<Height>?, trouble: List<Size>, reserve: Size }
 
-// Looks for better wheels among those that play the same notes as the guide. Each pass has a longer
-// go at every choice of sizes that's still in doubt.
-pub fn better(request: Request, guide: Train) -> Train {
-  proved require has_shape(guide, request)
+// Wheels of the blank's sizes might play the notes that the guide plays.
+data Lead { blank: Train, guide: Train }
+
+// Looks for wheels that rank better than `start`. Each pass has a longer go at every lead that's
+// still in doubt.
+pub fn better(request: Request, start: Train) -> Train {
+  proved require has_shape(start, request)
   claim has_shape(result, request)
 
-  var search = Search { request, best: guide, to_beat: request.rank(guide), rng: random.new(1) }
-  var in_doubt = blanks(request)
+  var search = Search { request, best: start, to_beat: request.rank(start), rng: random.new(1) }
+  var in_doubt = leads(request, start)
   for pass in 1..=passes {
-    var left = List<Train>()
-    for blank in in_doubt {
+    var left = List<Lead>()
+    for lead in in_doubt {
       if search.work_left == 0 { return search.best }
-      if not search.exhaust(blank, guide, pass) { left.push(blank) }
+      if not search.exhaust(lead, pass) { left.push(lead) }
     }
 
     in_doubt = left
@@ -52,21 +59,45 @@ pub fn better(request: Request, guide: Train) -> Train {
   search.best
 }
 
-// The sizes that could rank best come first, so that a success rules out most of the others.
-fn blanks(request: Request) -> List<Train> {
-  claim every blank in result { has_shape(blank, request) }
+fn leads(request: Request, start: Train) -> List<Lead> {
+  proved require has_shape(start, request)
+  claim every lead in result {
+    has_shape(lead.blank, request) and has_shape(lead.guide, request)
+  }
 
-  if request.sizes == :kept { return [request.train] }
-  sizing.blanks(request.train, request.phrase)
+  guides = swapping.guides(request, start)
+  if request.sizes == :kept {
+    return guides.map(guide => Lead { blank: request.train, guide })
+  }
+
+  // The sizes that could rank best come first, so that a success rules out most of the others.
+  blanks = sizing.blanks(request.train, request.phrase)
     .sorted_by(it => request.wishes.shortfall(cycle.full_turn(it)))
+  var all = List<Lead>()
+  for guide in guides {
+    if all.size + blanks.size > max_leads {
+      all.push(Lead { blank: guide, guide })
+    } else {
+      for blank in blanks { all.push(Lead { blank, guide }) }
+    }
+  }
+
+  all
 }
 
-// Returns true if these sizes have nothing more to offer.
-fn Search.exhaust(edit self, blank: Train, guide: Train, pass: Int) -> Bool {
-  proved require has_shape(blank, @request) and 1 <= pass <= passes
+// Returns true if the lead has nothing more to offer.
+fn Search.exhaust(edit self, lead: Lead, pass: Int) -> Bool {
+  proved require has_shape(lead.blank, @request) and has_shape(lead.guide, @request)
+  proved require 1 <= pass <= passes
   claim identical(@request, old @request)
 
-  if @steps_allowed(blank, cycle.full_turn(blank)) is none { return true }
+  Lead { blank, guide } = lead
+  missed = @request.phrase.misses(guide).size
+  if missed < @to_beat.missed { @consider(guide) }
+  if missed > @to_beat.missed or @steps_allowed(blank, cycle.full_turn(blank)) is none {
+    return true
+  }
+
   @spend(work_to_prepare)
   trial = Trial.prepare(blank, guide, @request.phrase, @request.wishes.range) else return true
 
