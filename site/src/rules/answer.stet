@@ -3,7 +3,8 @@
 import ./fit { adopt, fit, keeps_locks, no_tooth_betters, touch_up }
 import ./request { Request }
 import ./steering
-import ./train { Train, same_sizes }
+import ./train { Train, exact_sum, same_sizes }
+import ./wheel { Beat }
 import ./wishes { Wishes, meets_length, meets_range }
 
 // What Fit the wheels gives.
@@ -19,8 +20,47 @@ pub fn best(request: Request) -> Train {
   if request.wishes == Wishes {} { return plain }
 
   start = better_of(touch_up(request.train, request.phrase), plain, request)
-  proposal = adopt(request.train, steering.better(request, start))
-  better_of(start, touch_up(proposal, request.phrase), request)
+  better_of(start, finish(steering.better(request, start), request), request)
+}
+
+// What Another fit gives, after the tunes of these trains. It's none if no new tune is found.
+pub fn another(request: Request, given: [Train]) -> Train? {
+  spec usual = best(request)
+  claim if result is some(found) { is_fit(found, request) }
+  claim if result is some(found) {
+    sounds_different(found, request.train)
+      and every train in given { sounds_different(found, train) }
+  }
+
+  claim if result is some(found) {
+    request.phrase.misses(found).size <= request.phrase.misses(usual).size
+      and (meets_range(found, request.wishes) or not meets_range(usual, request.wishes))
+      and (meets_length(found, request.wishes) or not meets_length(usual, request.wishes))
+  }
+
+  claim never panics except ["deep recursion"]
+  claim terminates
+
+  heard = given + [request.train]
+  fitted = best(request)
+  if is_new(fitted, heard) { return fitted }
+
+  other = finish(steering.another(request, fitted, heard), request)
+  will_do = is_new(other, heard) and request.rank(other).can_replace(request.rank(fitted))
+  if will_do { other } else { none }
+}
+
+fn is_new(train: Train, heard: [Train]) -> Bool {
+  claim if result {
+    every other in heard { sounds_different(train, other) }
+  }
+
+  signature = train.signature()
+  heard.all(other => other.signature() != signature)
+}
+
+fn finish(proposal: Train, request: Request) -> Train {
+  touch_up(adopt(request.train, proposal), request.phrase)
 }
 
 // The first wins a tie.
@@ -36,6 +76,10 @@ spec fn is_fit(fitted: Train, request: Request) -> Bool {
     and phrase.misses(fitted).size <= phrase.misses(fit(train, phrase, sizes)).size
     and no_tooth_betters(fitted, phrase)
     and (is_perfect(fitted, request) or not is_perfect(train, request))
+}
+
+spec fn sounds_different(one: Train, other: Train) -> Bool {
+  any beat: Beat { exact_sum(one.wheels, beat) != exact_sum(other.wheels, beat) }
 }
 
 spec fn is_perfect(train: Train, request: Request) -> Bool {

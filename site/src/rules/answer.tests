@@ -147,3 +147,52 @@ test "on small wheels, no fit suits the wishes better" {
     expect score(teeth, request) >= found or can_be_bettered(teeth, targets)
   }
 }
+
+// One cycle of each tune that's given by a fit, and then by other fits until there are no more.
+fn tunes_given(take request: Request, at_most: Int) -> List<List<Int>> {
+  var given = List<Train>(), next: Train? = best(request)
+  while next is some(train) and given.size < at_most {
+    given.push(train)
+    request.train = train
+    next = another(request, given)
+  }
+
+  given.map(train => model.one_cycle(teeth_of(train)))
+}
+
+test "on small wheels, other fits give each tune that does all that's asked, once" {
+  set_time_limit(120s)
+  request = small_request(each(0..200))
+  targets = targets_of(request)
+  var perfect = Set<List<Int>>()
+  for teeth in all_filings(request.train) {
+    if model.shortfall(teeth, targets).0 == 0 and score(teeth, request) == (0, 0, 0) {
+      perfect.add(model.one_cycle(teeth))
+    }
+  }
+
+  if perfect.size == 0 { return }
+  tunes = tunes_given(request, at_most: perfect.size + 1)
+  expect tunes.size == perfect.size and Set.of(tunes) == perfect
+}
+
+test "every tune is found, though thousands of filings play each one" {
+  tunes = tunes_given(request_for("000-000-000-000_12.14_major_60_R9-17", :kept), at_most: 10)
+  expect tunes.map(notes => notes[2]).sorted() == [9, 10, 11, 12, 13, 14, 15, 16, 17]
+}
+
+test "other fits go on to more teeth, once the fewest have no new tune" {
+  tunes = tunes_given(request_for("00_3.5_major_60_R3-5", :chosen), at_most: 5)
+  expect tunes.map(notes => notes.size) == [2, 3, 3, 3, 4]
+}
+
+test "other fits keep the length that a fit reaches, when the range can't be met" {
+  set_time_limit(120s)
+  tunes = tunes_given(matched(Opening.ode_to_joy.phrase(), 48), at_most: 5)
+  expect Set.of(tunes).size == 5 and tunes.all(notes => notes.size >= 48)
+}
+
+test "another fit may miss another note, but not one more" {
+  expect tunes_given(request_for("00_1.3.6.3_major_60", :kept), at_most: 3).sorted()
+    == model.teeth_in("13-63")
+}

@@ -17,6 +17,13 @@ pub data Rank { missed: Size, steps_outside: Size, beats_short: Size, teeth: Int
 
 pub Rank is Ordered
 
+// It misses no more notes than the other, and meets each wish that the other meets.
+pub fn Rank.can_replace(self, other: Rank) -> Bool {
+  @missed <= other.missed
+    and (@steps_outside == 0 or other.steps_outside > 0)
+    and (@beats_short == 0 or other.beats_short > 0)
+}
+
 pub fn Request.rank(self, train: Train) -> Rank {
   Rank {
     missed: @phrase.misses(train).size,

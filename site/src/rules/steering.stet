@@ -1,4 +1,5 @@
-// Searches for wheels that play as much of a phrase as some others do, and suit the wishes better.
+// Searches for wheels that play as much of a phrase as some others do, and suit the wishes better
+// or make a new tune.
 import random
 
 import ./cycle
@@ -8,7 +9,7 @@ import ./fit { touch_up }
 import ./request { Rank, Request, has_shape }
 import ./sizing
 import ./swapping
-import ./train { Train }
+import ./train { Note, Train, max_note }
 import ./trial { Trial }
 import ./wheel { Height }
 
@@ -22,8 +23,12 @@ const passes = 12
 // Past this many leads, a guide is only tried on its own sizes.
 const max_leads = 4_000
 
+// It's after a tune that hasn't been heard, and whose rank can replace the standard if there is
+// one.
 type Search {
   request: Request,
+  standard: Rank? = none,
+  heard: Set<List<Note>> = Set(),
   best: Train,
   to_beat: Rank,
   rng: random.Rng,
@@ -33,39 +38,73 @@ type Search {
 
 // One go at a trial, which ends when the work that's left is down to `reserve`. A tooth's trouble
 // grows with each guess at it that's ruled out at once.
-data Attempt { preferred: List<Height>?, trouble: List<Size>, reserve: Size }
+data Attempt { preferred: List<Height>, trouble: List<Size>, reserve: Size }
 
 // Wheels of the blank's sizes might play the notes that the guide plays.
 data Lead { blank: Train, guide: Train }
 
-// Looks for wheels that rank better than `start`. Each pass has a longer go at every lead that's
-// still in doubt.
+// Looks for wheels that rank better than `start`, and returns that if it finds none.
 pub fn better(request: Request, start: Train) -> Train {
   proved require has_shape(start, request)
   claim has_shape(result, request)
 
   var search = Search { request, best: start, to_beat: request.rank(start), rng: random.new(1) }
-  var in_doubt = leads(request, start)
-  for pass in 1..=passes {
-    var left = List<Lead>()
-    for lead in in_doubt {
-      if search.work_left == 0 { return search.best }
-      if not search.exhaust(lead, pass) { left.push(lead) }
-    }
+  guides = swapping.guides(request, start)
 
-    in_doubt = left
-  }
-
+  // The first guide may have gained a note.
+  if guides.first() is some(first) { search.consider(first) }
+  search.follow(leads(request, guides), steady_pass: 1)
   search.best
 }
 
-fn leads(request: Request, start: Train) -> List<Lead> {
-  proved require has_shape(start, request)
-  claim every lead in result {
-    has_shape(lead.blank, request) and has_shape(lead.guide, request)
+// Looks for wheels that can replace `fitted`, and play none of the tunes that have been heard. It
+// returns `fitted` if it finds none.
+pub fn another(request: Request, fitted: Train, heard: [Train]) -> Train {
+  proved require has_shape(fitted, request)
+  claim has_shape(result, request)
+
+  standard = request.rank(fitted)
+  var search = Search {
+    request,
+    standard,
+    heard: Set.of(heard.map(train => train.signature())),
+    best: fitted,
+    // No tune is this far outside a range, so the first that will do is the best so far.
+    to_beat: Rank { ..standard, steps_outside: max_note + 1 },
+    rng: random.new(heard.size),
   }
 
-  guides = swapping.guides(request, start)
+  // What's known to work comes first, and starts at random so that more than a tooth may change.
+  surest = Lead { blank: fitted, guide: fitted }
+  guides = swapping.guides(request, fitted).sorted_by(guide => guide != fitted)
+  search.follow([surest] + leads(request, guides), steady_pass: 2)
+  search.best
+}
+
+// Each pass has a longer go at every lead that's still in doubt. The steady pass stays near each
+// blank's own heights, and the others strike out at random.
+fn Search.follow(edit self, take in_doubt: List<Lead>, steady_pass: Int) {
+  proved require every lead in in_doubt { has_shape(lead.blank, @request) }
+  claim identical(@request, old @request)
+
+  for pass in 1..=passes {
+    missed = copy @to_beat.missed
+    work = first_attempt * pass * pass
+    var left = List<Lead>()
+    for lead in in_doubt {
+      if @work_left == 0 { return }
+      if not @exhaust(lead, work, is_steady: pass == steady_pass) { left.push(lead) }
+    }
+
+    // A note that's gained by luck puts the guides out of date.
+    in_doubt = if @to_beat.missed < missed { leads(@request, [@best]) + left } else { left }
+  }
+}
+
+fn leads(request: Request, guides: [Train]) -> List<Lead> {
+  proved require every guide in guides { has_shape(guide, request) }
+  claim every lead in result { has_shape(lead.blank, request) }
+
   if request.sizes == :kept {
     return guides.map(guide => Lead { blank: request.train, guide })
   }
@@ -86,26 +125,19 @@ fn leads(request: Request, start: Train) -> List<Lead> {
 }
 
 // Returns true if the lead has nothing more to offer.
-fn Search.exhaust(edit self, lead: Lead, pass: Int) -> Bool {
-  proved require has_shape(lead.blank, @request) and has_shape(lead.guide, @request)
-  proved require 1 <= pass <= passes
+fn Search.exhaust(edit self, lead: Lead, work: Size, is_steady: Bool) -> Bool {
+  proved require has_shape(lead.blank, @request)
   claim identical(@request, old @request)
 
   Lead { blank, guide } = lead
-  missed = @request.phrase.misses(guide).size
-  if missed < @to_beat.missed { @consider(guide) }
-  if missed > @to_beat.missed or @steps_allowed(blank, cycle.full_turn(blank)) is none {
-    return true
-  }
-
+  if @request.phrase.misses(guide).size > @to_beat.missed { return true }
+  if @steps_allowed(blank, cycle.full_turn(blank)) is none { return true }
   @spend(work_to_prepare)
   trial = Trial.prepare(blank, guide, @request.phrase, @request.wishes.range) else return true
-
-  // The first go stays near the heights that are there, and later ones strike out at random.
   var attempt = Attempt {
-    preferred: if pass == 1 { filing.unlocked_heights(blank) } else { none },
+    preferred: if is_steady { filing.unlocked_heights(blank) } else { [] },
     trouble: trial.duties,
-    reserve: max(@work_left - first_attempt * pass * pass, 0),
+    reserve: max(@work_left - work, 0),
   }
 
   _ = @explore(trial, trial.start, edit attempt)
@@ -115,9 +147,12 @@ fn Search.exhaust(edit self, lead: Lead, pass: Int) -> Bool {
 // How far past the range wheels of these sizes may go, with a cycle this long, and still be the
 // best so far.
 fn Search.steps_allowed(self, blank: Train, length: Size) -> Size? {
-  wins_tie = (@request.wishes.shortfall(length), blank.tooth_count())
-    < (@to_beat.beats_short, @to_beat.teeth)
-  Size.of(if wins_tie { @to_beat.steps_outside } else { @to_beat.steps_outside - 1 })
+  beats_short = @request.wishes.shortfall(length)
+  wins_tie = (beats_short, blank.tooth_count()) < (@to_beat.beats_short, @to_beat.teeth)
+  allowed = try Size.of(if wins_tie { @to_beat.steps_outside } else { @to_beat.steps_outside - 1 })
+  standard = @standard else return allowed
+  if standard.beats_short == 0 and beats_short > 0 { return none }
+  if standard.steps_outside == 0 { 0 } else { allowed }
 }
 
 // Tries each way to settle the teeth. Returns false if it could rule them all out without a guess.
@@ -138,7 +173,7 @@ fn Search.explore(edit self, trial: Trial, take spans: List<Span>, edit attempt:
     return true
   }
 
-  for height in heights_to_try(spans[open], attempt.preferred.map(it => it[open]), edit @rng) {
+  for height in heights_to_try(spans[open], attempt.preferred.get(open), edit @rng) {
     if @work_left <= attempt.reserve { break }
     var guessed = copy spans
     guessed[open] = Span.at(height)
@@ -167,15 +202,20 @@ fn Search.consider(edit self, found: Train) {
   proved require has_shape(found, @request)
   claim identical(@request, old @request) and @work_left <= old @work_left
 
+  if @has_heard(found) { return }
   var train = copy found
   if not @request.phrase.misses(found).is_empty() {
     @spend(5 * found.tooth_count())
     train = touch_up(found, @request.phrase)
+    if @has_heard(train) { return }
   }
 
   @spend(2 + cycle.full_turn(train) / 20)
   rank = @request.rank(train)
+  if @standard is some(standard) and not rank.can_replace(standard) { return }
   if rank < @to_beat { (@best, @to_beat) = (train, rank) }
 }
+
+fn Search.has_heard(self, train: Train) -> Bool { @heard.has(train.signature()) }
 
 fn Search.spend(edit self, work: Size) { @work_left = max(@work_left - work, 0) }

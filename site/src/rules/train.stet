@@ -34,6 +34,13 @@ pub fn Train.note_at(self, beat: Beat) -> Note {
   @wheels.sum(wheel => wheel.height_at(beat))
 }
 
+// Trains that begin with the same 46 notes never part. That's how many n-th roots of unity there
+// are for n up to 12, so it's the order of one linear recurrence that every tune obeys.
+const telling_beats = 46
+
+// Enough of the tune to tell it from any other.
+pub fn Train.signature(self) -> List<Note> { List.filled_by(telling_beats, beat => @note_at(beat)) }
+
 pub fn Train.tooth_count(self) -> Int { @wheels.sum(wheel => wheel.teeth.size) }
 
 // Puts another wheel in this one's place, unless this one is locked.
