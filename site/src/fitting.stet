@@ -5,12 +5,24 @@ import widgets/toasts
 import ./player
 import ./rules/answer
 import ./rules/fit { Sizes }
+import ./rules/phrase { Phrase }
 import ./rules/request { Request }
+import ./rules/song { Song }
+import ./rules/train { Train }
+import ./rules/wishes { Wishes }
 import ./target
 import ./workshop
 
+pub type Button = fit | another
+
+// The tunes that have been given are remembered until one of these changes.
+data Puzzle { phrase: Phrase, wishes: Wishes, locks: List<Bool>, sizes: Sizes }
+
 pub var sizes = Sizes.chosen
 var finished: Request? = none
+var pressed = Button.fit
+var given = List<Train>()
+var given_for: Puzzle? = none
 
 live current = Request {
   train: workshop.song.train,
@@ -27,14 +39,33 @@ pub live is_fitted = @finished == @current
 
 pub fn set_sizes(choice: Sizes) { @sizes = choice }
 
-pub action run() {
+// A stroke that's taken back, as when a finger scrolls the roll, doesn't reach the kept song.
+live puzzle = puzzle_of(workshop.kept, @sizes)
+
+fn puzzle_of(song: Song, choice: Sizes) -> Puzzle {
+  locks = song.train.wheels.map(wheel => wheel.is_locked)
+  Puzzle { phrase: song.phrase, wishes: song.wishes, locks, sizes: choice }
+}
+
+task forget_tunes {
+  restart on @puzzle
+
+  catch_up()
+}
+
+fn catch_up() {
+  if @given_for != @puzzle { (@given, @given_for) = ([], @puzzle) }
+}
+
+pub action run(button: Button = :fit) {
   restart if running
 
   if not @can_fit { return }
   target.finish_typing()
   player.get_ready()
-  asked = copy @current
-  fitted = await worker.run(() => answer.best(asked)) else answer.best(asked)
+  @pressed = button
+  (asked, heard) = (copy @current, copy @given)
+  found = await worker.run(() => work_out(button, asked, heard)) else work_out(button, asked, heard)
 
   // A wheel may have been locked or filed in the meantime, and this answer would overwrite it.
   if @current != asked {
@@ -42,7 +73,25 @@ pub action run() {
     return
   }
 
+  fitted = found else {
+    toasts.show("No new tune was found, so the song stays as it is.")
+    return
+  }
+
   workshop.change(:refit(fitted))
   @finished = Request { ..asked, train: fitted }
+
+  // That may have ended a stroke on the roll, which mustn't make this tune be forgotten.
+  catch_up()
+  @given.push(fitted)
   player.play_from_start()
 }
+
+fn work_out(button: Button, asked: Request, heard: [Train]) -> Train? {
+  match button {
+    :fit => answer.best(asked)
+    :another => answer.another(asked, heard)
+  }
+}
+
+pub fn is_busy(button: Button) -> Bool { run.running and @pressed == button }

@@ -4,6 +4,7 @@ import ./helpers {
   QuietSpeaker, ask_for_length, ask_for_range, heard, marked, open_page, point_at_cell, verdict,
   wheels, wish_verdict,
 }
+import ./model { one_cycle, teeth_in }
 import ./speaker { Speaker }
 
 with test_tabs, Speaker = QuietSpeaker {}
@@ -11,6 +12,7 @@ with test_tabs, Speaker = QuietSpeaker {}
 const field = "Target notes"
 const ode_to_joy = "E E F G G F E D C C D E E D D"
 const dropped = "That fit was dropped, since things changed while it was being worked out."
+const nothing_new = "No new tune was found, so the song stays as it is."
 
 fn open_with(phrase: Str) -> BrowserTab {
   tab = open_page()
@@ -165,16 +167,18 @@ test "Enter fits, and doing so twice is still one step" {
 
 test "there's no fit without a phrase, with a mistake, or with every wheel locked" {
   tab = open_with("")
-  expect tab.is_disabled("Fit the wheels")
+  expect tab.is_disabled("Fit the wheels") and tab.is_disabled("Another fit")
   tab.type(field, "C D x")
   tab.press("enter")
   wait(20ms)
-  expect tab.is_disabled("Fit the wheels") and wheels(tab)[0] == "0 2 1"
+  expect tab.is_disabled("Fit the wheels")
+    and tab.is_disabled("Another fit")
+    and wheels(tab)[0] == "0 2 1"
 
   tab.type(field, "C D")
-  expect tab.is_enabled("Fit the wheels")
+  expect tab.is_enabled("Fit the wheels") and tab.is_enabled("Another fit")
   for name in ["red", "gold", "green"] { tab.click("Lock the {name} wheel") }
-  expect tab.is_disabled("Fit the wheels")
+  expect tab.is_disabled("Fit the wheels") and tab.is_disabled("Another fit")
   expect advice(tab) == ["Every wheel is locked, so there's nothing to fit."]
 }
 
@@ -271,4 +275,110 @@ test "a length that's been typed counts for the fit, without Enter" {
   tab.type("Least length", "100")
   press_fit(tab)
   expect wish_verdict(tab)[0].starts_with("The least length of 100 is met.")
+}
+
+fn press_another(tab: BrowserTab) {
+  tab.click("Another fit")
+  wait(20ms)
+}
+
+test "Mary's lamb keeps to its range for 48 beats, and so does another tune" {
+  set_time_limit(120s)
+  tab = open_with("E D C D E E E D D D E G G")
+  tab.click("Match the phrase")
+  ask_for_length(tab, "48")
+  press_fit(tab)
+  first = wheels(tab)
+  tab.click("Step one beat")
+  press_another(tab)
+  expect tab.is_visible("Pause") and tab.texts(css(".position > span"))[0].starts_with("Beat 1 of")
+
+  tunes = [first, wheels(tab)].map(cards => one_cycle(teeth_in(cards.join("-"))))
+  expect tunes[0] != tunes[1]
+  for notes in tunes {
+    expect notes.size >= 48 and notes.all(note => 7 <= note <= 11)
+    expect notes[..13] == [9, 8, 7, 8, 9, 9, 9, 8, 8, 8, 9, 11, 11]
+  }
+
+  tab.click("Undo")
+  expect wheels(tab) == first
+}
+
+// Only three tunes suit this song, and this asks for each of them.
+fn hear_all_three() -> BrowserTab {
+  tab = fit_link("000_2.4_major_210_R2-4", :kept)
+  var answers = wheels(tab)
+  for _ in 0..2 {
+    press_another(tab)
+    answers += wheels(tab)
+  }
+
+  expect answers.sorted() == ["2 4 2", "2 4 3", "2 4 4"] and not tab.is_visible(nothing_new)
+  tab
+}
+
+test "once every tune has been given, Another fit says so and adds no step" {
+  tab = hear_all_three()
+  last = wheels(tab)
+  press_another(tab)
+  expect wheels(tab) == last and tab.is_visible(nothing_new)
+  for _ in 0..3 { tab.click("Undo") }
+  expect wheels(tab) == ["0 0 0"]
+}
+
+test "other teeth that play the same notes aren't a new tune" {
+  tab = fit_link("00-00_3.5_major_210", :kept)
+  fitted = wheels(tab)
+  press_another(tab)
+  expect wheels(tab) == fitted and tab.is_visible(nothing_new)
+}
+
+test "the tune on show isn't new, though no button gave it" {
+  tab = open_page("/#35_3.5_major_210")
+  tab.click("Let it choose their sizes")
+  press_another(tab)
+  expect tab.is_visible(nothing_new) and tab.is_visible("Play")
+}
+
+test "tunes are forgotten after a change to what's asked, even one that's taken back" {
+  set_time_limit(120s)
+  tab = hear_all_three()
+  (change, way_back) = each(
+    ("Clear the phrase", "Undo"),
+    ("Clear the range", "Undo"),
+    ("Lock the red wheel", "Undo"),
+    ("Add a wheel", "Undo"),
+    ("Let it choose their sizes", "Let it choose their sizes"),
+  )
+
+  last = wheels(tab)
+  tab.click(change)
+  tab.click(way_back)
+  press_another(tab)
+  expect wheels(tab) != last and not tab.is_visible(nothing_new)
+}
+
+test "tunes are remembered through Undo, filing, the scale and the speed, but not a reload" {
+  tab = hear_all_three()
+  tab.click("Undo")
+  tab.press_in("Red tooth 3", "7")
+  tab.type("Scale", "Minor")
+  tab.type("Speed", "100")
+  press_another(tab)
+  expect wheels(tab) == ["2 4 7"] and tab.is_visible(nothing_new)
+
+  tab.reload()
+  tab.click("Let it choose their sizes")
+  press_another(tab)
+  expect wheels(tab) != ["2 4 7"]
+}
+
+test "another fit is dropped if a wish changes, and the train plays on meanwhile" {
+  tab = fit_link("000_2.4_major_210_R2-4", :kept)
+  before = wheels(tab)
+  tab.click("Another fit")
+  expect tab.attribute("Another fit", "aria-busy") == "true" and tab.is_visible("Pause")
+  tab.click("Clear the range")
+  wait(20ms)
+  expect wheels(tab) == before and tab.is_visible(dropped)
 }

@@ -26,7 +26,7 @@ pub view PhraseDesk() {
       <div class="side">
         <Openings/>
         <WishFields/>
-        <FitButton/>
+        <FitButtons/>
         <Verdict/>
       </div>
       <WishVerdict/>
@@ -87,15 +87,19 @@ view Openings() {
   </div>
 }
 
-view FitButton() {
+view FitButtons() {
   <button
     class="primary fit"
     disabled={not fitting.can_fit}
-    aria-busy={fitting.run.running}
+    aria-busy={fitting.is_busy(:fit)}
     on.click={fitting.run()}
   >
     <Icon name={icons.cog}/>
     "Fit the wheels"
+  </button>
+  <button disabled={not fitting.can_fit} aria-busy={fitting.is_busy(:another)} on.click={fitting.run(button: :another)}>
+    <Icon name={icons.refresh_cw}/>
+    "Another fit"
   </button>
   <label>
     <input
