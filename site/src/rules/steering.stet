@@ -20,6 +20,10 @@ const work_to_prepare = 10
 const first_attempt = 40
 const passes = 12
 
+// Another fit has had to work out the usual one first, so once it has a tune it doesn't look for
+// long.
+const work_after_new_tune = 25_000
+
 // Past this many leads, a guide is only tried on its own sizes.
 const max_leads = 4_000
 
@@ -213,7 +217,9 @@ fn Search.consider(edit self, found: Train) {
   @spend(2 + cycle.full_turn(train) / 20)
   rank = @request.rank(train)
   if @standard is some(standard) and not rank.can_replace(standard) { return }
-  if rank < @to_beat { (@best, @to_beat) = (train, rank) }
+  if rank >= @to_beat { return }
+  (@best, @to_beat) = (train, rank)
+  if @standard is not none { @work_left = min(@work_left, work_after_new_tune) }
 }
 
 fn Search.has_heard(self, train: Train) -> Bool { @heard.has(train.signature()) }

@@ -97,7 +97,11 @@ view FitButtons() {
     <Icon name={icons.cog}/>
     "Fit the wheels"
   </button>
-  <button disabled={not fitting.can_fit} aria-busy={fitting.is_busy(:another)} on.click={fitting.run(button: :another)}>
+  <button
+    disabled={not fitting.can_fit}
+    aria-busy={fitting.is_busy(:another)}
+    on.click={fitting.run(button: :another)}
+  >
     <Icon name={icons.refresh_cw}/>
     "Another fit"
   </button>
