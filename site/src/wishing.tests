@@ -115,6 +115,14 @@ test "openings, Clear the phrase and Surprise me leave the wishes alone" {
   }
 }
 
+test "How it works explains the wishes and Another fit" {
+  tab = open_page()
+  tab.click("How it works")
+  for words in ["a range", "a least length", "Another fit"] {
+    expect tab.has_text(role(:dialog), words)
+  }
+}
+
 test "typing a note's letter in the range doesn't set off a shortcut" {
   tab = open_page("/#00_1.2_major_60")
   tab.press_in("Lowest note", "f")

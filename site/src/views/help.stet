@@ -18,6 +18,16 @@ pub view Help(on.close) {
       "Fitting works backward. Give it a phrase, and it looks for small wheels that add up to it. "
       "It leaves locked wheels alone, and puts a cross on each note that it misses."
     </p>
+    <p>
+      "Two wishes steer how the tune goes on: a range for its notes, and a least length before it "
+      "repeats. Dashed lines show the range, and an arrowhead marks each note outside it. A wish "
+      "changes no wheel until you fit. The phrase still comes first, then the range, then the "
+      "length, and then the fewest teeth."
+    </p>
+    <p>
+      "Another fit looks for a tune that you haven't been given yet, which plays as many of your "
+      "notes and meets the same wishes. It may use more teeth. If it finds none, nothing changes."
+    </p>
     <shortcuts.Sheet commands={commands.all}/>
     <footer><button on.click={on.close()}>"Close"</button></footer>
   </dialog.Dialog>
