@@ -1,7 +1,7 @@
 // Answers a request to fit. The search for the wishes only proposes, and this file decides, so
 // whatever it comes up with, a wish never costs a note or alters a locked wheel.
 import ./fit { adopt, fit, keeps_locks, no_tooth_betters, touch_up }
-import ./request { Request }
+import ./request { Request, has_shape }
 import ./steering
 import ./train { Train, exact_sum, same_sizes }
 import ./wheel { Beat }
@@ -60,6 +60,9 @@ fn is_new(train: Train, heard: [Train]) -> Bool {
 }
 
 fn finish(proposal: Train, request: Request) -> Train {
+  proved require has_shape(proposal, request)
+  claim keeps_locks(request.train, result) and has_shape(result, request)
+
   touch_up(adopt(request.train, proposal), request.phrase)
 }
 

@@ -80,7 +80,15 @@ fn is_repeat(train: Train, beats: Beat, turn: Beat) -> Bool {
   true
 }
 
-proof fn whole_turns_change_nothing(wheels: [Wheel], turn: Int, turns: Int, beat: Int) {
+// Each note of the endless tune is one that its first cycle has.
+pub proof fn first_cycle_has(wheels: [Wheel], length: Int, beat: Beat) {
+  require length >= 1 and repeats_after(wheels, length)
+  claim exact_sum(wheels, beat) == exact_sum(wheels, beat % length)
+
+  if beat >= length { first_cycle_has(wheels, length, beat - length) }
+}
+
+pub proof fn whole_turns_change_nothing(wheels: [Wheel], turn: Int, turns: Int, beat: Int) {
   require turn >= 1 and lines_up_after(wheels, turn) and turns >= 0 and beat >= 0
   claim exact_sum(wheels, turns * turn + beat) == exact_sum(wheels, beat)
 

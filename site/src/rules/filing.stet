@@ -55,6 +55,8 @@ pub fn in_order(train: Train, phrase: Phrase, beats: [Beat]) -> Train {
 
   var order = List<Equation>()
   for beat in beats {
+    invariant every it in order { it.weights.size == unlocked_teeth(train.wheels) }
+
     if phrase.targets.get(beat) is some(some(note)) { order.push(goal(train, beat, note)) }
   }
 

@@ -40,6 +40,7 @@ fn search(train: Train, phrase: Phrase, sizes: Sizes) -> Train {
 // The search leaves a missed note wherever it falls. This files one tooth at a time, for as long as
 // that helps.
 pub fn touch_up(train: Train, phrase: Phrase) -> Train {
+  claim keeps_locks(train, result) and same_sizes(train, result)
   claim no_tooth_betters(result, phrase)
   claim result == train or is_closer(result, train, phrase)
   claim if phrase.misses(train).is_empty() { result == train }

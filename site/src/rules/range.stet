@@ -37,10 +37,15 @@ pub fn of_tune(train: Train) -> Range {
   claim any beat: Beat { exact_sum(train.wheels, beat) == result.lowest }
   claim any beat: Beat { exact_sum(train.wheels, beat) == result.highest }
 
+  turn = cycle.full_turn(train)
   var lowest = train.note_at(0), highest = train.note_at(0)
-  for beat in 0..cycle.full_turn(train) {
+  for beat in 0..turn {
     note = train.note_at(beat)
     (lowest, highest) = (min(lowest, note), max(highest, note))
+  }
+
+  prove every beat: Beat { lowest <= exact_sum(train.wheels, beat) <= highest } by {
+    cycle.whole_turns_change_nothing(train.wheels, turn, beat / turn, beat % turn)
   }
 
   Range { lowest, highest }
@@ -52,9 +57,16 @@ pub fn Range.beats_outside(self, train: Train) -> List<Beat> {
   claim result == range_list(0, cycle.length(train))
     .filter(beat => { not (@lowest <= exact_sum(train.wheels, beat) <= @highest) })
 
+  length = cycle.length(train)
   var outside = List<Beat>()
-  for beat in 0..cycle.length(train) {
+  for beat in 0..length {
     if not @has(train.note_at(beat)) { outside.push(beat) }
+  }
+
+  prove every beat: Beat {
+    if outside.is_empty() { @lowest <= exact_sum(train.wheels, beat) <= @highest }
+  } by {
+    cycle.first_cycle_has(train.wheels, length, beat)
   }
 
   outside

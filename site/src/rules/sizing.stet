@@ -49,6 +49,8 @@ fn can_double(wheel: Wheel) -> Bool { not wheel.is_locked and 2 * wheel.teeth.si
 // The train with flat wheels of every size in place of its unlocked ones. The fewest teeth come
 // first, and among equals, the sizes that can make the longest tune.
 pub fn blanks(train: Train, phrase: Phrase) -> List<Train> {
+  claim every it in result { it.wheels.size == train.wheels.size }
+
   unlocked = train.wheels.count(wheel => not wheel.is_locked)
   height = middle_height(train, phrase)
   size_lists(unlocked, min_teeth)

@@ -6,6 +6,7 @@ import ./cycle
 import ./equations { Span, most_telling }
 import ./filing
 import ./fit { touch_up }
+import ./phrase { max_beats }
 import ./request { Rank, Request, has_shape }
 import ./sizing
 import ./swapping
@@ -38,11 +39,16 @@ type Search {
   rng: random.Rng,
   work_left: Size = max_work,
 }
-  claim has_shape(@best, @request)
+  claim has_shape(@best, @request) and @work_left <= max_work
 
 // One go at a trial, which ends when the work that's left is down to `reserve`. A tooth's trouble
 // grows with each guess at it that's ruled out at once.
 data Attempt { preferred: List<Height>, trouble: List<Size>, reserve: Size }
+
+// Trouble starts at a tooth's duties, and each rise takes work, so it can't overflow.
+spec fn is_bounded(attempt: Attempt, work_left: Int) -> Bool {
+  every count in attempt.trouble { count <= max_beats + max_work - work_left }
+}
 
 // Wheels of the blank's sizes might play the notes that the guide plays.
 data Lead { blank: Train, guide: Train }
@@ -101,7 +107,7 @@ fn Search.follow(edit self, take in_doubt: List<Lead>, steady_pass: Int) {
     }
 
     // A note that's gained by luck puts the guides out of date.
-    in_doubt = if @to_beat.missed < missed { leads(@request, [@best]) + left } else { left }
+    in_doubt = if @to_beat.missed < missed { leads(@request, [copy @best]) + left } else { left }
   }
 }
 
@@ -163,8 +169,10 @@ fn Search.steps_allowed(self, blank: Train, length: Size) -> Size? {
 fn Search.explore(edit self, trial: Trial, take spans: List<Span>, edit attempt: Attempt) -> Bool {
   proved require has_shape(trial.blank, @request)
   proved require spans.size == attempt.trouble.size == trial.start.size
+  proved require is_bounded(attempt, @work_left)
   claim identical(@request, old @request) and @work_left <= old @work_left
-  claim attempt.trouble.size == old attempt.trouble.size
+  claim attempt.trouble.size == old attempt.trouble.size and is_bounded(attempt, @work_left)
+  claim result or (identical(attempt, old attempt) and @work_left == max(old @work_left - 1, 0))
   claim never panics except ["deep recursion"]
   claim terminates
   decreases @work_left

@@ -30,6 +30,8 @@ pub fn guides(request: Request, start: Train) -> List<Train> {
 
   var seen = Set.of([phrase.misses(start)]), leader = copy start, rng = random.new(1)
   for round in 0..rounds {
+    invariant has_shape(leader, request) and every guide in found { has_shape(guide, request) }
+
     base = if round % 3 == 0 { rng.choice(found) else copy start } else { copy leader }
     wheels = if round % 2 == 0 { rng.choice(others) else copy base } else { copy base }
     swapped = filing.in_order(wheels, phrase, swap_order(phrase.misses(base), edit rng))

@@ -3,7 +3,7 @@ import ./cycle
 import ./equations { Rule, Span, choices_left, is_within }
 import ./fence { Fence }
 import ./filing { unlocked_teeth }
-import ./phrase { Phrase }
+import ./phrase { Phrase, max_beats }
 import ./range { Range }
 import ./train { Train, max_note }
 import ./wheel { Wheel, max_height }
@@ -18,6 +18,7 @@ pub type Trial {
   fence: Fence,
 }
   claim @start.size == @duties.size == @fence.unknowns == unlocked_teeth(@blank.wheels)
+  claim every count in @duties { count <= max_beats }
   claim every rule in @rules { is_within(rule, @start.size) }
 
 // Wheels of the blank's sizes are to play the notes that the guide plays. It's none if they can't.
