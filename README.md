@@ -8,9 +8,17 @@ It's written in Stet, whose pages are experimental. It has only been tried in Ch
 
     stet run --watch       # serves it at http://127.0.0.1:8080
     stet test              # runs the tests, most of the page's in Chromium
-    stet test --scripts    # also listens to the built page, and fills its storage
+    stet test --scripts    # also listens to the built page, fills its storage and times a fit
     stet prove             # proves the claims
     stet release           # writes the site to site/dist
+
+## Questions for the owner
+
+- **Which comes first, a wish or the nearness of a note that's missed anyway?** Filing one tooth
+  toward such a note still comes first, even if it takes the tune out of the range. Beyond that, the
+  wishes win. They also choose which notes to miss, when as many would be missed either way.
+- **Should *Another fit* forget its tunes after a change that's taken back?** For now it does, so it
+  may then give one of them again.
 
 ## What the owner has settled
 
@@ -31,7 +39,9 @@ It's written in Stet, whose pages are experimental. It has only been tried in Ch
 - **Steer how the tune goes on** with two wishes: a range of notes, and a least length of 2 to 6,930
   beats. They're part of the song, and setting one changes no wheel. The page says whether the whole
   tune meets each. A fit with wishes tries for the most notes, then the range, then the length, and
-  only then the fewest teeth. It never misses more notes than it would with no wishes.
+  only then the fewest teeth. It never misses more notes than it would with no wishes. If you pick
+  just one end of a range, the other is as far as the whistle goes. A length is taken on Enter, or
+  when you leave its field.
 - **Ask for *Another fit*** to get a tune that's new, that misses no more notes than *Fit the wheels*
   would, and that meets each wish that it would meet. If none is found, nothing changes. A tab
   forgets the tunes that it has given on a reload, and when the phrase, the wishes, the locks, the
@@ -52,6 +62,16 @@ A phrase is a list of sums, so another scale renames its notes. The scales keep 
 keys, and there are no rests. A free beat in a phrase means that any note will do. There's one
 whistle, so each note cuts off the last.
 
+### The limit on the search
+
+A fit with wishes starts from the fit without them. It then makes at most 100,000 guesses at a
+tooth's height, shared among the sizes, and counts its other work as guesses too. If notes have to be
+missed, it first makes 300 tries at missing others in their place. So it may not find wheels that
+meet a wish, though there are some. That's likeliest with four unlocked wheels and a long phrase.
+*Another fit* works out that fit, and then searches once more within the same limit. The slowest
+that have been found take about 3 s for *Fit the wheels* and 4 s for *Another fit*, on a desktop's
+processor. No real phone has been timed.
+
 ## The rules that it keeps
 
 These are proved for every train and phrase, in site/src/rules. The proofs take Stet's libraries as
@@ -67,16 +87,28 @@ that panics or never ends.
   better than your own wheels. The rule stops at one tooth: filing two together, or other sizes, may
   still do better. Bringing the misses nearer never adds to their number, and never touches wheels
   that play every note.
-- **Nor does any other change alter or remove a locked wheel,** whether it's filing, turning,
+- **A wish never alters a locked wheel or costs a note.** Both buttons keep the locks and any kept
+  sizes, miss no more notes than a fit with no wishes, and can't be bettered on the phrase by filing
+  one tooth. Wheels that play every note and meet the wishes are never swapped for ones that don't.
+  The search isn't trusted for any of this, and its answer is checked on every call. With no wishes,
+  *Fit the wheels* goes by the phrase alone.
+- ***Another fit* gives a new tune, or none.** On some beat it differs from the tune on show, and from
+  each that it's told has been given. It misses no more notes than *Fit the wheels* would, and meets
+  each wish that that would meet. This too is checked on every call. Remembering which tunes have
+  been given is only tested.
+- **A wish is reckoned as met exactly when the whole endless tune meets it.** The lowest and highest
+  notes are the endless tune's, and the beats that are counted as outside the range are exactly
+  those of one cycle that are.
+- **No other change alters or removes a locked wheel either,** whether it's filing, turning,
   resizing, *Surprise me* or a stroke that's taken back. The song is in a `Workbench`, and any
   method that's added to it has to prove this too. Locking and unlocking change just that one lock.
   Undo, Redo and a link are left out, since they replace the whole song. By the claims in app.stet,
   only the lock button can move a lock, only a link can bring in another song, and only the driver's
   controls and the shortcuts can undo or redo. An earlier song is opened by its link.
 - **A change leaves the rest of the song alone.** Filing, turning or resizing touches one wheel. No
-  change to the wheels alters the phrase, the scale or the speed, and none of those alters another
-  or the wheels. The page does set the phrase and the scale together, for an opening and for text
-  that only the new scale can read.
+  change to the wheels alters the phrase, the scale, the speed or the wishes, and none of those
+  alters another or the wheels. The page does set the phrase and the scale together, for an opening
+  and for text that only the new scale can read.
 - **The list of earlier songs has ten at most, and none twice.** A song that's put there goes to the
   top, and the others keep their order. None drops off until ten more have gone on after it. That
   a save puts the right song there is only tested.
@@ -84,7 +116,7 @@ that panics or never ends.
 - **The cycle is the tune's shortest true repeat.** The endless tune repeats after that many beats,
   and after no fewer, even when that's sooner than the wheels line up.
 - **Fitting and finding the cycle always end, and never panic.** That leaves out running out of
-  stack in fitting's search, which goes one call deeper for each tooth. Nor can working out a sum,
+  stack in fitting's searches, which go one call deeper for each tooth. Nor can working out a sum,
   the misses, a surprise or a MIDI file panic, or reading any link, typed phrase or stored list.
 
 These are only tested.
@@ -98,12 +130,15 @@ These are only tested.
   `--scripts`. It renders to memory, so no test uses a real sound device.
 - That the phrase in the field is the one that's marked and fitted, unless a mistake is on show.
   Page tests check this after every event.
-- That a fit is dropped if the wheels, their locks, the phrase or the choice of sizes change while
-  it's being worked out, and that asking again starts it afresh.
+- That a fit is dropped if the wheels, their locks, the phrase, a wish or the choice of sizes change
+  while it's being worked out, and that asking again starts it afresh.
 - That fitting finds a good answer, since one that only filed a tooth at a time would meet the
   claims. Its search is bounded, so it may miss the fewest teeth, the fewest wrong notes or the
   nearest ones. Tests have it recover hidden wheels, even with one note wrong, and miss no more
   notes than a full search on small ones.
+- That a fit meets the wishes when it can, and that *Another fit* finds a new tune when there is one,
+  since giving up at once would meet the claims. Tests compare both with a full search on small
+  wheels. site/test/largest_fit.mjs times both buttons in the built page.
 - That a saved song isn't lost to another song or another tab. Page tests compare the saved song and
   the list with a model, as two tabs take turns at edits, links, Undo and reloads.
   site/test/quota.mjs does it with Chromium's storage all but full. A browser has no lock on that
@@ -115,15 +150,16 @@ These are only tested.
 
 | In site/src | |
 |-|-|
-| rules/ | Plain functions, with no vars or views. `fit` accepts what `sizing`, `filing` and `equations` propose, `workbench` holds the song and its history, and `shelf` the earlier songs |
-| workshop, earlier, player, target, fitting, sharing, commands | The page's state |
+| rules/ | Plain functions, with no vars or views. `fit` accepts what `sizing`, `filing` and `equations` propose, and for the wishes `answer` accepts what `steering`, `swapping`, `trial` and `fence` do. `workbench` holds the song and its history, and `shelf` the earlier songs |
+| workshop, earlier, player, target, wishing, fitting, sharing, commands | The page's state |
 | speaker | Web Audio, behind a port |
 | scene/ | The train and its mountain |
-| views/ | The controls, the tune, the wheels and the phrase |
+| views/ | The controls, the tune, the wheels, the phrase and the wishes |
 | model.tests | The plain model, which shares no code with the page |
 
 It uses Stet's look, icons, dialog, toasts, tooltips, shortcuts and extra/undo. It leaves out
 extra/sortable, since the wheels' order makes no difference to a sum, and widgets/menus, since a
 plain `<select>` does for the scale. *Earlier songs* is a list of buttons in a dialog, and not an
 extra/data_table, since it has ten rows in one order, and choosing one is all there is to do. The
-teeth are sliders of its own, because one stroke has to cross several of them.
+teeth are sliders of its own, because one stroke has to cross several of them. The range is two
+`<select>`s and not a widgets/range_slider, since its ends are picked by name and may be unset.
