@@ -382,3 +382,12 @@ test "another fit is dropped if a wish changes, and the train plays on meanwhile
   wait(20ms)
   expect wheels(tab) == before and tab.is_visible(dropped)
 }
+
+test "a finger that scrolls the roll doesn't make the tunes be forgotten" {
+  tab = hear_all_three()
+  tab.finger_down(css(".roll .grid"), 100.0, 100.0)
+  expect tab.value(field) != "E3 G3"
+  tab.cancel_touch()
+  press_another(tab)
+  expect tab.is_visible(nothing_new)
+}
