@@ -12,24 +12,28 @@ It's written in Stet, whose pages are experimental. It has only been tried in Ch
     stet prove             # proves the claims
     stet release           # writes the site to site/dist
 
-## Questions for the owner
-
-- **Which comes first, a wish or the nearness of a note that's missed anyway?** Filing one tooth
-  toward such a note still comes first, even if it takes the tune out of the range. Beyond that, the
-  wishes win. They also choose which notes to miss, when as many would be missed either way.
-- **Should *Another fit* forget its tunes after a change that's taken back?** For now it does, so it
-  may then give one of them again.
-
 ## What the owner has settled
 
 - **The browser keeps more than one song.** Up to ten that were replaced are in *Earlier songs*.
 - **A fit comes near a note that it has to miss,** as far as filing any one tooth can bring it.
 - **A phrase with a mistake in it isn't saved.** A reload keeps the last phrase that could be read,
   and not the text.
+- **The nearness of a note that's missed anyway comes before a wish,** as far as filing one tooth
+  toward it goes, even if that takes the tune out of the range. Beyond that, the wishes win. They
+  also choose which notes to miss, when as many would be missed either way.
+- ***Another fit* forgets its tunes after a change that's taken back,** so it may then give one of
+  them again.
 
 ## How to use it
 
 - **Press Play.** The strip under the train is the whole tune, and a click on it goes to that beat.
+- **Tick *Hold repeated notes*** to hear each run of equal notes as one long blast, and to save it
+  as one MIDI note. A run ends with the cycle, so beat 1 is always blown afresh. If Play, a jump or
+  Unmute starts the sound partway through a run, the rest of it is one blast. Held or not, Unmute is
+  heard from the next beat, and so is a change to the song. A held note carries on unbroken through
+  such a change if that beat still has its pitch, and ends when its run now does. The box is part of
+  the song, and a ticked song's link ends in `_H`. It makes no difference to *Step one beat*, *Hear
+  the phrase*, the drawings or fitting.
 - **File the teeth** by dragging over them, or with the arrow and number keys. A train has 1 to 4
   wheels, a wheel has 2 to 12 teeth, and a tooth is 0 to 7 high.
 - **Fit a phrase** of up to 24 beats. Type it, draw it or pick an opening, and press *Fit the
@@ -43,7 +47,8 @@ It's written in Stet, whose pages are experimental. It has only been tried in Ch
   just one end of a range, the other is as far as the whistle goes. A length is taken on Enter, or
   when you leave its field.
 - **Ask for *Another fit*** to get a tune that's new, that misses no more notes than *Fit the wheels*
-  would, and that meets each wish that it would meet. If none is found, nothing changes. A tab
+  would, and that meets each wish that it would meet. If none is found, nothing changes, and a
+  line above the fit buttons says so until you fit again or change what would be fitted. A tab
   forgets the tunes that it has given on a reload, and when the phrase, the wishes, the locks, the
   number of wheels or the choice of sizes change, even if they're then changed back.
 - **Lock a wheel** to keep it from fitting, from *Surprise me* and from your own hand. Undo and a
