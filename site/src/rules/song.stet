@@ -19,6 +19,8 @@ pub data Song {
   scale: Scale,
   tempo: Tempo,
   wishes: Wishes = Wishes {},
+  // Whether a run of equal notes sounds as one.
+  is_held: Bool = false,
 }
 
 pub const first_song = Song {
@@ -41,6 +43,7 @@ pub type Change =
   | set_scale(Scale)
   | set_tempo(Tempo)
   | set_wishes(Wishes)
+  | set_held(Bool)
 
 pub spec fn locked_wheels(song: Song) -> [Wheel] {
   song.train.wheels.filter(wheel => wheel.is_locked)
@@ -68,11 +71,13 @@ pub fn Song.apply(edit self, change: Change) {
   claim @scale == old @scale or change is :set_scale(_)
   claim @tempo == old @tempo or change is :set_tempo(_)
   claim @wishes == if change is :set_wishes(wishes) { wishes } else { old @wishes }
+  claim @is_held == if change is :set_held(is_held) { is_held } else { old @is_held }
   claim if change is :set_target(_, _)
       | :set_phrase(_)
       | :set_scale(_)
       | :set_tempo(_)
-      | :set_wishes(_) {
+      | :set_wishes(_)
+      | :set_held(_) {
     @train == old @train
   }
 
@@ -93,6 +98,7 @@ pub fn Song.apply(edit self, change: Change) {
     :set_scale(scale) => @scale = scale
     :set_tempo(tempo) => @tempo = tempo
     :set_wishes(wishes) => @wishes = wishes
+    :set_held(is_held) => @is_held = is_held
   }
 }
 

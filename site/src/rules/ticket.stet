@@ -1,6 +1,6 @@
 // A song as one short line of text, which is what's saved and what a link carries. Its parts are
 // the wheels, the targets, the scale and the tempo, as in "021-L3354_9..10_major_210". A part
-// follows for each wish that's set, as in "_R7-11_B48".
+// follows for each wish that's set, as in "_R7-11_B48", and last comes "_H" if notes are held.
 import ./phrase { Phrase, max_beats }
 import ./range { Range }
 import ./scale { Scale }
@@ -12,6 +12,7 @@ import ./wishes { Length, Wishes }
 const lock_mark = "L"
 const range_mark = "R"
 const length_mark = "B"
+const held_ending = "_H"
 
 pub fn write(song: Song) -> Text {
   wheels = song.train.wheels.map(write_wheel).join("-")
@@ -21,7 +22,8 @@ pub fn write(song: Song) -> Text {
     ""
   })
 
-  "{wheels}_{targets.join(".")}_{song.scale.name}_{song.tempo}{write_wishes(song.wishes)}"
+  ending = "{write_wishes(song.wishes)}{if song.is_held { held_ending } else { "" }}"
+  "{wheels}_{targets.join(".")}_{song.scale.name}_{song.tempo}{ending}"
 }
 
 fn write_wishes(wishes: Wishes) -> Text {
@@ -40,7 +42,7 @@ fn write_wheel(wheel: Wheel) -> Text {
 pub fn read(text: Str) -> Song? {
   claim never panics
 
-  parts = text.split('_').list()
+  parts = (text.strip_suffix(held_ending) else text).split('_').list()
   [wheels, targets, scale, tempo, ..] = parts else return none
   Song {
     train: try read_train(wheels),
@@ -48,6 +50,7 @@ pub fn read(text: Str) -> Song? {
     scale: try Scale.from_name(scale),
     tempo: try Tempo.of(try tempo.to_int()),
     wishes: try read_wishes(parts[4..]),
+    is_held: text.ends_with(held_ending),
   }
 }
 

@@ -16,8 +16,9 @@ test "every song reads back" (
   scale: Scale,
   tempo: Tempo,
   wishes: Wishes,
+  is_held: Bool,
 ) {
-  song = Song { train, phrase: Phrase(targets), scale, tempo, wishes }
+  song = Song { train, phrase: Phrase(targets), scale, tempo, wishes, is_held }
   expect read(write(song)) == song
 }
 
@@ -31,6 +32,16 @@ test "each wish that's set adds a part" {
   song = Song { train: Train([Wheel([0, 1])]), scale: :major, tempo: 60, wishes }
   expect write(song) == "01__major_60{ending}" and read("01__major_60{ending}") == song
 }
+
+test "holding adds a last part, and a ticket without it isn't held" {
+  plain = "01__major_60{each("", "_R0-28", "_B2", "_R7-7_B6930")}"
+  song = read(plain) else panic("this ticket is whole")
+  held = Song { ..song, is_held: true }
+  expect not song.is_held and write(song) == plain
+  expect write(held) == "{plain}_H" and read("{plain}_H") == held
+}
+
+expect ["H_H", "H_B4", "H1", "h", "_H"].all(ending => read("01__major_60_{ending}") is none)
 
 test "a ticket with an impossible wish is damaged" {
   ending = each(
