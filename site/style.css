@@ -15,6 +15,7 @@
 
 /* The controls stay at the top of the window, and mustn't cover what has the focus. */
 html { scroll-padding-top: 4rem }
+@media (62rem <= width < 80rem) { html { scroll-padding-top: 6rem } }
 body { background: var(--paper) }
 
 .paint-red { --paint: light-dark(#cf4335, #e8695a); --on-paint: light-dark(#fff, #2a0c08) }

@@ -1,8 +1,8 @@
 import test_tabs { BrowserTab, css, wait }
 
 import ./helpers {
-  QuietSpeaker, ask_for_length, ask_for_range, heard, marked, open_page, point_at_cell, verdict,
-  wheels, wish_verdict,
+  QuietSpeaker, ask_for_length, ask_for_range, heard, hold_box, marked, open_page, point_at_cell,
+  verdict, wheels, wish_verdict,
 }
 import ./model { one_cycle, teeth_in }
 import ./speaker { Speaker }
@@ -151,6 +151,14 @@ test "a fit is kept if only the speed and the scale change meanwhile, and so are
   wait(20ms)
   expect verdict(tab) == "The wheels play 4 of 4 notes." and not tab.is_visible(dropped)
   expect tab.value("Speed") == "100" and tab.value("Scale") == "minor"
+}
+
+test "a fit is kept if the box for holding is ticked meanwhile, and so is the tick" {
+  tab = open_with("C E G E")
+  tab.click("Fit the wheels")
+  tab.click(hold_box)
+  wait(20ms)
+  expect verdict(tab) == "The wheels play 4 of 4 notes." and tab.is_checked(hold_box)
 }
 
 test "Enter fits, and doing so twice is still one step" {

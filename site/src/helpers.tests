@@ -64,4 +64,6 @@ pub fn ask_for_length(tab: BrowserTab, text: Str) {
   tab.press("enter")
 }
 
+pub const hold_box = "Hold repeated notes"
+
 pub fn wish_verdict(tab: BrowserTab) -> List<Text> { tab.texts(css(".wish-verdict p")) }

@@ -16,8 +16,8 @@
 .driving { gap: 0.25rem }
 .divider { height: 1.25rem; margin: 0 0.25rem; border-left: 1px solid var(--border) }
 .go { min-width: 6.5rem; margin-right: 0.375rem; font-size: 1rem }
-.settings { justify-content: end; gap: 1rem }
-input { width: 7rem; min-width: 0 }
+.settings { justify-content: end; gap: 0.25rem 1rem; white-space: nowrap }
+[type="range"] { width: 7rem; min-width: 0 }
 select { width: auto }
 
 .sum { margin: 0; font-size: 1.125rem; font-variant-numeric: tabular-nums; white-space: nowrap }
@@ -35,6 +35,12 @@ select { width: auto }
 .sum .total { --paint: var(--foreground); --on-paint: var(--background); width: 2.375rem }
 .sum strong { display: inline-block; width: 1.75rem }
 
+/* Here the settings need a second row. */
+@media (width < 80rem) {
+  .settings { display: grid; grid-template-columns: auto max-content }
+  .hold { grid-column: span 2; justify-self: end }
+}
+
 /* In a narrow window the parts are stacked, and only the buttons stay in view. */
 @media (width < 62rem) {
   .controls { display: contents }
@@ -50,5 +56,6 @@ select { width: auto }
   .driving { position: sticky; top: 0; z-index: 5; gap: 0 }
   .driving, .settings { border-bottom: 1px solid var(--border) }
   .sum { padding-bottom: 0 }
-  input { width: clamp(4rem, 22vw, 7rem) }
+  .hold { justify-self: center; min-height: 2rem }
+  [type="range"] { width: clamp(4rem, 22vw, 7rem) }
 }

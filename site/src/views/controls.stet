@@ -86,5 +86,13 @@ view Settings() {
         for scale in Scale.all { <option value={scale.name}>{scale.label}</option> }
       </select>
     </label>
+    <label class="hold">
+      <input
+        type="checkbox"
+        checked={workshop.song.is_held}
+        on.change={workshop.change(:set_held(checked))}
+      />
+      "Hold repeated notes"
+    </label>
   </div>
 }
