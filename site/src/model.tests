@@ -61,6 +61,18 @@ pub fn one_cycle(wheels: [List<Int>]) -> List<Int> {
   List.filled_by(shortest_repeat(wheels), beat => sum_at(wheels, beat))
 }
 
+// Each note, with the number of times that it comes in a row.
+pub fn runs(notes: [Int]) -> List<(Int, Int)> {
+  var found = List<(Int, Int)>()
+  for i, note in notes {
+    if i > 0 and note == notes[i - 1] { found[found.size - 1].1 += 1 } else { found.push((note, 1)) }
+  }
+
+  found
+}
+
+expect runs([3, 5, 5, 3]) == [(3, 1), (5, 2), (3, 1)]
+
 // How far a range would have to be widened, a step at a time, to hold all of the notes.
 pub fn steps_past(notes: [Int], lowest: Int, highest: Int) -> Int {
   var below = 0, above = 0

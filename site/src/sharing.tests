@@ -1,6 +1,9 @@
-import test_tabs { open_blank_tab, open_tab }
+import codec
+import sha256
+import test_tabs { BrowserTab, open_blank_tab, open_tab }
 
-import ./helpers { QuietSpeaker, verdict, wheels }
+import ./helpers { QuietSpeaker, hold_box, verdict, wheels }
+import ./model { major_tune, runs, teeth_in }
 import ./speaker { Speaker }
 
 with test_tabs, Speaker = QuietSpeaker {}
@@ -60,6 +63,69 @@ test "the MIDI file has the 84 notes of the tune" {
   [file] = tab.downloads() else panic("there should be one download")
   expect file.name == "cog-railway.mid" and file.body.size == 32 + 84 * 8 + 4
   expect [0, 1, 2, 83].map(beat => file.body[34 + beat * 8]) == [55, 62, 67, 62]
+}
+
+fn saved_midi(tab: BrowserTab) -> List<u8> {
+  tab.click("Save MIDI")
+  (tab.downloads().last() else panic("there should be a download")).body
+}
+
+// Each note's pitch and beats, from a file whose notes follow each other without a gap.
+fn notes_in(file: [u8]) -> List<(Int, Int)> {
+  var notes = List<(Int, Int)>(), at = 32
+  while file[at..] != [0, 0xFF, 0x2F, 0] {
+    pitch = file[at + 2]
+    expect file[at..at + 4] == [0, 0x90, pitch, 90]
+    var ticks = 0
+    at += 4
+    loop {
+      ticks = ticks * 128 + Int(file[at]) % 128
+      at += 1
+      if file[at - 1] < 128 { break }
+    }
+
+    expect file[at..at + 3] == [0x80, pitch, 0] and ticks % 96 == 0
+    notes.push((Int(pitch), ticks / 96))
+    at += 3
+  }
+
+  expect file.be32(18) == u32(file.size - 22)
+  notes
+}
+
+test "held, the first song's MIDI file has 68 notes in its 84 beats" {
+  tab = open_tab("/")
+  tab.click(hold_box)
+  notes = notes_in(saved_midi(tab))
+  expect notes.size == 68 and notes.sum(note => note.1) == 84
+  expect notes[..4] == [(55, 1), (62, 1), (67, 2), (72, 1)]
+}
+
+test "a run of eleven beats is one MIDI note" {
+  tab = open_tab("/#000000000001__major_210")
+  tab.click(hold_box)
+  expect notes_in(saved_midi(tab)) == [(48, 11), (50, 1)]
+}
+
+test "the longest tune's held file has each of its runs" {
+  longest = "0000001-000000001-0000000001-00000000001"
+  tab = open_tab("/#{longest}__major_60_H")
+  expect notes_in(saved_midi(tab)) == runs(major_tune(teeth_in(longest), 0, 6930))
+}
+
+// These are the hashes of the files that the page saved before it could hold a note.
+test "unticked, a MIDI file is byte for byte what it always was" {
+  (address, hash) = each(
+    ("/", "93c80099e1295c59801c2cf1a2cc363a20b37d52b0795b92dd2d37f18e3c8c9d"),
+    (
+      "/#000000000001__major_210",
+      "1453c50f0cad926b2a13a5845d79b7c105be04cc986879eaad8d55870eb24d9f",
+    ),
+  )
+
+  tab = open_tab(address)
+  for _ in 0..2 { tab.click(hold_box) }
+  expect codec.hex(sha256.sha256(saved_midi(tab))) == hash
 }
 
 test "the speed is saved once its slider is let go" {

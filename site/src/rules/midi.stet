@@ -1,8 +1,7 @@
 // Writes one cycle of a song as a standard MIDI file.
-import ./cycle
+import ./holding
 import ./song { Song }
 
-// Under 128, so that a beat's length fits in one byte.
 const ticks_per_beat: u8 = 96
 const whistle_program: u8 = 78
 const loudness: u8 = 90
@@ -29,12 +28,25 @@ fn track(song: Song) -> List<u8> {
   var events = List<u8>()
   events.extend([0, 0xFF, 0x51, 3, u8.wrap(micros >> 16), u8.wrap(micros >> 8), u8.wrap(micros)])
   events.extend([0, 0xC0, whistle_program])
-  for beat in 0..cycle.length(song.train) {
-    pitch = u8(song.scale.pitch(song.train.note_at(beat)))
+  for blast in holding.blasts(song) {
+    pitch = u8(song.scale.pitch(blast.note))
     events.extend([0, 0x90, pitch, loudness])
-    events.extend([ticks_per_beat, 0x80, pitch, 0])
+    events.extend(delay(blast.beats * ticks_per_beat))
+    events.extend([0x80, pitch, 0])
   }
 
   events.extend([0, 0xFF, 0x2F, 0])
   events
+}
+
+// A number of ticks is written seven bits to a byte, and each byte but the last has its top bit
+// set.
+fn delay(ticks: Size) -> List<u8> {
+  var bytes: List<u8> = [u8(ticks % 128)], rest = ticks / 128
+  while rest > 0 {
+    bytes.insert(0, u8(128 + rest % 128))
+    rest /= 128
+  }
+
+  bytes
 }

@@ -33,3 +33,7 @@ test "the longest tune's file has every note, and says how long its track is" {
     expect Int(bytes[34 + beat * 8]) == 48 + 12 * sizes.count(size => beat % size == 0)
   }
 }
+
+// These are the examples in the format's specification.
+expect [0, 0x7F, 0x80, 0x2000, 0x3FFF, 0x4000].map(ticks => codec.hex(delay(ticks))).join(" ")
+  == "00 7f 8100 c000 ff7f 818000"
