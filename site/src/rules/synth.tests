@@ -23,3 +23,17 @@ test "a blast neither clicks nor clips" {
   expect samples[0] == 0.0 and samples[samples.size - 1].abs() < 0.001
   expect samples.all(sample => sample.abs() < 0.7)
 }
+
+test "a held blast is in tune, and goes round its loop without a seam" {
+  (pitch, rate) = (each(45, 48, 61, 76, 115), each(44100.0, 48000.0))
+  Sustain { samples, loop_start } = held_whistle(pitch, rate)
+  looped = samples[loop_start..]
+  others = [-12, -1, 1, 12].map(step => strength(looped, frequency(pitch + step), rate))
+  expect others.all(other => other * 3.0 < strength(looped, frequency(pitch), rate))
+  expect samples[0] == 0.0 and samples.all(sample => sample.abs() < 0.7)
+
+  // Apart from its hiss, the loop ends just as the samples that first led into it did.
+  for back in 1..=400 {
+    expect (samples[samples.size - back] - samples[loop_start - back]).abs() < 0.03
+  }
+}
