@@ -31,6 +31,10 @@ pub QuietSpeaker is Speaker {
 
   fn blow(self, _pitch: Int, _length: Duration, _at: Duration) {}
 
+  fn hold(self, _pitch: Int, _length: Duration, _at: Duration) {}
+
+  fn move_end(self, _to: Duration) {}
+
   fn hush(self) {}
 }
 

@@ -1,5 +1,6 @@
 // Runs the train, a beat at a time.
 import ./rules/cycle
+import ./rules/holding
 import ./rules/scale { Pitch }
 import ./rules/train { Note }
 import ./rules/wheel { Beat }
@@ -17,10 +18,15 @@ pub var is_muted = false
 pub var beat: Beat = 0
 var jumps = 0
 
-data Blast { start: Duration, length: Duration }
+data Span { start: Duration, length: Duration }
 
-// The note that the running train has most recently begun.
-var sounding: Blast? = none
+// The beat that the running train has most recently begun.
+var sounding: Span? = none
+
+data Held { pitch: Pitch, start: Duration, end: Duration }
+
+// The last note that was sent, if it's a held one that the next beat could carry on.
+var held: Held? = none
 
 live train = workshop.song.train
 pub live cycle_length = cycle.length(@train)
@@ -30,7 +36,7 @@ pub live note = @train.note_at(@beat)
 // How much of the current beat has gone by at this time, from 0 to 1.
 pub fn part_of_beat(time: Duration) -> F64 {
   if not @is_playing { return 0.0 }
-  Blast { start, length } = @sounding else return 0.0
+  Span { start, length } = @sounding else return 0.0
   ((time - start).float_seconds() / length.float_seconds()).clamp(0.0, 1.0)
 }
 
@@ -50,6 +56,11 @@ pub fn play() {
 
 fn pause() {
   @is_playing = false
+  hush()
+}
+
+fn hush() {
+  @held = none
   Speaker.hush()
 }
 
@@ -59,7 +70,7 @@ pub fn toggle() {
 
 pub fn toggle_mute() {
   @is_muted = not @is_muted
-  if @is_muted { Speaker.hush() }
+  if @is_muted { hush() }
 }
 
 pub fn jump_to(to: Beat) {
@@ -110,6 +121,7 @@ task keep_time {
   restart on @jumps
 
   @sounding = none
+  @held = none
   var next = @beat, due = now()
   loop {
     // After a stall, the tune goes on from where it was, and doesn't rush to catch up.
@@ -117,7 +129,7 @@ task keep_time {
     length = 1m / workshop.song.tempo
     await race(() => keep_sending(next, length, due), () => sleep_until(due))
     @beat = next
-    @sounding = Blast { start: due, length }
+    @sounding = Span { start: due, length }
 
     next += 1
     due += length
@@ -128,9 +140,36 @@ task keep_time {
 // Sends a beat's note, and sends another in its place if it changes before it's due.
 fn keep_sending(coming: Beat, length: Duration, due: Duration) {
   loop {
-    sent = pitch_of(@train.note_at(coming))
-    blow(@train.note_at(coming), length, due)
-    await until pitch_of(@train.note_at(coming)) != sent
+    sent = cue_for(coming)
+    if sent is some(cue) { send(cue, length * cue.beats, due) }
+    await until cue_for(coming) != sent
+  }
+}
+
+// What the whistle is to play, from a beat to the end of its run.
+data Cue { pitch: Pitch, beats: Int, is_held: Bool, may_join: Bool }
+
+fn cue_for(coming: Beat) -> Cue? {
+  song = workshop.song
+  Cue {
+    pitch: try pitch_of(@train.note_at(coming)),
+    beats: holding.beats_from(song, coming, @cycle_length),
+    is_held: song.is_held,
+    may_join: song.is_held and coming % @cycle_length != 0,
+  }
+}
+
+// A held note's end is set again on each of its beats, since the song may have changed under it.
+fn send(cue: Cue, length: Duration, due: Duration) {
+  if cue.may_join and @held is some(it) and it.pitch == cue.pitch and it.start < due <= it.end {
+    @held = Held { ..it, end: due + length }
+    Speaker.move_end(due + length)
+  } else if cue.is_held {
+    @held = Held { pitch: cue.pitch, start: due, end: due + length }
+    Speaker.hold(cue.pitch, length, due)
+  } else {
+    @held = none
+    Speaker.blow(cue.pitch, length, due)
   }
 }
 
