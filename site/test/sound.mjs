@@ -18,8 +18,8 @@ const beatSeconds = 0.5
 const firstNoteSeconds = 0.04
 
 // Opens the page, takes some steps, and returns each ear's samples from when it first woke.
-function listen(address, steps) {
-  return withTab(address, recorder, async (tab) => {
+function listen(address, steps, firstScript = recorder) {
+  return withTab(address, firstScript, async (tab) => {
     await steps(tab)
     const ears = await tab.resultOf("record()")
     return ears.map((ear) => new Float32Array(new Uint8Array(Buffer.from(ear, "base64")).buffer))
@@ -132,3 +132,100 @@ for (const time of [1.1, 2]) {
     assert.deepEqual(await loudAfter("Mute", time), [])
   })
 }
+
+// The valley's echo would fill the gaps between blasts.
+const withoutValley = `${recorder}
+window.ConvolverNode = class extends GainNode {
+  constructor(context) { super(context, { gain: 0 }) }
+}`
+
+// Each stretch of unbroken sound, as its pitch, its start and its end.
+function blastsIn(ear) {
+  const blasts = []
+  let start = null
+  for (let time = 0; time < ear.length / rate; time += 0.002) {
+    const isLoud = peak(between(ear, time, time + 0.008)) > 0.1 && time + 0.002 < ear.length / rate
+    if (isLoud) start ??= time
+    if (isLoud || start === null) continue
+    if (time - start > 0.02) blasts.push([Math.round(pitchAt(ear, start + 0.03)), start, time])
+    start = null
+  }
+  return blasts
+}
+
+// Plays a held song, and compares its first blasts with a pitch, a start and an end for each. The
+// times are from the first beat. A blast swells and fades within them.
+async function expectBlasts(code, steps, wanted) {
+  const play = async (tab) => {
+    await tab.click("Play")
+    await steps(tab)
+  }
+  const [ear] = await listen(`/#${code}_H`, play, withoutValley)
+  const heard = blastsIn(ear).slice(0, wanted.length)
+  const message = JSON.stringify(heard)
+  assert.deepEqual(heard.map(([pitch]) => pitch), wanted.map(([pitch]) => pitch), message)
+  wanted.forEach(([, start, end], i) => {
+    assert.ok(Math.abs(heard[i][1] - firstNoteSeconds - start) < 0.02, message)
+    assert.ok(Math.abs(heard[i][2] - firstNoteSeconds - end) < 0.05, message)
+  })
+  return ear
+}
+
+const stairs = "002224__major_60"
+
+test("each held run is one unbroken blast, and the next is on time", () =>
+  expectBlasts(stairs, (tab) => tab.wait(8.5), [[48, 0, 2], [52, 2, 5], [55, 5, 6], [48, 6, 8]]))
+
+test("a held note is blown afresh on beat 1", () =>
+  expectBlasts("3553__major_120", (tab) => tab.wait(3), [
+    [53, 0, 0.5], [57, 0.5, 1.5], [53, 1.5, 2], [53, 2, 2.5],
+  ]))
+
+test("a long held note keeps its level and its pitch, and doesn't click", async () => {
+  const wanted = [[48, 0, 8.25], [50, 8.25, 9]]
+  const ear = await expectBlasts("000000000001__major_80", (tab) => tab.wait(9.5), wanted)
+  const held = between(ear, 0.3, 8.2)
+  const steepest = peak(held.subarray(1).map((sample, i) => sample - held[i]))
+  assert.ok(steepest < 0.025, `it jumps by ${steepest}`)
+  for (let time = 0.3; time < 8.1; time += 0.1) {
+    assert.ok(strength(between(ear, time, time + 0.1), 48) > 0.22, `it dips at ${time} s`)
+  }
+})
+
+test("Pause and Mute cut a held note short, and the rest of its run follows Play or Unmute", async () => {
+  for (const [stop, start, rest] of [["Pause", "Play", [2.9, 5.9]], ["Mute", "Unmute", [3, 5]]]) {
+    const steps = async (tab) => {
+      await tab.wait(2.5)
+      await tab.click(stop)
+      await tab.wait(0.4)
+      await tab.click(start)
+      await tab.wait(3.5)
+    }
+    await expectBlasts(stairs, steps, [[48, 0, 2], [52, 2, 2.46], [52, ...rest]])
+  }
+})
+
+test("a held note's end moves both ways with the speed, without a break", async () => {
+  for (const [from, to, end] of [[60, 120, 2], [120, 60, 2.5]]) {
+    const steps = async (tab) => {
+      await tab.wait(0.25)
+      await tab.resultOf(`{
+        const slider = document.querySelector("[type=range]")
+        slider.value = ${to}
+        slider.dispatchEvent(new Event("input", { bubbles: true }))
+      }`)
+      await tab.wait(4)
+    }
+    await expectBlasts(`2224__major_${from}`, steps, [[52, 0, end], [55, end, end + 60 / to]])
+  }
+})
+
+test("held notes don't clip as their echoes pile up", async () => {
+  for (const code of ["000000000001__minor_120", "00__minor_420"]) {
+    const ears = await listen(`/#${code}_H`, async (tab) => {
+      await tab.click("Play")
+      await tab.wait(4)
+    })
+    for (const ear of ears) assert.ok(0.1 < peak(ear) && peak(ear) < 1, `it peaks at ${peak(ear)}`)
+  }
+})
