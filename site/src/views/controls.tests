@@ -90,3 +90,9 @@ test "the box can be tapped, and fits beside the longest sum at any width" {
     expect not tab.overflows_horizontally(css(".settings"))
   }
 }
+
+test "How it works explains the box" {
+  tab = open_page()
+  tab.click("How it works")
+  expect tab.has_text(css("dialog"), "Tick {hold_box}, and equal notes in a row sound as one")
+}

@@ -15,6 +15,11 @@ pub view Help(on.close) {
       "tune of eighty-four beats."
     </p>
     <p>
+      "Tick Hold repeated notes, and equal notes in a row sound as one long blast, here and in the "
+      "MIDI file. The wheels still turn on every beat, and the tune lasts just as long. Its first "
+      "beat is always blown afresh."
+    </p>
+    <p>
       "Fitting works backward. Give it a phrase, and it looks for small wheels that add up to it. "
       "It leaves locked wheels alone, and puts a cross on each note that it misses."
     </p>
