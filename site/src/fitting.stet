@@ -24,6 +24,9 @@ var pressed = Button.fit
 var given = List<Train>()
 var given_for: Puzzle? = none
 
+// Whether the last press found no new tune, and what would be fitted hasn't changed since.
+pub var found_nothing = false
+
 live current = Request {
   train: workshop.song.train,
   phrase: target.phrase,
@@ -53,6 +56,12 @@ task forget_tunes {
   catch_up()
 }
 
+task forget_finding_nothing {
+  restart on @current
+
+  @found_nothing = false
+}
+
 fn catch_up() {
   if @given_for != @puzzle { (@given, @given_for) = ([], @puzzle) }
 }
@@ -64,6 +73,7 @@ pub action run(button: Button = :fit) {
   target.finish_typing()
   player.get_ready()
   @pressed = button
+  @found_nothing = false
   (asked, heard) = (copy @current, copy @given)
   found = await worker.run(() => work_out(button, asked, heard)) else work_out(button, asked, heard)
 
@@ -74,7 +84,7 @@ pub action run(button: Button = :fit) {
   }
 
   fitted = found else {
-    toasts.show("No new tune was found, so the song stays as it is.")
+    @found_nothing = true
     return
   }
 

@@ -334,6 +334,35 @@ test "once every tune has been given, Another fit says so and adds no step" {
   expect wheels(tab) == ["0 0 0"]
 }
 
+test "that no new tune was found is said once, in view, and neither covers nor moves a button" {
+  (width, height) = each((1280, 800), (360, 740))
+  tab = open_page("/#334_3_minor_60_R3-3")
+  tab.resize(width, height)
+  press_fit(tab)
+  tab.focus("Another fit")
+  buttons = [tab.bounding_box("Fit the wheels"), tab.bounding_box("Another fit")]
+  for _ in 0..3 { press_another(tab) }
+  expect tab.screen().split_text("No new tune was found").list().size == 2
+  expect [tab.bounding_box("Fit the wheels"), tab.bounding_box("Another fit")] == buttons
+
+  message = tab.bounding_box(css("[role=status]", text: nothing_new))
+  controls = tab.bounding_box(css(".driving"))
+  expect controls.y + controls.height <= message.y
+  expect buttons.all(it => message.y + message.height <= it.y and it.y < F64(height))
+}
+
+test "that no new tune was found is said until the next fit, or a change to what's fitted" {
+  tab = fit_link("334_3_minor_60_R3-3", :chosen)
+  press_another(tab)
+  tab.click(hold_box)
+  expect tab.is_visible(nothing_new)
+  tab.click(each("Fit the wheels", "Clear the range", "Add a wheel"))
+  wait(20ms)
+  expect not tab.is_visible(nothing_new)
+  tab.click("Undo")
+  expect not tab.is_visible(nothing_new)
+}
+
 test "other teeth that play the same notes aren't a new tune" {
   tab = fit_link("00-00_3.5_major_210", :kept)
   fitted = wheels(tab)

@@ -88,6 +88,9 @@ view Openings() {
 }
 
 view FitButtons() {
+  <p class="nothing-new" role="status">
+    if fitting.found_nothing { "No new tune was found, so the song stays as it is." }
+  </p>
   <button
     class="primary fit"
     disabled={not fitting.can_fit}
