@@ -65,7 +65,11 @@ pub fn one_cycle(wheels: [List<Int>]) -> List<Int> {
 pub fn runs(notes: [Int]) -> List<(Int, Int)> {
   var found = List<(Int, Int)>()
   for i, note in notes {
-    if i > 0 and note == notes[i - 1] { found[found.size - 1].1 += 1 } else { found.push((note, 1)) }
+    if i > 0 and note == notes[i - 1] {
+      found[found.size - 1].1 += 1
+    } else {
+      found.push((note, 1))
+    }
   }
 
   found

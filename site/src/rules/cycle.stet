@@ -48,6 +48,7 @@ expect common_multiple([]) == 1 and common_multiple([4, 6, 1, 9]) == 36
 pub fn length(train: Train) -> Int {
   claim result >= 1 and repeats_after(train.wheels, result)
   claim every beats in 1..result { not repeats_after(train.wheels, beats) }
+  claim result <= common_turn
   claim never panics
   claim terminates
 

@@ -31,11 +31,42 @@ pub fn beats_from(song: Song, beat: Beat, cycle_length: Int) -> Int {
   left
 }
 
+spec fn total_beats(some_blasts: [Blast]) -> Int { some_blasts.sum(blast => blast.beats) }
+
+// Played one after another from the first beat, they give each beat its own note.
+spec fn plays_the_tune(song: Song, played: [Blast]) -> Bool {
+  every i, blast in played {
+    blast.beats >= 1
+      and every beat in total_beats(played[..i])..total_beats(played[..i]) + blast.beats {
+        exact_sum(song.train.wheels, beat) == blast.note
+      }
+  }
+}
+
 // One cycle of the song, from its first beat.
 pub fn blasts(song: Song) -> List<Blast> {
+  // Holding changes neither how long the tune lasts nor the note on any beat.
+  claim total_beats(result) == cycle.length(song.train)
+  claim plays_the_tune(song, result)
+
+  // So there are no more blasts than beats, and none is longer than the tune.
+  claim result.size <= cycle.length(song.train)
+  claim every blast in result { 1 <= blast.beats <= cycle.length(song.train) }
+
+  // Every run is joined if notes are held, and none is if they aren't.
+  claim if song.is_held {
+    every i in 1..result.size { result[i - 1].note != result[i].note }
+  }
+
+  claim song.is_held or every blast in result { blast.beats == 1 }
+
   length = cycle.length(song.train)
   var found = List<Blast>(), beat = 0
   while beat < length {
+    invariant if song.is_held and beat < length and found.last() is some(last) {
+      last.note != exact_sum(song.train.wheels, beat)
+    }
+
     beats = beats_from(song, beat, length)
     found.push(Blast { note: song.train.note_at(beat), beats })
     beat += beats

@@ -42,6 +42,8 @@ fn track(song: Song) -> List<u8> {
 // A number of ticks is written seven bits to a byte, and each byte but the last has its top bit
 // set.
 fn delay(ticks: Size) -> List<u8> {
+  claim result.size <= 9  // So the track's length fits in its header.
+
   var bytes: List<u8> = [u8(ticks % 128)], rest = ticks / 128
   while rest > 0 {
     bytes.insert(0, u8(128 + rest % 128))
