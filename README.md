@@ -111,9 +111,13 @@ that panics or never ends.
   only the lock button can move a lock, only a link can bring in another song, and only the driver's
   controls and the shortcuts can undo or redo. An earlier song is opened by its link.
 - **A change leaves the rest of the song alone.** Filing, turning or resizing touches one wheel. No
-  change to the wheels alters the phrase, the scale, the speed or the wishes, and none of those
-  alters another or the wheels. The page does set the phrase and the scale together, for an opening
-  and for text that only the new scale can read.
+  change to the wheels alters the phrase, the scale, the speed, the wishes or *Hold repeated notes*,
+  and none of those alters another or the wheels. The page does set the phrase and the scale
+  together, for an opening and for text that only the new scale can read.
+- **Holding only joins equal notes, and keeps the tune's length.** From any beat, a held blast is
+  reckoned to last until the note changes or the cycle ends, and an unheld one for a beat. The blasts
+  that go to the MIDI file give each beat its own note, and add up to exactly one cycle. Sounding
+  them on time and writing them as bytes are only tested.
 - **The list of earlier songs has ten at most, and none twice.** A song that's put there goes to the
   top, and the others keep their order. None drops off until ten more have gone on after it. That
   a save puts the right song there is only tested.
@@ -133,6 +137,9 @@ These are only tested.
 - That those pitches come out in tune, on time, one at a time and in both ears, and stop on Pause or
   Mute. site/test/sound.mjs records the built page's Web Audio in Chromium, and runs only with
   `--scripts`. It renders to memory, so no test uses a real sound device.
+- That a held run is heard as one unbroken blast, and ends on time even if the song changes under
+  it. Page tests compare what's sent to the speaker with the model's runs, and site/test/sound.mjs
+  listens for gaps and clicks.
 - That the phrase in the field is the one that's marked and fitted, unless a mistake is on show.
   Page tests check this after every event.
 - That a fit is dropped if the wheels, their locks, the phrase, a wish or the choice of sizes change
@@ -155,9 +162,9 @@ These are only tested.
 
 | In site/src | |
 |-|-|
-| rules/ | Plain functions, with no vars or views. `fit` accepts what `sizing`, `filing` and `equations` propose, and for the wishes `answer` accepts what `steering`, `swapping`, `trial` and `fence` do. `workbench` holds the song and its history, and `shelf` the earlier songs |
+| rules/ | Plain functions, with no vars or views. `fit` accepts what `sizing`, `filing` and `equations` propose, and for the wishes `answer` accepts what `steering`, `swapping`, `trial` and `fence` do. `workbench` holds the song and its history, and `shelf` the earlier songs. `holding` joins beats into blasts, for the player and for `midi` |
 | workshop, earlier, player, target, wishing, fitting, sharing, commands | The page's state |
-| speaker | Web Audio, behind a port |
+| speaker | Web Audio, behind a port. A held note is a short loop, so it's as quick to start at any length, and its end can be moved |
 | scene/ | The train and its mountain |
 | views/ | The controls, the tune, the wheels, the phrase and the wishes |
 | model.tests | The plain model, which shares no code with the page |
@@ -168,3 +175,5 @@ plain `<select>` does for the scale. *Earlier songs* is a list of buttons in a d
 extra/data_table, since it has ten rows in one order, and choosing one is all there is to do. The
 teeth are sliders of its own, because one stroke has to cross several of them. The range is two
 `<select>`s and not a widgets/range_slider, since its ends are picked by name and may be unset.
+That no new tune was found is a line in the page and not a toast, since toasts pile up and can cover
+the fit buttons.
