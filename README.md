@@ -79,54 +79,51 @@ processor. No real phone has been timed.
 
 ## The rules that it keeps
 
-These are proved for every train and phrase, in site/src/rules. The proofs take Stet's libraries as
-given, and stop short of what's drawn and sounded. Apart from the last, they say nothing of a call
-that panics or never ends.
+These are proved for every train and phrase, in site/src/rules. The proofs cover what's worked out,
+and take Stet's libraries as given. That the page passes each of your changes on as you made it, and
+then draws, sounds and stores the answer, is only tested. Apart from the last, the rules say nothing
+of work that crashes or never ends.
 
 - **Every note is the exact sum of the current whole-number tooth heights.** Each wheel moves on by
   one tooth a beat. In every scale a higher sum is a higher pitch, so no two sums sound the same.
+- **The cycle is the tune's shortest true repeat.** The endless tune repeats after that many beats,
+  and after no fewer, even when that's sooner than the wheels line up.
+- **The missed notes that are listed are exactly the targets that the wheels don't play.**
 - **Fitting never alters a locked wheel,** and keeps every wheel's size if it's told to. It never
-  misses more notes than the wheels did before, which is checked on every call.
+  misses more notes than the wheels did before. This holds for both fit buttons, with or without
+  wishes, and is checked on every call.
 - **You can't better a fit by filing one unlocked tooth.** No other height for it would miss fewer
-  notes, or miss as many by fewer scale steps in all. That holds even if the search found nothing
-  better than your own wheels. The rule stops at one tooth: filing two together, or other sizes, may
-  still do better. Bringing the misses nearer never adds to their number, and never touches wheels
-  that play every note.
-- **A wish never alters a locked wheel or costs a note.** Both buttons keep the locks and any kept
-  sizes, miss no more notes than a fit with no wishes, and can't be bettered on the phrase by filing
-  one tooth. Wheels that play every note and meet the wishes are never swapped for ones that don't.
-  The search isn't trusted for any of this, and its answer is checked on every call. With no wishes,
-  *Fit the wheels* goes by the phrase alone.
+  notes, or miss as many by fewer scale steps in all. Filing two together, or other sizes, may still
+  do better. Bringing the misses nearer never adds to their number, and never touches wheels that
+  play every note.
+- **A wish never makes a fit miss more notes,** though it may miss different ones. Wheels that play
+  every note and meet the wishes are never swapped for ones that don't. Both are checked on every
+  call. With no wishes, *Fit the wheels* goes by the phrase alone.
 - ***Another fit* gives a new tune, or none.** On some beat it differs from the tune on show, and from
-  each that it's told has been given. It misses no more notes than *Fit the wheels* would, and meets
-  each wish that that would meet. This too is checked on every call. Remembering which tunes have
-  been given is only tested.
-- **A wish is reckoned as met exactly when the whole endless tune meets it.** The lowest and highest
-  notes are the endless tune's, and the beats that are counted as outside the range are exactly
-  those of one cycle that are.
+  each one that the page remembers giving. It misses no more notes than *Fit the wheels* would, and
+  meets every wish that *Fit the wheels* would meet. This too is checked on every call. Remembering
+  the tunes is only tested.
+- **A wish counts as met exactly when the whole endless tune meets it.** The lowest and highest
+  notes are the endless tune's, and the beats outside the range are counted exactly, over one cycle.
 - **No other change alters or removes a locked wheel either,** whether it's filing, turning,
-  resizing, *Surprise me* or a stroke that's taken back. The song is in a `Workbench`, and any
-  method that's added to it has to prove this too. Locking and unlocking change just that one lock.
-  Undo, Redo and a link are left out, since they replace the whole song. By the claims in app.stet,
-  only the lock button can move a lock, only a link can bring in another song, and only the driver's
-  controls and the shortcuts can undo or redo. An earlier song is opened by its link.
+  resizing, *Surprise me* or a stroke that's taken back. Only the lock button locks or unlocks a
+  wheel, and it changes nothing else. The exceptions are Undo, Redo, a link and an earlier song,
+  which replace the whole song, locks included.
 - **A change leaves the rest of the song alone.** Filing, turning or resizing touches one wheel. No
   change to the wheels alters the phrase, the scale, the speed, the wishes or *Hold repeated notes*,
   and none of those alters another or the wheels. The page does set the phrase and the scale
   together, for an opening and for text that only the new scale can read.
-- **Holding only joins equal notes, and keeps the tune's length.** From any beat, a held blast is
-  reckoned to last until the note changes or the cycle ends, and an unheld one for a beat. The blasts
-  that go to the MIDI file give each beat its own note, and add up to exactly one cycle. Sounding
-  them on time and writing them as bytes are only tested.
+- **Holding only joins equal notes, and keeps the tune's length.** This is proved of the notes that
+  go to the MIDI file: each beat keeps its own note, and they add up to exactly one cycle. For
+  playing, what's proved is how long a blast should last: until the note changes or the cycle ends,
+  or one beat if it isn't held. Whether the whistle then carries on or is blown afresh is only tested.
 - **The list of earlier songs has ten at most, and none twice.** A song that's put there goes to the
-  top, and the others keep their order. None drops off until ten more have gone on after it. That
-  a save puts the right song there is only tested.
-- **The missed notes that are listed are exactly the targets that the wheels don't play.**
-- **The cycle is the tune's shortest true repeat.** The endless tune repeats after that many beats,
-  and after no fewer, even when that's sooner than the wheels line up.
-- **Fitting and finding the cycle always end, and never panic.** That leaves out running out of
-  stack in fitting's searches, which go one call deeper for each tooth. Nor can working out a sum,
-  the misses, a surprise or a MIDI file panic, or reading any link, typed phrase or stored list.
+  top, and the others keep their order. None is pushed off until ten more have gone on after it.
+  That a save puts the right song there, and that the list comes back whole from the browser's
+  storage, is only tested.
+- **Fitting and finding the cycle always end, and never crash,** unless fitting's search runs out of
+  stack. It goes one call deeper for each tooth. Nor can working out a sum, the misses, a surprise or
+  a MIDI file crash, or reading any link, typed phrase or stored list.
 
 These are only tested.
 
@@ -162,7 +159,7 @@ These are only tested.
 
 | In site/src | |
 |-|-|
-| rules/ | Plain functions, with no vars or views. `fit` accepts what `sizing`, `filing` and `equations` propose, and for the wishes `answer` accepts what `steering`, `swapping`, `trial` and `fence` do. `workbench` holds the song and its history, and `shelf` the earlier songs. `holding` joins beats into blasts, for the player and for `midi` |
+| rules/ | Plain functions, with no vars or views. `fit` accepts what `sizing`, `filing` and `equations` propose, and for the wishes `answer` accepts what `steering`, `swapping`, `trial` and `fence` do. `workbench` holds the song and its history, and any method that's added to it has to prove that it keeps the locks. The claims in app.stet say which code may lock, undo, redo or open a song. `shelf` holds the earlier songs. `holding` joins beats into blasts, for the player and for `midi` |
 | workshop, earlier, player, target, wishing, fitting, sharing, commands | The page's state |
 | speaker | Web Audio, behind a port. A held note is a short loop, so it's as quick to start at any length, and its end can be moved |
 | scene/ | The train and its mountain |
