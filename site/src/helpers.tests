@@ -1,11 +1,20 @@
 // Ways for page tests to work the page and read it back.
-import test_tabs { BrowserTab, css, open_tab }
+import test_tabs { BrowserTab, css, open_blank_tab, open_tab }
 
 import ./speaker { Speaker }
 
 // Drawing the scene is what makes a test slow, so this asks for few frames.
 pub fn open_page(address: Str = "/") -> BrowserTab {
   tab = open_tab(address)
+  tab.set_frame_rate(5)
+  tab
+}
+
+pub fn open_phone(address: Str = "/") -> BrowserTab {
+  tab = open_blank_tab()
+  tab.add_touch_screen()
+  tab.resize(360, 740)
+  tab.visit(address)
   tab.set_frame_rate(5)
   tab
 }
