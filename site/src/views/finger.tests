@@ -1,7 +1,8 @@
 // A finger scrolls the page or changes the song, and never does both.
-import test_tabs { BrowserTab, css }
+import random
+import test_tabs { BrowserTab, css, wait }
 
-import ../helpers { QuietSpeaker, open_page, open_phone, point_at_cell, wheels }
+import ../helpers { QuietSpeaker, hold_box, open_page, open_phone, point_at_cell, wheels }
 import ../speaker { Speaker }
 
 with test_tabs, Speaker = QuietSpeaker {}
@@ -32,6 +33,7 @@ test "a swipe up or down from a tooth, or up from the end of Speed, only scrolls
   tab = open_phone()
   (target, across, down) =
     each((css(gold_teeth), 0.625, -200.0), (css(gold_teeth), 0.625, 200.0), ("Speed", 0.97, -200.0))
+  tab.scroll_by(css("h1"), 0.0, tab.bounding_box(target).y - 300.0)
   expect touch(tab, target, (across, 0.5), [(0.0, down)])
   expect wheels(tab) == as_opened and tab.value("Speed") == "210"
   expect tab.is_disabled("Undo") and beat(tab) == "Beat 1 of 84"
@@ -85,4 +87,97 @@ test "a mouse still files a tooth by a drag straight up, and drags Speed" {
   tab.pointer_up()
   tab.click("Undo")
   expect wheels(tab)[1] == "3 3 7 4" and tab.value("Speed") == "210"
+}
+
+// The song, what's saved of it, whether there's anything to undo or redo, and the beat.
+fn state_of(tab: BrowserTab) -> List<Text> {
+  fields = ["Target notes", "Scale", "Lowest note", "Highest note", "Least length"]
+  tab.texts(css(".wheel, .position, .verdict")) + fields.map(label => tab.value(label)) + [
+    tab.attribute("Speed", "aria-valuetext") else "",
+    tab.stored(:local, "song") else "",
+    "{tab.is_checked(hold_box)} {tab.is_disabled("Undo")} {tab.is_disabled("Redo")}",
+  ]
+}
+
+// Where the roll's first column is, which moves if either the page or the roll is scrolled.
+fn place(tab: BrowserTab) -> (F64, F64) {
+  box = tab.bounding_box(css(".column:first-child"))
+  (box.x, box.y)
+}
+
+// A song that changed for just a moment could be saved then, so this looks along the way too.
+test "a finger that scrolls changes nothing at any moment, wherever it lands" {
+  set_time_limit(240s)
+  tab = open_phone("/#021-L33_9.3.10_pentatonic_210_R4-12_B48")
+  for label in ["Step one beat", "Surprise me", "Undo"] { tab.click(label) }
+  wait(6s)
+  before = state_of(tab)
+
+  var rng = random.new(1)
+  part = each(".controls", ".tune", ".bench", ".desk")
+  controls = css("{part} :is(input, select, button, [role=slider], .grid)")
+  for index in 0..tab.count(controls) {
+    (page, box) = (tab.bounding_box(css(".page")), tab.bounding_boxes(controls)[index])
+    x = box.x - page.x + min(box.width, 280.0) * rng.float()
+    y = box.y - page.y + box.height * rng.float()
+    tab.scroll_by(css(".driving"), 0.0, page.y + y - 370.0)
+    tab.finger_down(css(".page"), x, y)
+    start = place(tab)
+    expect state_of(tab) == before
+
+    // It wobbles sideways, and then goes up or down as there's room, more steeply than a diagonal.
+    toward = if tab.bounding_box(css(".page")).y < -500.0 { 60.0 } else { -60.0 }
+    slant = rng.float() * if x > 180.0 { -45.0 } else { 45.0 }
+    tab.finger_move(css(".page"), x + slant / 20.0, y)
+    tab.finger_move(css(".page"), x + slant, y + toward)
+    expect state_of(tab) == before
+    tab.finger_up()
+    expect state_of(tab) == before and tab.value("Speed") == "210"
+    expect place(tab) != start
+  }
+}
+
+type Scroll = from_teeth | from_speed | along_roll | two_fingers | late_finger
+
+fn scroll(tab: BrowserTab, how: Scroll) {
+  teeth = css(gold_teeth)
+  match how {
+    :from_teeth => expect touch(tab, teeth, (0.625, 0.1), [(0.0, -60.0)])
+    :from_speed => expect touch(tab, "Speed", (0.9, 0.5), [(0.0, -60.0)])
+    :along_roll => expect touch(tab, css(".roll .grid"), (0.3, 0.5), [(-100.0, 0.0)])
+    :two_fingers => {
+      tab.finger_down(teeth, 60.0, 100.0)
+      tab.finger_down(teeth, 200.0, 100.0, finger: 2)
+      tab.finger_move(teeth, 60.0, 20.0)
+      for finger in [1, 2] { tab.finger_up(finger: finger) }
+    }
+    :late_finger => {
+      tab.finger_down(css(".sum"), 20.0, 20.0)
+      tab.finger_move(css(".sum"), 20.0, -20.0)
+      tab.finger_down("Speed", 70.0, 8.0, finger: 2)
+      for finger in [2, 1] { tab.finger_up(finger: finger) }
+    }
+  }
+}
+
+test "no kind of scroll changes the song, or splits a phrase that's being typed into two steps" {
+  set_time_limit(120s)
+  tab = open_phone()
+  tab.type("Target notes", "C D")
+  before = state_of(tab)
+  scroll(tab, Scroll.all[each(0..Scroll.all.size)])
+  expect state_of(tab) == before and tab.value("Speed") == "210"
+
+  tab.type("Target notes", "C D E")
+  tab.click("Undo")
+  expect tab.value("Target notes") == "" and tab.is_disabled("Undo")
+}
+
+test "a finger that goes near the diagonal either scrolls or edits" {
+  set_time_limit(120s)
+  tab = open_phone()
+  target = each("Speed", css(gold_teeth))
+  before = state_of(tab)
+  has_scrolled = touch(tab, target, (0.1, 0.9), [(each(46.0, 48.0, 50.0), -48.0)])
+  expect has_scrolled == (state_of(tab) == before)
 }

@@ -76,12 +76,14 @@ async function openTab(browser, url, firstScript) {
   }
 
   // A page whose clock has stopped can't finish anything, so this nudges it along meanwhile.
-  async function resultOf(expression) {
-    const result = evaluate(expression)
+  async function nudged(result) {
     const ended = result.then(() => true, () => true)
     while (!(await Promise.race([ended, delay(50, false)]))) await wait(0.001)
     return result
   }
+
+  const resultOf = (expression) => nudged(evaluate(expression))
+  const command = (method, params) => nudged(send(method, params))
 
   const click = (label) =>
     evaluate(`[...document.querySelectorAll("button")]
@@ -102,7 +104,7 @@ async function openTab(browser, url, firstScript) {
   await send("Page.addScriptToEvaluateOnNewDocument", { source: firstScript })
   await Promise.all([browser.next("Page.loadEventFired"), send("Page.navigate", { url })])
   await wait(3)
-  return { wait, click, sweep, resultOf }
+  return { wait, click, sweep, resultOf, command }
 }
 
 // Opens `address` with `firstScript` ahead of the page's own, and gives the tab to `use`.
