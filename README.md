@@ -36,6 +36,12 @@ It's written in Stet, whose pages are experimental. It has only been tried in Ch
   the phrase*, the drawings or fitting.
 - **File the teeth** by dragging over them, or with the arrow and number keys. A train has 1 to 4
   wheels, a wheel has 2 to 12 teeth, and a tooth is 0 to 7 high.
+- **Scroll by finger** from anywhere. On the teeth and on *Speed*, a finger that first moves up or
+  down scrolls the page. A tap sets the tooth or the speed. So does a stroke that begins sideways,
+  whichever way it goes afterward. The browser tells which from the first few millimeters. On the
+  roll, a tap places a note and a finger that moves scrolls. Wherever it starts, a scroll leaves the
+  song, Undo and a standing train's beat as they were, and so does a finger that stops a page that's
+  still coasting. A pen counts as a finger.
 - **Fit a phrase** of up to 24 beats. Type it, draw it or pick an opening, and press *Fit the
   wheels*. The train then plays it and carries on. Fitting keeps the number of wheels, and chooses
   their sizes unless you tell it not to. It tries first for the most notes, then for the fewest
@@ -152,6 +158,8 @@ These are only tested.
   the list with a model, as two tabs take turns at edits, links, Undo and reloads.
   site/test/quota.mjs does it with Chromium's storage all but full. A browser has no lock on that
   storage, so if two tabs save within a few milliseconds, one may miss the other's song.
+- That scrolling never changes the song. Page tests swipe from every control under the train, with
+  Chromium's own touches, and site/test/coasting.mjs stops a page that's been told it's moving.
 - That each control asks for the right change, and that the drawn levers really add.
 - What typed notes and links mean, saving, Undo and what's in the MIDI file.
 

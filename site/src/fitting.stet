@@ -42,7 +42,7 @@ pub live is_fitted = @finished == @current
 
 pub fn set_sizes(choice: Sizes) { @sizes = choice }
 
-// A stroke that's taken back, as when a finger scrolls the roll, doesn't reach the kept song.
+// A stroke that's taken back doesn't reach the kept song.
 live puzzle = puzzle_of(workshop.kept, @sizes)
 
 fn puzzle_of(song: Song, choice: Sizes) -> Puzzle {

@@ -423,8 +423,11 @@ test "another fit is dropped if a wish changes, and the train plays on meanwhile
 test "a finger that scrolls the roll doesn't make the tunes be forgotten" {
   tab = hear_all_three()
   tab.finger_down(css(".roll .grid"), 100.0, 100.0)
-  expect tab.value(field) != "E3 G3"
+  expect tab.value(field) == "E3 G3"
   tab.cancel_touch()
   press_another(tab)
+  expect tab.is_visible(nothing_new)
+  tab.finger_down(css(".roll .grid"), 100.0, 100.0)
+  tab.cancel_touch()
   expect tab.is_visible(nothing_new)
 }

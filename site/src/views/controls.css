@@ -17,7 +17,6 @@
 .divider { height: 1.25rem; margin: 0 0.25rem; border-left: 1px solid var(--border) }
 .go { min-width: 6.5rem; margin-right: 0.375rem; font-size: 1rem }
 .settings { justify-content: end; gap: 0.25rem 1rem; white-space: nowrap }
-[type="range"] { width: 7rem; min-width: 0 }
 select { width: auto }
 
 .sum { margin: 0; font-size: 1.125rem; font-variant-numeric: tabular-nums; white-space: nowrap }
@@ -57,5 +56,4 @@ select { width: auto }
   .driving, .settings { border-bottom: 1px solid var(--border) }
   .sum { padding-bottom: 0 }
   .hold { justify-self: center; min-height: 2rem }
-  [type="range"] { width: clamp(4rem, 22vw, 7rem) }
 }

@@ -3,11 +3,11 @@ import icons { Icon }
 
 import ../player
 import ../rules/scale { Scale }
-import ../rules/song { Tempo, max_tempo, min_tempo }
 import ../target
 import ../workshop
 import ./icon_button { IconButton }
 import ./paint { paint_of }
+import ./speed { Speed }
 
 pub view Controls() {
   <div class="controls">
@@ -64,22 +64,8 @@ view Sum() {
 }
 
 view Settings() {
-  fn set_tempo(tempo: Tempo) { workshop.preview(:set_tempo(tempo)) }
-
   <div class="settings">
-    <label>
-      "Speed"
-      <input
-        type="range"
-        min={min_tempo}
-        max={max_tempo}
-        step="10"
-        aria-valuetext="{workshop.song.tempo} beats a minute"
-        value={workshop.song.tempo}
-        on.input={set_tempo(value)}
-        on.change={workshop.settle()}
-      />
-    </label>
+    <Speed/>
     <label>
       "Scale"
       <select value={workshop.song.scale} on.change={target.set_scale(value)}>

@@ -181,3 +181,9 @@ test "a finger that goes near the diagonal either scrolls or edits" {
   has_scrolled = touch(tab, target, (0.1, 0.9), [(each(46.0, 48.0, 50.0), -48.0)])
   expect has_scrolled == (state_of(tab) == before)
 }
+
+test "How it works gives the rule" {
+  tab = open_page()
+  tab.click("How it works")
+  expect tab.has_text(css("dialog"), "a finger that first moves up or down scrolls the page")
+}

@@ -15,6 +15,11 @@ pub view Help(on.close) {
       "tune of eighty-four beats."
     </p>
     <p>
+      "On the teeth and on Speed, a finger that first moves up or down scrolls the page, and changes "
+      "nothing. A tap sets the tooth or the speed. So does a stroke that begins sideways, whichever "
+      "way it goes afterward."
+    </p>
+    <p>
       "Tick Hold repeated notes, and equal notes in a row sound as one long blast, here and in the "
       "MIDI file. The wheels still turn on every beat, and the tune lasts just as long. Its first "
       "beat is always blown afresh."

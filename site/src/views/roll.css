@@ -16,7 +16,6 @@
 .numbers { display: flex; grid-column: 2; padding-top: 0.125rem }
 .numbers span { flex: 1; text-align: center }
 
-/* A finger scrolls the roll, and a tap places a note. */
 .grid {
   --step: var(--row);
   --ground: calc(1.5 * var(--row));
@@ -28,7 +27,6 @@
     linear-gradient(transparent calc(50% - 0.5px), var(--grid-line) 0 calc(50% + 0.5px), transparent 0)
       top / 100% var(--row);
   cursor: crosshair;
-  touch-action: manipulation;
 }
 
 .column { position: relative; flex: 1 }

@@ -45,6 +45,7 @@ pub view Roll() {
       class="grid"
       columns={max_beats}
       levels={@rows}
+      pans_sideways={true}
       on.paint={paint(value)}
       on.release={@held_top = none}
     >

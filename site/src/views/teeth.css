@@ -3,11 +3,10 @@
   height: 8rem;
   background: linear-gradient(var(--grid-line) 1px, transparent 1px) 0 0 / 100% 12.5%;
   cursor: ns-resize;
-  touch-action: none;
   user-select: none;
 }
 
-.fixed { cursor: not-allowed; touch-action: auto }
+.fixed { cursor: not-allowed }
 .tooth { display: flex; flex: 1; align-items: end; min-width: 0; padding: 0 1.5px; border-radius: 4px }
 .tooth:hover { background: color-mix(in srgb, var(--paint) 10%, transparent) }
 

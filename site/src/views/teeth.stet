@@ -13,6 +13,7 @@ pub view Teeth(index: Int, wheel: Wheel) {
     class.fixed={wheel.is_locked}
     columns={wheel.teeth.size}
     levels={levels}
+    pans_sideways={wheel.is_locked}
     on.paint={file(index, value.column, value.level)}
   >
     for tooth, height in wheel.teeth key tooth {

@@ -31,6 +31,7 @@ test "one quick stroke files every tooth that it crosses, and is one step to und
 test "a stroke that's interrupted is taken back" {
   tab = open_tab("/")
   tab.finger_down(css(gold_teeth), 10.0, 4.0)
+  tab.finger_move(css(gold_teeth), 40.0, 4.0)
   expect wheels(tab)[1] == "7 3 5 4"
   tab.cancel_touch()
   expect wheels(tab) == as_opened and tab.is_disabled("Undo")
@@ -96,6 +97,7 @@ test "a second finger on a wheel doesn't file it, or end the first one's stroke"
   tab = open_tab("/")
   box = tab.bounding_box(css(gold_teeth))
   tab.finger_down(css(gold_teeth), 10.0, 4.0)
+  tab.finger_move(css(gold_teeth), 40.0, 4.0)
   tab.finger_down(css(gold_teeth), box.width - 10.0, 4.0, finger: 2)
   tab.finger_move(css(gold_teeth), box.width - 10.0, box.height - 4.0, finger: 2)
   tab.finger_up(finger: 2)
