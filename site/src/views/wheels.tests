@@ -1,6 +1,6 @@
-import test_tabs { BrowserTab, css, open_tab }
+import test_tabs { BrowserTab, css, open_tab, wait }
 
-import ../helpers { QuietSpeaker, point_at_cell, wheels }
+import ../helpers { QuietSpeaker, open_page, open_phone, point_at_cell, wheels }
 import ../speaker { Speaker }
 
 with test_tabs, Speaker = QuietSpeaker {}
@@ -66,6 +66,33 @@ test "a new wheel is flat, and the last wheel can't be removed" {
   tab.click("Remove the red wheel")
   tab.click("Remove the gold wheel")
   expect wheels(tab) == ["3 3 5 4"] and tab.is_disabled("Remove the red wheel")
+}
+
+test "a double click or tap on Remove takes one wheel, and one Undo brings it back" {
+  set_time_limit(120s)
+  is_finger = each(false, true)
+  tab = if is_finger { open_phone() } else { open_page() }
+  gap = each(120ms, 300ms)
+  for _ in 0..2 {
+    if is_finger { tab.tap("Remove the red wheel") } else { tab.click("Remove the red wheel") }
+    wait(gap)
+  }
+
+  expect wheels(tab) == as_opened[1..]
+  tab.click("Undo")
+  expect wheels(tab) == as_opened
+}
+
+test "clicks on Remove that are a second apart both count, as do quick ones on other buttons" {
+  tab = open_page()
+  tab.double_click("Add a tooth to the red wheel")
+  expect wheels(tab)[0] == "0 2 1 0 0"
+  for _ in 0..2 {
+    tab.click("Remove the red wheel")
+    wait(1s)
+  }
+
+  expect wheels(tab) == as_opened[2..]
 }
 
 test "a locked wheel can't be changed by hand" {
