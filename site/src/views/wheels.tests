@@ -1,3 +1,4 @@
+import random
 import test_tabs { BrowserTab, css, open_tab, wait }
 
 import ../helpers { QuietSpeaker, open_page, open_phone, point_at_cell, wheels }
@@ -93,6 +94,39 @@ test "clicks on Remove that are a second apart both count, as do quick ones on o
   }
 
   expect wheels(tab) == as_opened[2..]
+}
+
+type Press = click | tap | key
+
+test "any Remove takes its own wheel, unless it's clicked within half a second of a removal" {
+  set_time_limit(120s)
+  tab = open_page("/#01-23-45-67__major_60")
+  var rng = random.new(each(1, 2)), since_removal = 1s
+  for _ in 0..16 {
+    if wheels(tab).size == 1 {
+      for _ in 0..3 { tab.click("Undo") }
+    }
+
+    gap = [0ms, 120ms, 300ms, 470ms, 530ms][rng.below(5)]
+    wait(gap)
+    since_removal += gap
+
+    var left = wheels(tab)
+    (index, how) = (rng.below(left.size), Press.all[rng.below(3)])
+    button = "Remove the {["red", "gold", "green", "blue"][index]} wheel"
+    match how {
+      :click => tab.click(button)
+      :tap => tab.tap(button)
+      :key => tab.press_in(button, "enter")
+    }
+
+    if how == :key or since_removal > 500ms {
+      _ = left.remove(index)
+      since_removal = 0s
+    }
+
+    expect wheels(tab) == left
+  }
 }
 
 test "a locked wheel can't be changed by hand" {
