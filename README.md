@@ -36,6 +36,8 @@ It's written in Stet, whose pages are experimental. It has only been tried in Ch
   the phrase*, the drawings or fitting.
 - **File the teeth** by dragging over them, or with the arrow and number keys. A train has 1 to 4
   wheels, a wheel has 2 to 12 teeth, and a tooth is 0 to 7 high.
+- **Remove a wheel** with the button on its card. Within half a second of a removal, another click or
+  tap on any Remove button does nothing. Keys and other buttons count every press.
 - **Scroll by finger** from anywhere. On the teeth and on *Speed*, a finger that first moves up or
   down scrolls the page. A tap sets the tooth or the speed. So does a stroke that begins sideways,
   whichever way it goes afterward. The browser tells which from the first few millimeters. On the

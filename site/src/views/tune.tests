@@ -39,7 +39,8 @@ test "the cycle follows the notes, and not just the wheels' sizes" {
 test "one flat wheel repeats after a single beat" {
   tab = open_tab("/")
   tab.click("Add a wheel")
-  for _ in 0..3 { tab.click("Remove the red wheel") }
+  tab.focus("Remove the red wheel")
+  for _ in 0..3 { tab.press("enter") }
   expect summary(tab) == [
     "Repeats after 1 beat",
     "A wheel of 5 teeth comes round every 5 beats, but the notes repeat sooner. The tune lasts under a second.",

@@ -7,6 +7,10 @@ import ./icon_button { IconButton }
 import ./paint { paint_of }
 import ./teeth { Teeth }
 
+const double_click_ms = 500.0
+
+var removed_at: F64? = none
+
 pub view Wheels() {
   <section class="bench" aria-labelledby="wheels-title">
     <header>
@@ -39,6 +43,15 @@ fn press_lock(index: Int) {
   workshop.set_locked(index, not workshop.song.train.wheels[index].is_locked)
 }
 
+// The next card slides under the pointer, where it would get the second half of a double click.
+// A key's press has no clicks, and always counts.
+fn press_remove(event: PointerEvent, index: Int) {
+  is_soon = @removed_at is some(time) and event.time_stamp - time <= double_click_ms
+  if is_soon and event.click_count > 0 { return }
+  @removed_at = event.time_stamp
+  workshop.change(:remove_wheel(index))
+}
+
 view WheelCard(index: Int, wheel: Wheel) {
   live name = "{paint_of(index).name} wheel"
   live count = wheel.teeth.size
@@ -56,7 +69,7 @@ view WheelCard(index: Int, wheel: Wheel) {
         icon={icons.trash_2}
         label="Remove the {@name}"
         disabled={not workshop.song.train.can_remove(index)}
-        on.click={workshop.change(:remove_wheel(index))}
+        on.click={press_remove(event, index)}
       />
     </header>
     <Teeth index={index} wheel={wheel}/>

@@ -1,5 +1,5 @@
 import random
-import test_tabs { BrowserTab, css, open_tab, wait }
+import test_tabs { BrowserTab, css, open_tab, role, wait }
 
 import ../helpers { QuietSpeaker, open_page, open_phone, point_at_cell, wheels }
 import ../speaker { Speaker }
@@ -63,9 +63,11 @@ test "a new wheel is flat, and the last wheel can't be removed" {
   tab = open_tab("/")
   tab.click("Add a wheel")
   expect wheels(tab) == as_opened + ["0 0 0 0 0"] and not tab.is_visible("Add a wheel")
-  tab.click("Remove the blue wheel")
-  tab.click("Remove the red wheel")
-  tab.click("Remove the gold wheel")
+  for paint in ["blue", "red", "gold"] {
+    tab.click("Remove the {paint} wheel")
+    wait(1s)
+  }
+
   expect wheels(tab) == ["3 3 5 4"] and tab.is_disabled("Remove the red wheel")
 }
 
@@ -113,7 +115,7 @@ test "any Remove takes its own wheel, unless it's clicked within half a second o
 
     var left = wheels(tab)
     (index, how) = (rng.below(left.size), Press.all[rng.below(3)])
-    button = "Remove the {["red", "gold", "green", "blue"][index]} wheel"
+    button = role(:button, "Remove the {["red", "gold", "green", "blue"][index]} wheel")
     match how {
       :click => tab.click(button)
       :tap => tab.tap(button)
