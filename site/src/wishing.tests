@@ -1,4 +1,4 @@
-import test_tabs { BrowserTab, css, open_tab, role }
+import test_tabs { BrowserTab, css, open_tab, role, wait }
 
 import ./helpers { QuietSpeaker, ask_for_length, ask_for_range, open_page, wheels }
 import ./speaker { Speaker }
@@ -127,4 +127,49 @@ test "typing a note's letter in the range doesn't set off a shortcut" {
   tab = open_page("/#00_1.2_major_60")
   tab.press_in("Lowest note", "f")
   expect tab.attribute("Fit the wheels", "aria-busy") == "false" and wheels(tab) == ["0 0"]
+}
+
+const first_wheels: List<Text> = ["0 2 1", "3 3 5 4", "0 1 2 4 5 3 1"]
+
+fn fit_ode_to_joy(length: Str) -> BrowserTab {
+  tab = open_page()
+  tab.click("Ode to Joy")
+  tab.type("Least length", length)
+  tab.click("Fit the wheels")
+  wait(20ms)
+  tab
+}
+
+fn code_of(tab: BrowserTab) -> Text { wheels(tab).join("-").replace(" ", "") }
+
+test "a length may have a comma before its last three digits" {
+  set_time_limit(120s)
+  tab = fit_ode_to_joy(each("1,000", "1000"))
+  expect code_of(tab) == "322222222-6775222222-00147654320"
+  expect tab.is_visible("Repeats after 990 beats")
+  tab.click("Copy link")
+  expect (tab.copied() else "").ends_with("_B1000")
+
+  ask_for_length(tab, "6,930")
+  expect tab.value("Least length") == "6930" and not tab.is_visible(refusal)
+  for text in ["6,931", "10,00", "1,0000", ",100"] {
+    ask_for_length(tab, text)
+    expect tab.is_visible(refusal) and tab.value("Least length") == text
+  }
+}
+
+test "no fit starts while the length is refused, and one does once it's cleared" {
+  tab = fit_ode_to_joy("7000")
+  expect tab.is_visible(refusal) and wheels(tab) == first_wheels
+  expect tab.is_disabled("Fit the wheels") and tab.is_disabled("Another fit")
+  for (control, key) in [("Big Ben", "f"), ("Target notes", "enter")] {
+    tab.press_in(control, key)
+    wait(20ms)
+    expect wheels(tab) == first_wheels
+  }
+
+  tab.type("Least length", "")
+  tab.click("Fit the wheels")
+  wait(20ms)
+  expect code_of(tab) == "23-54533-223562302112"
 }
