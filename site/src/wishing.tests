@@ -1,3 +1,4 @@
+import random
 import test_tabs { BrowserTab, css, open_tab, role, wait }
 
 import ./helpers { QuietSpeaker, ask_for_length, ask_for_range, open_page, wheels }
@@ -172,4 +173,50 @@ test "no fit starts while the length is refused, and one does once it's cleared"
   tab.click("Fit the wheels")
   wait(20ms)
   expect code_of(tab) == "23-54533-223562302112"
+}
+
+type Start = fit | another | shortcut | enter | unfocused_button
+
+// Does nothing if the button is disabled.
+fn start_fit(tab: BrowserTab, how: Start) {
+  match how {
+    :fit => if tab.is_enabled("Fit the wheels") { tab.click("Fit the wheels") }
+    :another => if tab.is_enabled("Another fit") { tab.click("Another fit") }
+    :shortcut => tab.press_in("Big Ben", "f")
+    :enter => tab.press_in("Target notes", "enter")
+    // On an iPhone, a tap on a button leaves the focus in the field.
+    :unfocused_button => if tab.is_enabled("Fit the wheels") {
+      tab.fire_event("Fit the wheels", "click")
+    }
+  }
+}
+
+// What's typed, whether that may be fitted, and how the song's link then ends.
+const lengths: List<(Text, Bool, Text)> = [
+  ("12", true, "_60_B12"),
+  ("1,001", true, "_60_B1001"),
+  ("", true, "_60"),
+  ("7000", false, ""),
+  ("1,0", false, ""),
+]
+
+test "however a fit is started, it has the length that's on show, or doesn't start" {
+  set_time_limit(120s)
+  tab = open_page("/#00-000_1.2_major_60")
+  how = Start.all[each(0..Start.all.size)]
+  var rng = random.new(Int(how))
+  for _ in 0..12 {
+    (text, is_readable, ending) = lengths[rng.below(lengths.size)]
+    tab.type("Least length", text)
+    if rng.below(3) == 0 { tab.press("enter") }
+    start_fit(tab, how)
+    expect tab.count(css("[aria-busy=true]")) == if is_readable { 1 } else { 0 }
+    expect tab.is_visible(refusal) != is_readable
+    wait(20ms)
+    if is_readable {
+      expect tab.value("Least length") == text.replace(",", "")
+      expect (tab.stored(:local, "song") else "").ends_with("{ending}\"")
+      expect tab.count(css(".toast", showing: "dropped")) == 0
+    }
+  }
 }
