@@ -53,7 +53,8 @@ It's written in Stet, whose pages are experimental. It has only been tried in Ch
   tune meets each. A fit with wishes tries for the most notes, then the range, then the length, and
   only then the fewest teeth. It never misses more notes than it would with no wishes. If you pick
   just one end of a range, the other is as far as the whistle goes. A length is taken on Enter, or
-  when you leave its field.
+  when you leave its field or start a fit, and may have a comma before its last three digits. No fit
+  starts while the field holds a length that's refused, or the phrase has a mistake.
 - **Ask for *Another fit*** to get a tune that's new, that misses no more notes than *Fit the wheels*
   would, and that meets each wish that it would meet. If none is found, nothing changes, and a
   line above the fit buttons says so until you fit again or change what would be fitted. A tab
@@ -147,6 +148,7 @@ These are only tested.
   listens for gaps and clicks.
 - That the phrase in the field is the one that's marked and fitted, unless a mistake is on show.
   Page tests check this after every event.
+- That a fit only starts with the length that's on show, by either button or by a key.
 - That a fit is dropped if the wheels, their locks, the phrase, a wish or the choice of sizes change
   while it's being worked out, and that asking again starts it afresh.
 - That fitting finds a good answer, since one that only filed a tooth at a time would meet the

@@ -11,6 +11,7 @@ import ./rules/song { Song }
 import ./rules/train { Train }
 import ./rules/wishes { Wishes }
 import ./target
+import ./wishing
 import ./workshop
 
 pub type Button = fit | another
@@ -35,7 +36,7 @@ live current = Request {
 }
 
 pub live can_fit =
-  target.phrase.note_count() > 0 and target.problem is none and not workshop.is_all_locked
+  target.phrase.note_count() > 0 and target.problem is none and not wishing.is_length_refused and not workshop.is_all_locked
 
 // Whether the wheels on the train are the ones that fitting came up with for this phrase.
 pub live is_fitted = @finished == @current
@@ -69,6 +70,8 @@ fn catch_up() {
 pub action run(button: Button = :fit) {
   restart if running
 
+  // Some browsers leave the focus in the length's field when a button is tapped.
+  wishing.finish_typing()
   if not @can_fit { return }
   target.finish_typing()
   player.get_ready()

@@ -10,6 +10,13 @@ pub const max_length = 6930
 
 pub type Length = Int where min_length <= it <= max_length
 
+// The page writes a length as "1,000", so a comma may come between a digit and the last three.
+pub fn read_length(text: Str) -> Length? {
+  (thousands, rest) = text.trim().cut(',')
+  if rest is some(it) and (it.size != 3 or thousands.to_int() is none) { return none }
+  Length.of(try "{thousands}{rest else ""}".to_int())
+}
+
 pub data Wishes { range: Range? = none, least_length: Length? = none }
 
 // A wish that isn't set counts as met.

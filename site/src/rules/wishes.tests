@@ -12,3 +12,17 @@ test "the length is the tune's, and not the time that the wheels take to line up
   expect Wishes { least_length: 84 }.beats_short(first_song.train) == 0
   expect Wishes { least_length: 85 }.beats_short(first_song.train) == 1
 }
+
+test "every length is read with or without its comma" {
+  for beats in min_length..=max_length {
+    expect read_length("{beats}") == beats and read_length(" {beats.with_commas()} ") == beats
+  }
+}
+
+test "a comma anywhere else is refused" {
+  for text in [
+    ",", ",100", "+,100", "100,", "10,00", "1,0000", "1,,000", "0,0,12", "1, 000", "1,+00",
+  ] {
+    expect read_length(text) is none
+  }
+}

@@ -3,7 +3,7 @@ import icons
 
 import ../rules/range
 import ../rules/train { Note, max_note }
-import ../rules/wishes { Length, max_length, min_length }
+import ../rules/wishes { max_length, min_length }
 import ../target
 import ../wishing
 import ../workshop
@@ -59,22 +59,6 @@ view NotePicker(label: Str, chosen: Note?, from: Note = 0, to: Note = max_note, 
 }
 
 view LengthField() {
-  // Text that wasn't taken stays until it's mended, or the wish changes in some other way.
-  var refused: Text? = none
-  live taken = if wishing.least_length is some(beats) { "{beats}" } else { "" }
-
-  task forget_refused {
-    restart on @taken
-
-    @refused = none
-  }
-
-  fn enter(text: Str) {
-    beats = read_length(text)
-    @refused = if beats is none and not text.is_blank() { text } else { none }
-    if @refused is none { wishing.set_least_length(beats) }
-  }
-
   <div class="wish">
     <label>
       "Least length"
@@ -83,20 +67,21 @@ view LengthField() {
         placeholder="Any"
         autocomplete="off"
         aria-describedby="length-hint"
-        aria-invalid={@refused is not none}
-        value={@refused else @taken}
-        on.change={enter(value)}
+        aria-invalid={wishing.is_length_refused}
+        value={wishing.length_text}
+        on.input={wishing.type_length(value)}
+        on.change={wishing.enter_length(value)}
       />
     </label>
     <IconButton
       icon={icons.x}
       label="Clear the least length"
-      disabled={@taken.is_empty() and @refused is none}
-      on.click={enter("")}
+      disabled={wishing.length_text.is_empty() and wishing.least_length is none}
+      on.click={wishing.enter_length("")}
     />
   </div>
   <p id="length-hint" class="muted">
-    if @refused is none {
+    if not wishing.is_length_refused {
       "The fewest beats before it repeats."
     } else {
       <span class="refusal" role="alert">
@@ -105,5 +90,3 @@ view LengthField() {
     }
   </p>
 }
-
-fn read_length(text: Str) -> Length? { Length.of(try text.trim().to_int()) }
