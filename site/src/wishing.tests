@@ -220,3 +220,14 @@ test "however a fit is started, it has the length that's on show, or doesn't sta
     }
   }
 }
+
+test "a click on a fit button counts at the foot of the page, though the length shortens the page" {
+  tab = open_page("/#00-000_1.2_major_60")
+  tab.click("Fit the wheels")
+  wait(6s)
+  tab.type("Least length", "12")
+  tab.scroll_by(css(".desk"), 0.0, 2000.0)
+  button = each("Fit the wheels", "Another fit")
+  tab.click(button)
+  expect tab.attribute(button, "aria-busy") == "true" and tab.is_focused(button)
+}
