@@ -35,8 +35,10 @@ live current = Request {
   wishes: workshop.song.wishes,
 }
 
-pub live can_fit =
-  target.phrase.note_count() > 0 and target.problem is none and not wishing.is_length_refused and not workshop.is_all_locked
+pub live can_fit = target.phrase.note_count() > 0
+  and target.problem is none
+  and not wishing.is_length_refused
+  and not workshop.is_all_locked
 
 // Whether the wheels on the train are the ones that fitting came up with for this phrase.
 pub live is_fitted = @finished == @current
@@ -70,7 +72,6 @@ fn catch_up() {
 pub action run(button: Button = :fit) {
   restart if running
 
-  // Some browsers leave the focus in the length's field when a button is tapped.
   wishing.finish_typing()
   if not @can_fit { return }
   target.finish_typing()

@@ -1,4 +1,5 @@
 // Where the player enters a phrase, and sees how the wheels measure up to it.
+import browser
 import icons { Icon }
 
 import ../fitting
@@ -91,23 +92,8 @@ view FitButtons() {
   <p class="nothing-new" role="status">
     if fitting.found_nothing { "No new tune was found, so the song stays as it is." }
   </p>
-  <button
-    class="primary fit"
-    disabled={not fitting.can_fit}
-    aria-busy={fitting.is_busy(:fit)}
-    on.click={fitting.run()}
-  >
-    <Icon name={icons.cog}/>
-    "Fit the wheels"
-  </button>
-  <button
-    disabled={not fitting.can_fit}
-    aria-busy={fitting.is_busy(:another)}
-    on.click={fitting.run(button: :another)}
-  >
-    <Icon name={icons.refresh_cw}/>
-    "Another fit"
-  </button>
+  <FitButton which={:fit} class="primary fit"><Icon name={icons.cog}/> "Fit the wheels"</FitButton>
+  <FitButton which={:another}><Icon name={icons.refresh_cw}/> "Another fit"</FitButton>
   <label>
     <input
       type="checkbox"
@@ -116,6 +102,28 @@ view FitButtons() {
     />
     "Let it choose their sizes"
   </label>
+}
+
+// It takes the focus only once it's been clicked. Leaving a field can make the page shorter, which
+// would move the button out from under the press.
+view FitButton(which: fitting.Button, children: view(), ...button) {
+  var own: HTMLElement? = none
+
+  fn press() {
+    if @own is some(it) { it.focus() }
+    fitting.run(button: which)
+  }
+
+  <button
+    disabled={not fitting.can_fit}
+    aria-busy={fitting.is_busy(which)}
+    on.mount={@own = element}
+    on.mousedown={event.prevent_default()}
+    on.click={press()}
+    ...
+  >
+    children()
+  </button>
 }
 
 view Verdict() {
