@@ -85,6 +85,9 @@ async function openTab(browser, url, firstScript) {
   const resultOf = (expression) => nudged(evaluate(expression))
   const command = (method, params) => nudged(send(method, params))
 
+  const resize = (width, height) =>
+    command("Emulation.setDeviceMetricsOverride", { width, height, deviceScaleFactor: 1, mobile: false })
+
   const click = (label) =>
     evaluate(`[...document.querySelectorAll("button")]
       .find((it) => (it.ariaLabel ?? it.textContent.trim()) === ${JSON.stringify(label)}).click()`)
@@ -104,7 +107,7 @@ async function openTab(browser, url, firstScript) {
   await send("Page.addScriptToEvaluateOnNewDocument", { source: firstScript })
   await Promise.all([browser.next("Page.loadEventFired"), send("Page.navigate", { url })])
   await wait(3)
-  return { wait, click, sweep, resultOf, command }
+  return { wait, click, sweep, resultOf, command, resize }
 }
 
 // Opens `address` with `firstScript` ahead of the page's own, and gives the tab to `use`.
