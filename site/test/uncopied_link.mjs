@@ -55,3 +55,20 @@ for (const [width, height] of [[1280, 800], [360, 740]]) {
       }))
   }
 }
+
+test("the notice has the latest link, whatever its length and the window's size, until one is copied", () =>
+  withTab("/", denyClipboard, async (tab) => {
+    const windows = [[320, 568], [360, 740], [740, 360], [768, 1024], [1280, 800]]
+    for (const [turn, size] of [2, 12, 5, 12, 9, 12, 3, 12, 7, 12].entries()) {
+      const wheels = Array(Math.ceil(size / 3)).fill(`L${"7".repeat(size)}`).join("-")
+      const phrase = Array(2 * size).fill(10 + turn).join(".")
+      const code = `${wheels}_${phrase}_pentatonic_420_R10-28_B6930_H`
+      await tab.resize(...windows[turn % windows.length])
+      await tab.resultOf(`location.hash = "${code}"`)
+      await tab.wait(0.1)
+      assert.deepEqual(await noticesAfter(tab, ["Copy link"]), oneNotice(code))
+    }
+
+    await tab.resultOf("isDenied = false")
+    assert.deepEqual(await noticesAfter(tab, ["Copy link"]), [])
+  }))
