@@ -64,7 +64,8 @@ It's written in Stet, whose pages are experimental. It has only been tried in Ch
   shared link replace the whole song, locks included.
 - **Keep it** as a link or a MIDI file. Each tab also keeps its song through a reload, and a new tab
   starts with the one that was changed last. A link's song takes the place of yours only once you
-  change it, or come back to it by Undo or Redo. *How it works* lists the keys.
+  change it, or come back to it by Undo or Redo. If the browser won't copy a link, one notice
+  shows the latest until it's closed or a link is copied. *How it works* lists the keys.
 - **Go back to an earlier song.** Before a save replaces the browser's song, that song goes on the
   list beside *Copy link*, unless it's the one that was just edited or the same as the new one. An
   Undo or a Redo that passes a link swaps one song for another, so it doesn't count as an edit. All
@@ -164,6 +165,7 @@ These are only tested.
   storage, so if two tabs save within a few milliseconds, one may miss the other's song.
 - That scrolling never changes the song. Page tests swipe from every control under the train, with
   Chromium's own touches, and site/test/coasting.mjs stops a page that's been told it's moving.
+- That a link that can't be copied is all in view. site/test/uncopied_link.mjs denies the clipboard.
 - That each control asks for the right change, and that the drawn levers really add.
 - What typed notes and links mean, saving, Undo and what's in the MIDI file.
 

@@ -41,6 +41,10 @@ h1 { margin: 0; font-size: clamp(1.25rem, 4vw, 1.625rem) }
 h1 span { color: var(--primary-text); font-style: italic; font-weight: 400 }
 .toolbar { display: flex; flex-wrap: wrap; align-items: center; gap: 0.125rem }
 
+/* A notice may have a link on a line of its own, which has no spaces to wrap at. */
+.toast { overflow-wrap: anywhere; white-space: pre-line }
+.toast button:empty { display: none }
+
 section > header {
   display: flex;
   flex-wrap: wrap;

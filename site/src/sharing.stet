@@ -15,10 +15,20 @@ pub action copy_link() {
 
   address = "{window.origin}{window.location.pathname}#{ticket.write(workshop.song)}"
   if await Clipboard.write(address) {
+    show_uncopied.stop()
     toasts.show("A link to this tune has been copied.", kind: :success)
   } else {
-    toasts.show("This browser wouldn't copy the link, which is {address}", duration: 0s)
+    show_uncopied(address)
   }
+}
+
+// Unlike a plain toast, this kind goes when its caller is stopped, so there's only ever one. It
+// needs no button but its own ×.
+action show_uncopied(address: Text) {
+  restart if running
+
+  text = "This browser wouldn't copy the link, which is:\n{address}"
+  _ = await toasts.show_with_button(text, "", duration: 0s)
 }
 
 pub fn download_midi() {
