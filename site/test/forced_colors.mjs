@@ -62,6 +62,11 @@ async function contrastsOf(tab, selector) {
   return shown.map((pixels, i) => Math.max(...pixels.map((it, at) => contrast(it, hidden[i][at]))))
 }
 
+// A selector for each kind of element that's nothing but a patch of solid color.
+const findShapes = `[...new Set([...document.querySelectorAll("main :empty:not(input, svg *)")]
+  .filter((it) => getComputedStyle(it).backgroundColor.startsWith("rgb("))
+  .map((it) => [it.localName, ...it.classList].join(".")))]`
+
 const withWholePage = (link, use) =>
   withTab(link, "", async (tab) => {
     await tab.resize(1280, 1700)
@@ -96,5 +101,25 @@ for (const [scheme, paper] of [["light", 1], ["dark", 0]]) {
         const seen = (await contrastsOf(tab, marks)).filter((it) => it >= visible)
         assert.equal(seen.length, count, marks)
       }
+    }))
+
+  test(`every shape that shows in ordinary colors shows in ${scheme} forced ones`, () =>
+    withWholePage("/#L07-123-7040-00006_9..10.4_major_210_R7-12", async (tab) => {
+      await setColors(tab, scheme, "none")
+      const shapes = await tab.resultOf(findShapes)
+      assert.ok(shapes.length >= 8, `only found ${shapes}`)
+      const lost = []
+      for (const shape of shapes) {
+        await setColors(tab, scheme, "none")
+        const ordinary = await contrastsOf(tab, shape)
+        await setColors(tab, scheme, "active")
+        const forced = await contrastsOf(tab, shape)
+
+        // One that's faint on purpose may stay so, but no fainter than half as much.
+        const least = (it) => (it >= visible ? visible : 1 + (it - 1) / 2)
+        if (ordinary.some((it, i) => forced[i] < least(it))) lost.push(shape)
+      }
+
+      assert.deepEqual(lost, [])
     }))
 }
