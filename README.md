@@ -166,6 +166,8 @@ These are only tested.
 - That scrolling never changes the song. Page tests swipe from every control under the train, with
   Chromium's own touches, and site/test/coasting.mjs stops a page that's been told it's moving.
 - That a link that can't be copied is all in view. site/test/uncopied_link.mjs denies the clipboard.
+- That the notes, the teeth and the marks show in forced colors, such as Windows' high contrast,
+  where the wheels' shares of a bar all have one shade. site/test/forced_colors.mjs reads pictures.
 - That each control asks for the right change, and that the drawn levers really add.
 - What typed notes and links mean, saving, Undo and what's in the MIDI file.
 

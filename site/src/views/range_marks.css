@@ -20,3 +20,5 @@ span.stray {
 }
 
 span.below { clip-path: polygon(0 0, 100% 0, 50% 100%); translate: -50% 100% }
+
+@media (forced-colors: active) { span.stray { background: CanvasText } }

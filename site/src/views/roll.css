@@ -61,3 +61,8 @@
 
 .target.missed { border-radius: 4px; background: var(--missed) }
 .target :global(svg) { width: 0.875rem; height: 0.875rem; stroke-width: 3.5 }
+
+@media (forced-colors: active) {
+  .played, .free { background: CanvasText }
+  .footing { opacity: 0.5 }
+}

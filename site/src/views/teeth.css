@@ -27,3 +27,8 @@
 /* The tooth that's under the lever. */
 .tooth.current { background: color-mix(in srgb, var(--paint) 22%, transparent) }
 .current span { box-shadow: inset 0 0 0 2px var(--foreground) }
+
+@media (forced-colors: active) {
+  .tooth span { forced-color-adjust: none; background: CanvasText; color: Canvas }
+  .current span { background: Highlight; color: HighlightText; box-shadow: none }
+}

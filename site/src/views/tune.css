@@ -59,3 +59,5 @@ h2 b { color: var(--primary-text) }
 .again > :global(.pile) { opacity: 0.28 }
 .repeat { box-shadow: -1.5px 0 var(--muted-foreground) }
 .now { z-index: 1; border-radius: 2px 2px 0 0; outline: 2px solid var(--foreground) }
+
+@media (forced-colors: active) { .again > :global(.pile) { opacity: 0.5 } }
