@@ -137,7 +137,7 @@ test "a finger that scrolls changes nothing at any moment, wherever it lands" {
   }
 }
 
-type Scroll = from_teeth | from_speed | along_roll | two_fingers | late_finger
+type Scroll = from_teeth | from_speed | along_roll | two_fingers | pinch | late_finger
 
 fn scroll(tab: BrowserTab, how: Scroll) {
   teeth = css(gold_teeth)
@@ -149,6 +149,12 @@ fn scroll(tab: BrowserTab, how: Scroll) {
       tab.finger_down(teeth, 60.0, 100.0)
       tab.finger_down(teeth, 200.0, 100.0, finger: 2)
       tab.finger_move(teeth, 60.0, 20.0)
+      for finger in [1, 2] { tab.finger_up(finger: finger) }
+    }
+    :pinch => {
+      tab.finger_down(teeth, 200.0, 100.0)
+      tab.finger_down(css(".paint-gold h3"), 10.0, 10.0, finger: 2)
+      tab.finger_move(teeth, 20.0, 100.0)
       for finger in [1, 2] { tab.finger_up(finger: finger) }
     }
     :late_finger => {
