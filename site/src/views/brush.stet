@@ -3,7 +3,7 @@
 // does any finger that moves.
 import ../rules/stroke { Cell }
 import ../workshop
-import ./finger { Finger }
+import ./finger { Finger, has_gone_sideways }
 
 data Held { pointer: Int, cell: Cell }
 
@@ -44,7 +44,7 @@ pub view Brush(
   fn drag(event: PointerEvent) {
     last = copy @held else return
     if event.id != last.pointer { return }
-    if not pans_sideways and @undecided is some(it) and it.has_gone_sideways(event) { begin() }
+    if not pans_sideways and @undecided is some(it) and has_gone_sideways(it, event) { begin() }
 
     cell = cell_under(event)
     if cell == last.cell { return }

@@ -12,7 +12,11 @@ const still_time = 250ms
 // When the page or a part of it last moved, unless it has since said that it's stopped.
 var scrolled_at: MonotonicTime? = none
 
-task watch_scrolling {
+// Two fingers can zoom and scroll in any direction.
+var is_alone = true
+
+task watch_page {
+  document.on_pointerdown(event => @is_alone = event.is_primary, capture: true)
   document.on_scroll(_ => @scrolled_at = Clock.monotonic(), capture: true)
   document.on_scrollend(_ => @scrolled_at = none, capture: true)
   await until false
@@ -31,7 +35,7 @@ pub fn landing(event: PointerEvent) -> Finger? {
   }
 }
 
-pub fn Finger.has_gone_sideways(self, event: PointerEvent) -> Bool {
-  (across, down) = ((event.client_x - @x).abs(), (event.client_y - @y).abs())
-  across > down and across.hypot(down) >= deciding_distance
+pub fn has_gone_sideways(finger: Finger, event: PointerEvent) -> Bool {
+  (across, down) = ((event.client_x - finger.x).abs(), (event.client_y - finger.y).abs())
+  @is_alone and across > down and across.hypot(down) >= deciding_distance
 }

@@ -2,7 +2,7 @@
 // to scroll, so the song doesn't follow until the finger has gone sideways or been lifted.
 import ../rules/song { Tempo, max_tempo, min_tempo }
 import ../workshop
-import ./finger { Finger }
+import ./finger { Finger, has_gone_sideways }
 
 pub view Speed() {
   // A touch outlasts its pointer if it scrolls, and has none if another finger is already
@@ -29,7 +29,7 @@ pub view Speed() {
 
   // Some pens act as a mouse, and send no touch.
   fn drag(event: PointerEvent) {
-    if @is_touched and @undecided is some(it) and it.has_gone_sideways(event) { begin() }
+    if @is_touched and @undecided is some(it) and has_gone_sideways(it, event) { begin() }
   }
 
   fn lift() {
