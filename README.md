@@ -4,13 +4,20 @@ A toy cog train carries bumpy wheels. On each beat they all turn by one tooth, a
 their heights to choose the whistle's note. Wheels of three, four and seven teeth make a tune of
 eighty-four beats. The page synthesizes its own sound.
 
-It's written in Stet, whose pages are experimental. It has only been tried in Chromium.
+It's written in Stet, whose pages are experimental. It has only been tried in Chromium, and phones
+have only been emulated.
 
     stet run --watch       # serves it at http://127.0.0.1:8080
     stet test              # runs the tests, most of the page's in Chromium
-    stet test --scripts    # also listens to the built page, fills its storage and times a fit
+    stet test --scripts    # also runs site/test, which listens to, looks at and times the built page
     stet prove             # proves the claims
     stet release           # writes the site to site/dist
+
+## A question for the owner
+
+- **Should *Add a wheel* ignore the second half of a double click on Remove?** It takes the place of
+  the last card, so a double click on that card's Remove takes the wheel and then adds a flat one,
+  and two Undos bring the song back. It's left so, since other buttons are to count every press.
 
 ## What the owner has settled
 
@@ -76,6 +83,17 @@ It's written in Stet, whose pages are experimental. It has only been tried in Ch
 A phrase is a list of sums, so another scale renames its notes. The scales keep to a piano's white
 keys, and there are no rests. A free beat in a phrase means that any note will do. There's one
 whistle, so each note cuts off the last.
+
+### Limits that the owner has accepted
+
+- A held run that's lengthened in its last 80 ms is blown afresh, on that lap only.
+- The echo dies away after Pause and Mute, which stop only the whistle at once.
+- *Surprise me* and fits are edits, so the wheels that they replace don't go in *Earlier songs*. They
+  come back only by Undo, until a reload.
+- Another tab's drafts count toward the ten earlier songs, and a saved song that can't be read is
+  written over.
+- Play or Mute silences *Hear the phrase*, which has no stop button of its own.
+- A slow device may drag the beat.
 
 ### The limit on the search
 
@@ -168,6 +186,7 @@ These are only tested.
 - That a link that can't be copied is all in view. site/test/uncopied_link.mjs denies the clipboard.
 - That the notes, the teeth and the marks show in forced colors, such as Windows' high contrast,
   where the wheels' shares of a bar all have one shade. site/test/forced_colors.mjs reads pictures.
+- That a double click on Remove takes one wheel.
 - That each control asks for the right change, and that the drawn levers really add.
 - What typed notes and links mean, saving, Undo and what's in the MIDI file.
 
@@ -179,7 +198,7 @@ These are only tested.
 | workshop, earlier, player, target, wishing, fitting, sharing, commands | The page's state |
 | speaker | Web Audio, behind a port. A held note is a short loop, so it's as quick to start at any length, and its end can be moved |
 | scene/ | The train and its mountain |
-| views/ | The controls, the tune, the wheels, the phrase and the wishes |
+| views/ | The controls, the tune, the wheels, the phrase and the wishes. A control that can be dragged asks `finger` whether a touch may still be a scroll |
 | model.tests | The plain model, which shares no code with the page |
 
 It uses Stet's look, icons, dialog, toasts, tooltips, shortcuts and extra/undo. It leaves out
