@@ -9,15 +9,9 @@ have only been emulated.
 
     stet run --watch       # serves it at http://127.0.0.1:8080
     stet test              # runs the tests, most of the page's in Chromium
-    stet test --scripts    # also runs site/test, which listens to, looks at and times the built page
+    stet test --scripts    # also runs the scripts in site/test, on the built page
     stet prove             # proves the claims
     stet release           # writes the site to site/dist
-
-## A question for the owner
-
-- **Should *Add a wheel* ignore the second half of a double click on Remove?** It takes the place of
-  the last card, so a double click on that card's Remove takes the wheel and then adds a flat one,
-  and two Undos bring the song back. It's left so, since other buttons are to count every press.
 
 ## What the owner has settled
 
@@ -43,8 +37,8 @@ have only been emulated.
   the phrase*, the drawings or fitting.
 - **File the teeth** by dragging over them, or with the arrow and number keys. A train has 1 to 4
   wheels, a wheel has 2 to 12 teeth, and a tooth is 0 to 7 high.
-- **Remove a wheel** with the button on its card. Within half a second of a removal, another click or
-  tap on any Remove button does nothing. Keys and other buttons count every press.
+- **Remove a wheel** with the button on its card. Within half a second of a removal, another click
+  or tap on any Remove button does nothing. Keys and other buttons count every press.
 - **Scroll by finger** from anywhere. On the teeth and on *Speed*, a finger that first moves up or
   down scrolls the page. A tap sets the tooth or the speed. So does a stroke that begins sideways,
   whichever way it goes afterward. The browser tells which from the first few millimeters. On the
@@ -88,8 +82,8 @@ whistle, so each note cuts off the last.
 
 - A held run that's lengthened in its last 80 ms is blown afresh, on that lap only.
 - The echo dies away after Pause and Mute, which stop only the whistle at once.
-- *Surprise me* and fits are edits, so the wheels that they replace don't go in *Earlier songs*. They
-  come back only by Undo, until a reload.
+- *Surprise me* and fits are edits, so the wheels that they replace don't go in *Earlier songs*.
+  They come back only by Undo, until a reload.
 - Another tab's drafts count toward the ten earlier songs, and a saved song that can't be read is
   written over.
 - Play or Mute silences *Hear the phrase*, which has no stop button of its own.

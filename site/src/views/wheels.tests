@@ -86,6 +86,13 @@ test "a double click or tap on Remove takes one wheel, and one Undo brings it ba
   expect wheels(tab) == as_opened
 }
 
+test "a double click on the last card's Remove doesn't press Add a wheel, which takes its place" {
+  tab = open_page()
+  tab.point_at("Remove the green wheel", 10.0, 10.0)
+  tab.double_click("Remove the green wheel")
+  expect wheels(tab) == as_opened[..2]
+}
+
 test "clicks on Remove that are a second apart both count, as do quick ones on other buttons" {
   tab = open_page()
   tab.double_click("Add a tooth to the red wheel")
