@@ -88,6 +88,10 @@ whistle, so each note cuts off the last.
   written over.
 - Play or Mute silences *Hear the phrase*, which has no stop button of its own.
 - A slow device may drag the beat.
+- In a narrow window, a click on the roll that clears a mistake can move the roll, and set the note
+  above.
+- A notice can cover the fit buttons for five seconds.
+- Earlier songs with the same teeth and scale look alike.
 
 ### The limit on the search
 
