@@ -1,6 +1,6 @@
-import test_tabs { css, role, wait }
+import test_tabs { css, role }
 
-import ./helpers { QuietSpeaker, open_page, sum, wheels }
+import ./helpers { QuietSpeaker, open_page, phrase_field, sum, wait_for_fit, wheels }
 import ./speaker { Speaker }
 
 with test_tabs, Speaker = QuietSpeaker {}
@@ -26,7 +26,7 @@ test "the keys drive the train, and undo" {
 
 test "typing a phrase doesn't set off the shortcuts" {
   tab = open_page()
-  tab.type("Target notes", "b f s")
+  tab.type(phrase_field, "b f s")
   expect tab.is_visible("Play") and wheels(tab)[0] == "0 2 1"
 }
 
@@ -49,7 +49,7 @@ test "the keys mute, fit and open the help" {
   tab.press("m")
   expect tab.is_visible("Unmute") and tab.is_visible("Play")
   tab.press("f")
-  wait(20ms)
+  wait_for_fit()
   expect wheels(tab) == ["1 2"]
   tab.press("?")
   expect tab.has_text(role(:dialog), "Play or pause")
@@ -72,7 +72,7 @@ test "a held key acts once, unless it steps along the tune or the history" {
   for command in all {
     keys = command.keys.replace("mod", "ctrl").split('+').list().map(key => "{key}")
     for key in keys { tab.key_down(key) }
-    wait(20ms)
+    wait_for_fit()
     once = tab.screen()
     tab.key_repeat(keys[keys.size - 1])
     expect (tab.screen() != once) == (command.id is :step | :undo | :redo)
@@ -95,7 +95,7 @@ test "Space plays and pauses from each kind of control that has no use for it" {
     tab.press("space")
   }
 
-  for control in ["Let it choose their sizes", "Lock the red wheel", "Target notes"] {
+  for control in ["Let it choose their sizes", "Lock the red wheel", phrase_field] {
     tab.press_in(control, "space")
     expect tab.is_visible("Play")
   }

@@ -2,7 +2,7 @@
 import random
 import test_tabs { BrowserTab, css, role, wait }
 
-import ./helpers { QuietSpeaker, earlier_songs, open_page, wheels }
+import ./helpers { QuietSpeaker, copy_link, earlier_songs, open_page, saved_song, wheels }
 import ./speaker { Speaker }
 
 with test_tabs, Speaker = QuietSpeaker {}
@@ -93,14 +93,7 @@ test "Redo doesn't lose the saved song to a link's" {
   expect wheels(open_page()) == ["7 0", "1 2 3"] and earlier_songs(tab) == [own]
 }
 
-// These read songs as the text of their links.
-fn on_show(tab: BrowserTab) -> Text {
-  tab.click("Copy link")
-  (tab.copied() else "").cut('#').1 else panic("no link was copied")
-}
-
-fn saved(tab: BrowserTab) -> Text { (tab.stored(:local, "song") else "").replace("\"", "") }
-
+// The earlier songs, as their links would have them.
 fn listed(tab: BrowserTab) -> List<Text> {
   (tab.stored(:local, "earlier_songs") else "").lines().map(line => "{line}")
 }
@@ -114,11 +107,11 @@ test "whatever two tabs do, a saved song is either edited or put on the list" {
   set_time_limit(120s)
   tabs = [open_page(), open_page()]
   var rng = random.new(each(0..4)), steps = [Steps {}, Steps {}], expected = List<Text>()
-  var showing = tabs.map(on_show)
+  var showing = tabs.map(copy_link)
   for _ in 0..40 {
     who = if rng.below(4) == 0 { 1 } else { 0 }
     (tab, move) = (tabs[who], Move.all[rng.below(Move.all.size)])
-    (before, was_saved) = (copy showing[who], saved(tab))
+    (before, was_saved) = (copy showing[who], saved_song(tab))
     match move {
       :file => tab.press_in("Red tooth 1", "{rng.below(8)}")
       :lock => tab.click("Lock the gold wheel")
@@ -129,7 +122,7 @@ test "whatever two tabs do, a saved song is either edited or put on the list" {
       :reload => tab.reload()
     }
 
-    after = on_show(tab)
+    after = copy_link(tab)
     showing[who] = after
     edit mine = steps[who]
     var is_swap = move is :open_link | :choose_entry | :reload
@@ -148,13 +141,13 @@ test "whatever two tabs do, a saved song is either edited or put on the list" {
 
     is_save = after != before and move is :file | :lock | :undo | :redo
     is_edited = was_saved == before and not is_swap
-    if is_save and not is_edited and was_saved != after and not was_saved.is_empty() {
-      expected = [was_saved] + expected.filter(song => song != was_saved)
+    if is_save and not is_edited and was_saved is some(replaced) and replaced != after {
+      expected = [replaced] + expected.filter(song => song != replaced)
       expected.truncate(10)
     }
 
     expect listed(tab) == expected
-    expect saved(tab) == if is_save { after } else { was_saved }
+    expect saved_song(tab) == if is_save { some(after) } else { was_saved }
   }
 }
 
@@ -163,21 +156,21 @@ test "a tab that slept through another's saves loses none of them" {
   tab.store(:local, "song", "\"01__major_60\"", is_heard: false)
   tab.store(:local, "earlier_songs", "02__major_60", is_heard: false)
   tab.press_in("Red tooth 2", "5")
-  expect listed(tab) == ["01__major_60", "02__major_60"] and saved(tab) == on_show(tab)
+  expect listed(tab) == ["01__major_60", "02__major_60"] and saved_song(tab) == copy_link(tab)
 }
 
 test "a song that there's no room for on the list stays saved until there is" {
   tab = with_own_song()
-  mine = saved(tab)
+  mine = saved_song(tab) else panic("the edit was saved")
   tab.visit(friends_link)
   tab.set_storage_full(true)
   for height in ["6", "5"] {
     tab.press_in("Red tooth 1", height)
-    expect saved(tab) == mine and listed(tab).is_empty() and not tab.is_visible(notice)
+    expect saved_song(tab) == mine and listed(tab).is_empty() and not tab.is_visible(notice)
     expect tab.count(role(:alert)) > 0
   }
 
   tab.set_storage_full(false)
   tab.press_in("Red tooth 1", "4")
-  expect listed(tab) == [mine] and saved(tab) == "40-123__minor_100"
+  expect listed(tab) == [mine] and saved_song(tab) == "40-123__minor_100"
 }

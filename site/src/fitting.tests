@@ -1,15 +1,14 @@
 import test_tabs { BrowserTab, css, wait }
 
 import ./helpers {
-  QuietSpeaker, ask_for_length, ask_for_range, heard, hold_box, marked, open_page, point_at_cell,
-  verdict, wheels, wish_verdict,
+  QuietSpeaker, ask_for_length, ask_for_range, heard, hold_box, marked, open_page, phrase_field,
+  point_at_cell, press_another, press_fit, verdict, wait_for_fit, wheel_code, wheels, wish_verdict,
 }
-import ./model { one_cycle, teeth_in }
+import ./model { one_cycle, sum_at, teeth_in }
 import ./speaker { Speaker }
 
 with test_tabs, Speaker = QuietSpeaker {}
 
-const field = "Target notes"
 const ode_to_joy = "E E F G G F E D C C D E E D D"
 const dropped = "That fit was dropped, since things changed while it was being worked out."
 const nothing_new = "No new tune was found, so the song stays as it is."
@@ -18,24 +17,11 @@ fn open_with(phrase: Str) -> BrowserTab {
   tab = open_page()
   tab.type("Scale", "Major")
   tab.type("Speed", "60")
-  tab.type(field, phrase)
+  tab.type(phrase_field, phrase)
   tab
 }
 
-fn press_fit(tab: BrowserTab) {
-  tab.click("Fit the wheels")
-  wait(20ms)
-}
-
 fn advice(tab: BrowserTab) -> List<Text> { tab.texts(css(".advice")) }
-
-// Adds up the heights on the cards, without any of the page's code.
-fn sum_on_cards(tab: BrowserTab, beat: Int) -> Int {
-  wheels(tab).sum(card => {
-    teeth = card.words().list()
-    teeth[beat % teeth.size].to_int() else panic("a tooth shows its height")
-  })
-}
 
 test "fitted wheels play the phrase from its start, and carry on" {
   tab = open_with(ode_to_joy)
@@ -46,10 +32,10 @@ test "fitted wheels play the phrase from its start, and carry on" {
   expect advice(tab) == ["19 teeth play it, and then carry on for 45 beats of their own."]
 
   wait(17500ms)
-  played = heard()[1..]
+  (played, teeth) = (heard()[1..], teeth_in(wheel_code(tab)))
   expect played[..15] == [64, 64, 65, 67, 67, 65, 64, 62, 60, 60, 62, 64, 64, 62, 62]
   for beat in 15..18 {
-    sum = sum_on_cards(tab, beat)
+    sum = sum_at(teeth, beat)
     expect played[beat] == 48 + sum / 7 * 12 + [0, 2, 4, 5, 7, 9, 11][sum % 7]
   }
 }
@@ -62,7 +48,7 @@ test "on wheels that are too small, exactly the missed notes are marked" {
   expect verdict(tab) == "The wheels play 12 of 15 notes."
   expect advice(tab) == ["That's the closest fit that was found. Try letting it choose the sizes."]
   for beat, wanted in [9, 9, 10, 11, 11, 10, 9, 8, 7, 7, 8, 9, 9, 8, 8] {
-    expect marked(tab).has(beat + 1) == (sum_on_cards(tab, beat) != wanted)
+    expect marked(tab).has(beat + 1) == (sum_at(teeth_in(wheel_code(tab)), beat) != wanted)
   }
 }
 
@@ -81,7 +67,7 @@ test "a wheel that's locked while a fit is being worked out is kept too" {
   before = wheels(tab)
   tab.click("Fit the wheels")
   tab.click("Lock the gold wheel")
-  wait(20ms)
+  wait_for_fit()
   expect wheels(tab) == before and heard().is_empty()
   expect tab.is_visible(dropped)
 }
@@ -110,7 +96,7 @@ fn meddle(tab: BrowserTab, how: Meddling) {
     :add => tab.click("Add a wheel")
     :remove => tab.click("Remove the green wheel")
     :surprise => tab.click("Surprise me")
-    :retype => tab.type(field, "C E G A")
+    :retype => tab.type(phrase_field, "C E G A")
     :open_other => tab.click("Big Ben")
     :clear => tab.click("Clear the phrase")
     :keep_sizes => tab.click("Let it choose their sizes")
@@ -126,9 +112,9 @@ test "a fit is dropped if the wheels, the phrase, a wish or the choice of sizes 
   tab.click("Fit the wheels")
   meddle(tab, Meddling.all[each(0..Meddling.all.size)])
   expect tab.attribute("Fit the wheels", "aria-busy") == "true"
-  before = (wheels(tab), tab.value(field))
-  wait(20ms)
-  expect (wheels(tab), tab.value(field)) == before
+  before = (wheels(tab), tab.value(phrase_field))
+  wait_for_fit()
+  expect (wheels(tab), tab.value(phrase_field)) == before
   expect tab.is_visible(dropped) and tab.is_visible("Play") and advice(tab).is_empty()
 }
 
@@ -137,7 +123,7 @@ test "a fit doesn't land in the middle of a stroke that has filed a tooth" {
   tab.click("Fit the wheels")
   point_at_cell(tab, css(".paint-red .teeth"), (0, 6), (3, 8))
   tab.pointer_down()
-  wait(20ms)
+  wait_for_fit()
   tab.pointer_up()
   expect wheels(tab) == ["6 2 1", "3 3 5 4", "0 1 2 4 5 3 1"] and tab.is_visible(dropped)
 }
@@ -148,7 +134,7 @@ test "a fit is kept if only the speed and the scale change meanwhile, and so are
   tab.type("Speed", "100")
   tab.type("Scale", "Minor")
   expect verdict(tab) == "The wheels play 0 of 4 notes."
-  wait(20ms)
+  wait_for_fit()
   expect verdict(tab) == "The wheels play 4 of 4 notes." and not tab.is_visible(dropped)
   expect tab.value("Speed") == "100" and tab.value("Scale") == "minor"
 }
@@ -157,7 +143,7 @@ test "a fit is kept if the box for holding is ticked meanwhile, and so is the ti
   tab = open_with("C E G E")
   tab.click("Fit the wheels")
   tab.click(hold_box)
-  wait(20ms)
+  wait_for_fit()
   expect verdict(tab) == "The wheels play 4 of 4 notes." and tab.is_checked(hold_box)
 }
 
@@ -166,24 +152,24 @@ test "Enter fits, and doing so twice is still one step" {
   before = wheels(tab)
   tab.press("enter")
   tab.press("enter")
-  wait(20ms)
+  wait_for_fit()
   press_fit(tab)
   expect verdict(tab) == "The wheels play 4 of 4 notes."
   tab.click("Undo")
-  expect wheels(tab) == before and tab.value(field) == "C4 E4 G4 E4"
+  expect wheels(tab) == before and tab.value(phrase_field) == "C4 E4 G4 E4"
 }
 
 test "there's no fit without a phrase, with a mistake, or with every wheel locked" {
   tab = open_with("")
   expect tab.is_disabled("Fit the wheels") and tab.is_disabled("Another fit")
-  tab.type(field, "C D x")
+  tab.type(phrase_field, "C D x")
   tab.press("enter")
-  wait(20ms)
+  wait_for_fit()
   expect tab.is_disabled("Fit the wheels")
     and tab.is_disabled("Another fit")
     and wheels(tab)[0] == "0 2 1"
 
-  tab.type(field, "C D")
+  tab.type(phrase_field, "C D")
   expect tab.is_enabled("Fit the wheels") and tab.is_enabled("Another fit")
   for name in ["red", "gold", "green"] { tab.click("Lock the {name} wheel") }
   expect tab.is_disabled("Fit the wheels") and tab.is_disabled("Another fit")
@@ -200,9 +186,9 @@ test "free beats count as part of the phrase, and not of what follows it" {
 test "a new phrase is fitted even if the last one is still being worked out" {
   tab = open_with("C E G E")
   tab.press("enter")
-  tab.type(field, "C E G A")
+  tab.type(phrase_field, "C E G A")
   tab.press("enter")
-  wait(20ms)
+  wait_for_fit()
   expect verdict(tab) == "The wheels play 4 of 4 notes."
 }
 
@@ -211,9 +197,9 @@ test "the latest request is the one that's fitted, whatever changed since the on
   tab = open_with("C E G E")
   tab.click("Fit the wheels")
   meddle(tab, Meddling.all[each(0..Meddling.all.size)])
-  if tab.value(field).is_empty() { tab.type(field, "G A") }
+  if tab.value(phrase_field).is_empty() { tab.type(phrase_field, "G A") }
   tab.press_in("Place in the tune", "f")
-  wait(20ms)
+  wait_for_fit()
   expect marked(tab).is_empty() and tab.is_visible("Pause") and not tab.is_visible(dropped)
 }
 
@@ -285,11 +271,6 @@ test "a length that's been typed counts for the fit, without Enter" {
   expect wish_verdict(tab)[0].starts_with("The least length of 100 is met.")
 }
 
-fn press_another(tab: BrowserTab) {
-  tab.click("Another fit")
-  wait(20ms)
-}
-
 test "Mary's lamb keeps to its range for 48 beats, and so does another tune" {
   set_time_limit(120s)
   tab = open_with("E D C D E E E D D D E G G")
@@ -357,7 +338,7 @@ test "that no new tune was found is said until the next fit, or a change to what
   tab.click(hold_box)
   expect tab.is_visible(nothing_new)
   tab.click(each("Fit the wheels", "Clear the range", "Add a wheel"))
-  wait(20ms)
+  wait_for_fit()
   expect not tab.is_visible(nothing_new)
   tab.click("Undo")
   expect not tab.is_visible(nothing_new)
@@ -416,14 +397,14 @@ test "another fit is dropped if a wish changes, and the train plays on meanwhile
   tab.click("Another fit")
   expect tab.attribute("Another fit", "aria-busy") == "true" and tab.is_visible("Pause")
   tab.click("Clear the range")
-  wait(20ms)
+  wait_for_fit()
   expect wheels(tab) == before and tab.is_visible(dropped)
 }
 
 test "a finger that scrolls the roll doesn't make the tunes be forgotten" {
   tab = hear_all_three()
   tab.finger_down(css(".roll .grid"), 100.0, 100.0)
-  expect tab.value(field) == "E3 G3"
+  expect tab.value(phrase_field) == "E3 G3"
   tab.cancel_touch()
   press_another(tab)
   expect tab.is_visible(nothing_new)

@@ -1,7 +1,14 @@
 // Ways for page tests to work the page and read it back.
-import test_tabs { BrowserTab, css, open_blank_tab, open_tab }
+import test_tabs { BrowserTab, css, open_blank_tab, open_tab, wait }
 
 import ./speaker { Speaker }
+
+pub const phrase_field = "Target notes"
+pub const hold_box = "Hold repeated notes"
+pub const gold_teeth = ".paint-gold .teeth"
+
+// The first song's wheels, as their cards show them.
+pub const first_wheels: List<Text> = ["0 2 1", "3 3 5 4", "0 1 2 4 5 3 1"]
 
 // Drawing the scene is what makes a test slow, so this asks for few frames.
 pub fn open_page(address: Str = "/") -> BrowserTab {
@@ -21,6 +28,32 @@ pub fn open_phone(address: Str = "/") -> BrowserTab {
 
 // Each wheel's heights, as its card shows them, such as "0 2 1".
 pub fn wheels(tab: BrowserTab) -> List<Text> { tab.texts(css(".teeth")) }
+
+// The same, as a link has them, such as "021-3354".
+pub fn wheel_code(tab: BrowserTab) -> Text { wheels(tab).join("-").replace(" ", "") }
+
+// All of the song, as the page shows it. A finger that's scrolling may have moved the thumb of
+// Speed, so that can be left out.
+pub fn song_in(tab: BrowserTab, with_thumb: Bool = true) -> List<Text> {
+  fields = [phrase_field, "Scale", "Lowest note", "Highest note", "Least length"]
+  tab.texts(css(".wheel")) + fields.map(label => tab.value(label)) + [
+    verdict(tab),
+    "{tab.is_checked(hold_box)}",
+    tab.attribute("Speed", "aria-valuetext") else "",
+    if with_thumb { tab.value("Speed") } else { "" },
+  ]
+}
+
+// Presses Copy link, and gives what follows the link's "/#".
+pub fn copy_link(tab: BrowserTab) -> Text {
+  tab.click("Copy link")
+  (tab.copied() else "").cut_text("/#").1 else panic("no link was copied")
+}
+
+// The browser's saved song, as its link would have it.
+pub fn saved_song(tab: BrowserTab) -> Text? {
+  tab.stored(:local, "song").map(json => json.replace("\"", ""))
+}
 
 // Moves the pointer to the middle of a cell in a grid whose levels count up from the bottom.
 pub fn point_at_cell(tab: BrowserTab, grid: Str, cell: (Int, Int), size: (Int, Int)) {
@@ -77,6 +110,17 @@ pub fn ask_for_length(tab: BrowserTab, text: Str) {
   tab.press("enter")
 }
 
-pub const hold_box = "Hold repeated notes"
-
 pub fn wish_verdict(tab: BrowserTab) -> List<Text> { tab.texts(css(".wish-verdict p")) }
+
+// A worker's job takes 10 ms in a page test.
+pub fn wait_for_fit() { wait(20ms) }
+
+pub fn press_fit(tab: BrowserTab) {
+  tab.click("Fit the wheels")
+  wait_for_fit()
+}
+
+pub fn press_another(tab: BrowserTab) {
+  tab.click("Another fit")
+  wait_for_fit()
+}

@@ -1,7 +1,7 @@
 // What's heard while Hold repeated notes is ticked.
 import test_tabs { BrowserTab, css, wait }
 
-import ./helpers { QuietSpeaker, heard, hold_box, open_page, sum, verdict, wheels }
+import ./helpers { QuietSpeaker, heard, hold_box, open_page, phrase_field, sum, verdict, wheels }
 import ./model { major_tune, name_of, runs, shortest_repeat, teeth_in }
 import ./speaker { Speaker }
 
@@ -204,7 +204,7 @@ test "Mary's lamb is fitted as it is unheld, and then sounds as eight blasts" {
   tab.click(hold_box)
   tab.type("Scale", "Major")
   tab.type("Speed", "300")
-  tab.type("Target notes", "E D C D E E E D D D E G G")
+  tab.type(phrase_field, "E D C D E E E D D D E G G")
   tab.click("Fit the wheels")
   wait(2500ms)
   expect wheels(tab) == ["2 1", "7 7 2 0 7", "0 0 3 7 0 1 0 5 6"]

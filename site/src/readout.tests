@@ -1,7 +1,7 @@
 // Reads back all that the page says about a song, and compares it with the model.
-import test_tabs { BrowserTab, css, wait }
+import test_tabs { BrowserTab, css }
 
-import ./helpers { QuietSpeaker, marked, open_page, sum, verdict, wheels }
+import ./helpers { QuietSpeaker, marked, open_page, press_fit, sum, verdict, wheel_code, wheels }
 import ./model { keys_up, name_of, shortest_repeat, sum_at, teeth_in }
 import ./rules/phrase { Phrase }
 import ./rules/song { Song }
@@ -14,7 +14,7 @@ with test_tabs, Speaker = QuietSpeaker {}
 fn in_major(note: Int) -> Text { name_of(keys_up(48, "CDEFGAB", note)) }
 
 fn expect_readout(tab: BrowserTab, teeth: [List<Int>], targets: [Int?], beat: Int) {
-  expect teeth_in(wheels(tab).join("-")) == teeth
+  expect teeth_in(wheel_code(tab)) == teeth
   length = shortest_repeat(teeth)
   expect tab.texts(css("#cycle b")) == [length.with_noun("beat", "beats")]
 
@@ -80,9 +80,8 @@ test "four tall wheels are read out exactly, when all 24 notes are missed and af
   expect_readout(tab, teeth_in(tall), targets, 0)
 
   // The locked wheel alone is higher than every other target.
-  tab.click("Fit the wheels")
-  wait(20ms)
+  press_fit(tab)
   tab.click("Pause")
   expect marked(tab) == List.filled_by(12, i => 2 * i + 1) and wheels(tab)[1] == "7 6 7 5 7 6 7 4 7"
-  expect_readout(tab, teeth_in(wheels(tab).join("-")), targets, 0)
+  expect_readout(tab, teeth_in(wheel_code(tab)), targets, 0)
 }

@@ -2,23 +2,21 @@ import codec
 import sha256
 import test_tabs { BrowserTab, open_blank_tab, open_tab }
 
-import ./helpers { QuietSpeaker, hold_box, verdict, wheels }
+import ./helpers { QuietSpeaker, copy_link, first_wheels, hold_box, phrase_field, verdict, wheels }
 import ./model { major_tune, runs, teeth_in }
 import ./speaker { Speaker }
 
 with test_tabs, Speaker = QuietSpeaker {}
 
-const as_opened: List<Text> = ["0 2 1", "3 3 5 4", "0 1 2 4 5 3 1"]
-
 test "a song is still there after a reload, and so is an Undo" {
   tab = open_tab("/")
   tab.press_in("Red tooth 1", "6")
-  tab.type("Target notes", "9 . 8")
+  tab.type(phrase_field, "9 . 8")
   tab.click("Lock the gold wheel")
   tab.click("Add a wheel")
   tab.click("Undo")
   tab.reload()
-  expect wheels(tab) == ["6 2 1"] + as_opened[1..] and tab.value("Target notes") == "A4 . G4"
+  expect wheels(tab) == ["6 2 1"] + first_wheels[1..] and tab.value(phrase_field) == "A4 . G4"
   expect tab.is_disabled("Remove the gold wheel") and tab.is_disabled("Undo")
 }
 
@@ -26,19 +24,16 @@ test "a saved song that can't be read gives way to the first one" {
   tab = open_blank_tab()
   tab.store(:local, "song", each("\"99__major_60\"", "not JSON"))
   tab.visit("/")
-  expect wheels(tab) == as_opened
+  expect wheels(tab) == first_wheels
 }
 
 test "a copied link opens the same song in another browser" {
   tab = open_tab("/")
   tab.click("Big Ben")
   tab.press_in("Red tooth 1", "6")
-  tab.click("Copy link")
-  (_, some(code)) = (tab.copied() else "").cut('#') else panic("no link was copied")
-
-  friend = open_tab("/#{code}", browser: "friend")
+  friend = open_tab("/#{copy_link(tab)}", browser: "friend")
   expect wheels(friend) == wheels(tab) and verdict(friend) == verdict(tab)
-  expect friend.value("Target notes") == tab.value("Target notes")
+  expect friend.value(phrase_field) == tab.value(phrase_field)
 }
 
 test "a link can be undone, and doesn't come back over later changes" {
@@ -54,7 +49,7 @@ test "a link can be undone, and doesn't come back over later changes" {
 test "a damaged link says so, and changes nothing" {
   tab = open_tab("/#70-12")
   expect tab.is_visible("That link is damaged, so its tune couldn't be opened.")
-  expect wheels(tab) == as_opened
+  expect wheels(tab) == first_wheels
 }
 
 test "the MIDI file has the 84 notes of the tune" {
@@ -143,7 +138,7 @@ test "each tab keeps its own song, and the one that was changed last is remember
   expect wheels(first)[0] == "6 2 1" and wheels(second)[0] == "0 5 1"
 
   // Leaving the field ends a gesture that changed nothing.
-  first.focus("Target notes")
+  first.focus(phrase_field)
   first.focus("Play")
   expect wheels(open_tab("/"))[0] == "0 5 1"
 }
@@ -157,9 +152,9 @@ test "a lock is saved as soon as it's pressed" {
 
 test "a phrase is saved as it's typed, before the field is left" {
   tab = open_tab("/")
-  tab.type("Target notes", "C D E G")
+  tab.type(phrase_field, "C D E G")
   tab.reload()
-  expect tab.value("Target notes") == "C5 D5 E5 G5"
+  expect tab.value(phrase_field) == "C5 D5 E5 G5"
 }
 
 test "listening to a friend's link doesn't erase the song that was saved" {

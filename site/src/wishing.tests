@@ -1,7 +1,10 @@
 import random
 import test_tabs { BrowserTab, css, open_tab, role, wait }
 
-import ./helpers { QuietSpeaker, ask_for_length, ask_for_range, open_page, wheels }
+import ./helpers {
+  QuietSpeaker, ask_for_length, ask_for_range, copy_link, first_wheels, open_page, phrase_field,
+  press_fit, saved_song, wait_for_fit, wheel_code, wheels,
+}
 import ./speaker { Speaker }
 
 with test_tabs, Speaker = QuietSpeaker {}
@@ -44,9 +47,8 @@ test "wishes go by a link to another browser, where another scale renames the ra
   ask_for_range(tab, "G3", "C5")
   ask_for_length(tab, "84")
   ask_for_length(tab, "85")
-  tab.click("Copy link")
   code = "021-3354-0124531__pentatonic_210_R3-10_B85"
-  expect (tab.copied() else "").ends_with("/#{code}")
+  expect copy_link(tab) == code
 
   other = open_tab("/#{code}", browser: "other")
   expect fields(other) == ["G3", "C5", "85"]
@@ -75,11 +77,11 @@ test "wishes outlast a reload, and come back with an earlier song" {
 test "Match the phrase takes its lowest and highest notes, if it has any" {
   tab = open_page("/#0707-707070__major_210")
   expect tab.is_disabled("Match the phrase")
-  tab.type("Target notes", "E . G C4 D")
+  tab.type(phrase_field, "E . G C4 D")
   tab.click("Match the phrase")
   expect fields(tab) == ["C4", "G4", ""]
   tab.click("Undo")
-  expect fields(tab) == ["Any", "Any", ""] and tab.value("Target notes") == "E4 . G4 C4 D4"
+  expect fields(tab) == ["Any", "Any", ""] and tab.value(phrase_field) == "E4 . G4 C4 D4"
 }
 
 test "the ends of the range may meet, but not cross" {
@@ -96,16 +98,14 @@ test "a length that isn't a whole number from 2 to 6930 is explained, and not ta
     expect tab.is_visible(refusal) and tab.value("Least length") == text
   }
 
-  tab.click("Copy link")
-  expect (tab.copied() else "").ends_with("_B48")
+  expect copy_link(tab).ends_with("_B48")
   ask_for_length(tab, " 2 ")
   expect not tab.is_visible(refusal) and tab.value("Least length") == "2"
   ask_for_length(tab, "x")
   tab.click("Undo")
   expect not tab.is_visible(refusal) and tab.value("Least length") == "48"
   ask_for_length(tab, "")
-  tab.click("Copy link")
-  expect (tab.copied() else "").ends_with("/#01__major_60")
+  expect copy_link(tab) == "01__major_60"
 }
 
 test "openings, Clear the phrase and Surprise me leave the wishes alone" {
@@ -130,26 +130,20 @@ test "typing a note's letter in the range doesn't set off a shortcut" {
   expect tab.attribute("Fit the wheels", "aria-busy") == "false" and wheels(tab) == ["0 0"]
 }
 
-const first_wheels: List<Text> = ["0 2 1", "3 3 5 4", "0 1 2 4 5 3 1"]
-
 fn fit_ode_to_joy(length: Str) -> BrowserTab {
   tab = open_page()
   tab.click("Ode to Joy")
   tab.type("Least length", length)
-  tab.click("Fit the wheels")
-  wait(20ms)
+  press_fit(tab)
   tab
 }
-
-fn code_of(tab: BrowserTab) -> Text { wheels(tab).join("-").replace(" ", "") }
 
 test "a length may have a comma before its last three digits" {
   set_time_limit(120s)
   tab = fit_ode_to_joy(each("1,000", "1000"))
-  expect code_of(tab) == "322222222-6775222222-00147654320"
+  expect wheel_code(tab) == "322222222-6775222222-00147654320"
   expect tab.is_visible("Repeats after 990 beats")
-  tab.click("Copy link")
-  expect (tab.copied() else "").ends_with("_B1000")
+  expect copy_link(tab).ends_with("_B1000")
 
   ask_for_length(tab, "6,930")
   expect tab.value("Least length") == "6930" and not tab.is_visible(refusal)
@@ -163,16 +157,15 @@ test "no fit starts while the length is refused, and one does once it's cleared"
   tab = fit_ode_to_joy("7000")
   expect tab.is_visible(refusal) and wheels(tab) == first_wheels
   expect tab.is_disabled("Fit the wheels") and tab.is_disabled("Another fit")
-  for (control, key) in [("Big Ben", "f"), ("Target notes", "enter")] {
+  for (control, key) in [("Big Ben", "f"), (phrase_field, "enter")] {
     tab.press_in(control, key)
-    wait(20ms)
+    wait_for_fit()
     expect wheels(tab) == first_wheels
   }
 
   tab.type("Least length", "")
-  tab.click("Fit the wheels")
-  wait(20ms)
-  expect code_of(tab) == "23-54533-223562302112"
+  press_fit(tab)
+  expect wheel_code(tab) == "23-54533-223562302112"
 }
 
 type Start = fit | another | shortcut | enter | unfocused_button
@@ -183,7 +176,7 @@ fn start_fit(tab: BrowserTab, how: Start) {
     :fit => if tab.is_enabled("Fit the wheels") { tab.click("Fit the wheels") }
     :another => if tab.is_enabled("Another fit") { tab.click("Another fit") }
     :shortcut => tab.press_in("Big Ben", "f")
-    :enter => tab.press_in("Target notes", "enter")
+    :enter => tab.press_in(phrase_field, "enter")
     // On an iPhone, a tap on a button leaves the focus in the field.
     :unfocused_button => if tab.is_enabled("Fit the wheels") {
       tab.fire_event("Fit the wheels", "click")
@@ -212,10 +205,10 @@ test "however a fit is started, it has the length that's on show, or doesn't sta
     start_fit(tab, how)
     expect tab.count(css("[aria-busy=true]")) == if is_readable { 1 } else { 0 }
     expect tab.is_visible(refusal) != is_readable
-    wait(20ms)
+    wait_for_fit()
     if is_readable {
       expect tab.value("Least length") == text.replace(",", "")
-      expect (tab.stored(:local, "song") else "").ends_with("{ending}\"")
+      expect (saved_song(tab) else "").ends_with(ending)
       expect tab.count(css(".toast", showing: "dropped")) == 0
     }
   }

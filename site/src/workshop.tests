@@ -1,19 +1,11 @@
 // Nothing that the player makes is lost.
 import random
-import test_tabs { BrowserTab, css, wait }
+import test_tabs { BrowserTab, css }
 
-import ./helpers { QuietSpeaker, open_page, verdict, wheels }
+import ./helpers { QuietSpeaker, open_page, phrase_field, song_in, wait_for_fit }
 import ./speaker { Speaker }
 
 with test_tabs, Speaker = QuietSpeaker {}
-
-const field = "Target notes"
-
-// All of the song, as the page shows it.
-fn song_in(tab: BrowserTab) -> List<Text> {
-  settings = [tab.value(field), verdict(tab), tab.value("Scale"), tab.value("Speed")]
-  wheels(tab) + tab.texts(css(".lock")) + settings
-}
 
 type Edit =
   | file
@@ -35,13 +27,13 @@ fn make(tab: BrowserTab, made: Edit) {
     :resize => tab.click("Add a tooth to the gold wheel")
     :lock => tab.click("Lock the green wheel")
     :surprise => tab.click("Surprise me")
-    :type_notes => tab.type(field, "C4 . E4")
+    :type_notes => tab.type(phrase_field, "C4 . E4")
     :draw_note => tab.click(css(".roll .grid"))
     :pick_opening => tab.click("Big Ben")
     :fit => {
-      tab.type(field, "C4 E4 G4")
+      tab.type(phrase_field, "C4 E4 G4")
       tab.press("enter")
-      wait(20ms)
+      wait_for_fit()
     }
     :speed => tab.press_in("Speed", "right")
     :scale => tab.type("Scale", "Minor")
@@ -70,7 +62,7 @@ fn look_around(tab: BrowserTab) {
 
   tab.click("Copy link")
   tab.click(css(".beat:nth-child(9)"))
-  tab.focus(field)
+  tab.focus(phrase_field)
   tab.focus("Play")
 
   // A finger that turns out to be scrolling.

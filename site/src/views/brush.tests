@@ -1,18 +1,16 @@
 import test_tabs { css, open_tab }
 
-import ../helpers { QuietSpeaker, point_at_cell, wheels }
+import ../helpers { QuietSpeaker, gold_teeth, phrase_field, point_at_cell, wheels }
 import ../speaker { Speaker }
 
 with test_tabs, Speaker = QuietSpeaker {}
 
-const field = "Target notes"
-
 test "a stroke that begins with the cursor in the field is still one step to undo" {
   tab = open_tab("/")
-  tab.focus(field)
-  point_at_cell(tab, css(".paint-gold .teeth"), (0, 1), (4, 8))
+  tab.focus(phrase_field)
+  point_at_cell(tab, css(gold_teeth), (0, 1), (4, 8))
   tab.pointer_down()
-  point_at_cell(tab, css(".paint-gold .teeth"), (3, 7), (4, 8))
+  point_at_cell(tab, css(gold_teeth), (3, 7), (4, 8))
   tab.pointer_up()
   expect wheels(tab)[1] == "1 3 5 7"
   tab.click("Undo")
@@ -23,12 +21,12 @@ test "a stroke is exactly one step, on either grid and whatever came just before
   set_time_limit(120s)
   tab = open_tab("/")
   match each(0..3) {
-    0 => tab.type(field, "3 6")
-    1 => tab.type(field, "3 what")
+    0 => tab.type(phrase_field, "3 6")
+    1 => tab.type(phrase_field, "3 what")
     else => tab.press_in("Speed", "right")
   }
 
-  grid = css(each(".paint-gold .teeth", ".roll .grid"))
+  grid = css(each(gold_teeth, ".roll .grid"))
   before = (wheels(tab), tab.texts(css(".verdict")), tab.value("Speed"))
   point_at_cell(tab, grid, (0, 6), (8, 8))
   tab.pointer_down()
@@ -40,7 +38,7 @@ test "a stroke is exactly one step, on either grid and whatever came just before
 
   // What came before is a step of its own.
   tab.click("Undo")
-  expect tab.is_disabled("Undo") and tab.value(field) == "" and tab.value("Speed") == "210"
+  expect tab.is_disabled("Undo") and tab.value(phrase_field) == "" and tab.value("Speed") == "210"
 }
 
 test "lowering the roll's highest note doesn't move the rows under the pointer" {
@@ -50,7 +48,7 @@ test "lowering the roll's highest note doesn't move the rows under the pointer" 
   tab.pointer_down()
   point_at_cell(tab, grid, (2, 15), (24, 30))
   tab.pointer_up()
-  expect tab.value(field) == "C5 C5 C5"
+  expect tab.value(phrase_field) == "C5 C5 C5"
 }
 
 // The roll's lowest row is for a free beat, and the one above it is the sum 0.
@@ -68,6 +66,6 @@ test "a level stroke draws the note that it began on, on a roll of any height" {
   }
 
   tab.pointer_up()
-  expect tab.value(field) == "C4 C4 C4 C4 C4 C4"
+  expect tab.value(phrase_field) == "C4 C4 C4 C4 C4 C4"
   expect tab.count(css(".names span")) == 7 * wheels(tab).size + 2
 }

@@ -1,11 +1,13 @@
 import test_tabs { css, open_blank_tab, open_tab }
 
-import ../helpers { QuietSpeaker, ask_for_length, ask_for_range, hold_box, open_page, wheels }
+import ../helpers {
+  QuietSpeaker, ask_for_length, ask_for_range, copy_link, hold_box, open_page, wheels,
+}
 import ../speaker { Speaker }
 
 with test_tabs, Speaker = QuietSpeaker {}
 
-const first_link = "/#021-3354-0124531__pentatonic_210"
+const first_link = "021-3354-0124531__pentatonic_210"
 
 test "each tick and untick is one step, and changes nothing else on the page" {
   tab = open_page()
@@ -32,11 +34,10 @@ test "the tick outlasts a reload, and goes by a link with the wishes" {
   expect tab.is_checked(hold_box)
   ask_for_range(tab, "G3", "C5")
   ask_for_length(tab, "48")
-  tab.click("Copy link")
   link = "{first_link}_R3-10_B48_H"
-  expect (tab.copied() else "").ends_with(link)
+  expect copy_link(tab) == link
 
-  other = open_tab(link, browser: "other")
+  other = open_tab("/#{link}", browser: "other")
   expect other.is_checked(hold_box)
   expect [other.value("Lowest note"), other.value("Highest note"), other.value("Least length")]
     == ["3", "10", "48"]
@@ -49,10 +50,9 @@ test "the tick outlasts a reload, and goes by a link with the wishes" {
 test "an old link opens unticked, and the ticked song that it replaces is in Earlier songs" {
   tab = open_page()
   tab.click(hold_box)
-  tab.visit(first_link)
+  tab.visit("/#{first_link}")
   expect not tab.is_checked(hold_box)
-  tab.click("Copy link")
-  expect (tab.copied() else "").ends_with(first_link)
+  expect copy_link(tab) == first_link
 
   tab.click("Lock the red wheel")
   tab.click("Earlier songs")

@@ -1,6 +1,6 @@
 import test_tabs { BrowserTab, css, open_blank_tab, role }
 
-import ../helpers { QuietSpeaker, earlier_songs, open_page, wheels }
+import ../helpers { QuietSpeaker, earlier_songs, open_page, phrase_field, wheels }
 import ../speaker { Speaker }
 
 with test_tabs, Speaker = QuietSpeaker {}
@@ -40,7 +40,7 @@ test "an entry opens whole, as one step, and isn't saved or taken off the list" 
   tab.click("Earlier songs")
   tab.click(minor)
   expect tab.is_visible("This tune is one of your earlier songs. Undo brings back the one you had.")
-  expect wheels(tab) == ["7 0", "1 2 3"] and tab.value("Target notes") == "B3 . C3"
+  expect wheels(tab) == ["7 0", "1 2 3"] and tab.value(phrase_field) == "B3 . C3"
   expect tab.attribute("Lock the red wheel", "aria-pressed") == "true"
   expect tab.value("Speed") == "100" and tab.value("Scale") == "minor"
   expect earlier_songs(tab) == [minor, major] and wheels(open_page()) == own

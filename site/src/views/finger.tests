@@ -2,13 +2,13 @@
 import random
 import test_tabs { BrowserTab, css, wait }
 
-import ../helpers { QuietSpeaker, hold_box, open_page, open_phone, point_at_cell, wheels }
+import ../helpers {
+  QuietSpeaker, first_wheels, gold_teeth, open_page, open_phone, phrase_field, point_at_cell,
+  saved_song, song_in, wheels,
+}
 import ../speaker { Speaker }
 
 with test_tabs, Speaker = QuietSpeaker {}
-
-const as_opened: List<Text> = ["0 2 1", "3 3 5 4", "0 1 2 4 5 3 1"]
-const gold_teeth = ".paint-gold .teeth"
 
 fn beat(tab: BrowserTab) -> Text { tab.texts(css(".position"))[0] }
 
@@ -35,9 +35,9 @@ test "a swipe up or down from a tooth, or up from the end of Speed, only scrolls
     each((css(gold_teeth), 0.625, -200.0), (css(gold_teeth), 0.625, 200.0), ("Speed", 0.97, -200.0))
   tab.scroll_by(css("h1"), 0.0, tab.bounding_box(target).y - 300.0)
   expect touch(tab, target, (across, 0.5), [(0.0, down)])
-  expect wheels(tab) == as_opened and tab.value("Speed") == "210"
+  expect wheels(tab) == first_wheels and tab.value("Speed") == "210"
   expect tab.is_disabled("Undo") and beat(tab) == "Beat 1 of 84"
-  expect tab.stored(:local, "song") is none
+  expect saved_song(tab) is none
 }
 
 test "a tap files a tooth, and a standing train rolls to it" {
@@ -45,7 +45,7 @@ test "a tap files a tooth, and a standing train rolls to it" {
   expect not touch(tab, css(gold_teeth), (0.625, 6.5 / 8.0), [])
   expect wheels(tab)[1] == "3 3 1 4" and beat(tab) == "Beat 3 of 84"
   tab.click("Undo")
-  expect wheels(tab) == as_opened and tab.is_disabled("Undo")
+  expect wheels(tab) == first_wheels and tab.is_disabled("Undo")
 }
 
 test "a stroke that begins sideways files the teeth, whichever way it goes afterward" {
@@ -55,7 +55,7 @@ test "a stroke that begins sideways files the teeth, whichever way it goes after
   expect not touch(tab, css(gold_teeth), (0.125, 1.0 - height / 8.0), [(right, 0.0), (right, -up)])
   expect wheels(tab)[1] == filed
   tab.click("Undo")
-  expect wheels(tab) == as_opened and tab.is_disabled("Undo")
+  expect wheels(tab) == first_wheels and tab.is_disabled("Undo")
 }
 
 test "a tap or a sideways stroke sets Speed, as one step that's saved" {
@@ -67,7 +67,7 @@ test "a tap or a sideways stroke sets Speed, as one step that's saved" {
     else => touch(tab, "Speed", (0.4, 0.5), [(25.0, 0.0), (50.0, -150.0)])
   }
 
-  expect tab.value("Speed") == "420" and (tab.stored(:local, "song") else "").contains("_420")
+  expect tab.value("Speed") == "420" and (saved_song(tab) else "").contains("_420")
   tab.click("Undo")
   expect tab.value("Speed") == "210" and tab.is_disabled("Undo")
 }
@@ -89,14 +89,11 @@ test "a mouse still files a tooth by a drag straight up, and drags Speed" {
   expect wheels(tab)[1] == "3 3 7 4" and tab.value("Speed") == "210"
 }
 
-// The song, what's saved of it, whether there's anything to undo or redo, and the beat.
+// The song, and all that an edit would change along with it.
 fn state_of(tab: BrowserTab) -> List<Text> {
-  fields = ["Target notes", "Scale", "Lowest note", "Highest note", "Least length"]
-  tab.texts(css(".wheel, .position, .verdict")) + fields.map(label => tab.value(label)) + [
-    tab.attribute("Speed", "aria-valuetext") else "",
-    tab.stored(:local, "song") else "",
-    "{tab.is_checked(hold_box)} {tab.is_disabled("Undo")} {tab.is_disabled("Redo")}",
-  ]
+  song_in(tab, with_thumb: false)
+    + tab.texts(css(".position, .verdict"))
+    + [saved_song(tab) else "", "{tab.is_disabled("Undo")} {tab.is_disabled("Redo")}"]
 }
 
 // Where the roll's first column is, which moves if either the page or the roll is scrolled.
@@ -169,14 +166,14 @@ fn scroll(tab: BrowserTab, how: Scroll) {
 test "no kind of scroll changes the song, or splits a phrase that's being typed into two steps" {
   set_time_limit(120s)
   tab = open_phone()
-  tab.type("Target notes", "C D")
+  tab.type(phrase_field, "C D")
   before = state_of(tab)
   scroll(tab, Scroll.all[each(0..Scroll.all.size)])
   expect state_of(tab) == before and tab.value("Speed") == "210"
 
-  tab.type("Target notes", "C D E")
+  tab.type(phrase_field, "C D E")
   tab.click("Undo")
-  expect tab.value("Target notes") == "" and tab.is_disabled("Undo")
+  expect tab.value(phrase_field) == "" and tab.is_disabled("Undo")
 }
 
 test "a finger that goes near the diagonal either scrolls or edits" {

@@ -1,18 +1,16 @@
-import test_tabs { BrowserTab, css }
+import test_tabs { css }
 
-import ../helpers { QuietSpeaker, open_page }
+import ../helpers { QuietSpeaker, first_wheels, open_page }
 import ../model { sum_at, teeth_in }
 import ../speaker { Speaker }
 
 with test_tabs, Speaker = QuietSpeaker {}
 
-const first_wheels = "021-3354-0124531"
-
 test "the roll and the strip mark just the notes that are outside, and say which way" {
-  tab = open_page("/#{first_wheels}__major_60_R5-10")
+  tab = open_page("/#021-3354-0124531__major_60_R5-10")
   for (column, count) in [(".column", 24), (".beat", 96)] {
     for beat in 0..count {
-      note = sum_at(teeth_in(first_wheels), beat)
+      note = sum_at(teeth_in(first_wheels.join("-")), beat)
       mark = "{column}:nth-child({beat + 1}) .stray"
       expect (tab.count(css("{mark}.below")) == 1) == (note < 5)
       expect (tab.count(css("{mark}:not(.below)")) == 1) == (note > 10)

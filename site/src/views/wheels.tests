@@ -1,13 +1,12 @@
 import random
 import test_tabs { BrowserTab, css, open_tab, role, wait }
 
-import ../helpers { QuietSpeaker, open_page, open_phone, point_at_cell, wheels }
+import ../helpers {
+  QuietSpeaker, first_wheels, gold_teeth, open_page, open_phone, point_at_cell, wheels,
+}
 import ../speaker { Speaker }
 
 with test_tabs, Speaker = QuietSpeaker {}
-
-const as_opened: List<Text> = ["0 2 1", "3 3 5 4", "0 1 2 4 5 3 1"]
-const gold_teeth = ".paint-gold .teeth"
 
 fn point_at_gold(tab: BrowserTab, tooth: Int, height: Int) {
   point_at_cell(tab, css(gold_teeth), (tooth, height), (4, 8))
@@ -15,7 +14,7 @@ fn point_at_gold(tab: BrowserTab, tooth: Int, height: Int) {
 
 test "one quick stroke files every tooth that it crosses, and is one step to undo" {
   tab = open_tab("/")
-  expect wheels(tab) == as_opened and tab.is_disabled("Undo")
+  expect wheels(tab) == first_wheels and tab.is_disabled("Undo")
   point_at_gold(tab, 0, 1)
   tab.pointer_down()
   point_at_gold(tab, 3, 7)
@@ -24,7 +23,7 @@ test "one quick stroke files every tooth that it crosses, and is one step to und
   expect wheels(tab)[1] == "1 3 5 7"
 
   tab.click("Undo")
-  expect wheels(tab) == as_opened and tab.is_disabled("Undo")
+  expect wheels(tab) == first_wheels and tab.is_disabled("Undo")
   tab.click("Redo")
   expect wheels(tab)[1] == "1 3 5 7" and tab.is_disabled("Redo")
 }
@@ -35,7 +34,7 @@ test "a stroke that's interrupted is taken back" {
   tab.finger_move(css(gold_teeth), 40.0, 4.0)
   expect wheels(tab)[1] == "7 3 5 4"
   tab.cancel_touch()
-  expect wheels(tab) == as_opened and tab.is_disabled("Undo")
+  expect wheels(tab) == first_wheels and tab.is_disabled("Undo")
 }
 
 test "the keys file a tooth, and stop at its limits" {
@@ -62,7 +61,7 @@ test "a wheel can be turned, and given from two to twelve teeth" {
 test "a new wheel is flat, and the last wheel can't be removed" {
   tab = open_tab("/")
   tab.click("Add a wheel")
-  expect wheels(tab) == as_opened + ["0 0 0 0 0"] and not tab.is_visible("Add a wheel")
+  expect wheels(tab) == first_wheels + ["0 0 0 0 0"] and not tab.is_visible("Add a wheel")
   for paint in ["blue", "red", "gold"] {
     tab.click("Remove the {paint} wheel")
     wait(1s)
@@ -81,16 +80,16 @@ test "a double click or tap on Remove takes one wheel, and one Undo brings it ba
     wait(gap)
   }
 
-  expect wheels(tab) == as_opened[1..]
+  expect wheels(tab) == first_wheels[1..]
   tab.click("Undo")
-  expect wheels(tab) == as_opened
+  expect wheels(tab) == first_wheels
 }
 
 test "a double click on the last card's Remove doesn't press Add a wheel, which takes its place" {
   tab = open_page()
   tab.point_at("Remove the green wheel", 10.0, 10.0)
   tab.double_click("Remove the green wheel")
-  expect wheels(tab) == as_opened[..2]
+  expect wheels(tab) == first_wheels[..2]
 }
 
 test "clicks on Remove that are a second apart both count, as do quick ones on other buttons" {
@@ -102,7 +101,7 @@ test "clicks on Remove that are a second apart both count, as do quick ones on o
     wait(1s)
   }
 
-  expect wheels(tab) == as_opened[2..]
+  expect wheels(tab) == first_wheels[2..]
 }
 
 type Press = click | tap | key
@@ -145,7 +144,7 @@ test "a locked wheel can't be changed by hand" {
   point_at_gold(tab, 1, 0)
   tab.pointer_down()
   tab.pointer_up()
-  expect wheels(tab) == as_opened
+  expect wheels(tab) == first_wheels
   expect tab.is_disabled("Remove the gold wheel")
     and tab.is_disabled("Add a tooth to the gold wheel")
 
@@ -158,9 +157,9 @@ test "a surprise changes just the unlocked wheels" {
   tab = open_tab("/")
   tab.click("Lock the gold wheel")
   tab.click("Surprise me")
-  expect List.filled_by(3, i => wheels(tab)[i] == as_opened[i]) == [false, true, false]
+  expect List.filled_by(3, i => wheels(tab)[i] == first_wheels[i]) == [false, true, false]
   tab.click("Undo")
-  expect wheels(tab) == as_opened
+  expect wheels(tab) == first_wheels
 }
 
 test "a second finger on a wheel doesn't file it, or end the first one's stroke" {
@@ -175,5 +174,5 @@ test "a second finger on a wheel doesn't file it, or end the first one's stroke"
   tab.finger_up()
   expect wheels(tab)[1] == "0 3 5 4"
   tab.click("Undo")
-  expect wheels(tab) == as_opened
+  expect wheels(tab) == first_wheels
 }
