@@ -27,6 +27,26 @@ pub fn shortfall(wheels: [List<Int>], targets: [Int?]) -> (Int, Int) {
 expect shortfall(teeth_in("04"), [0, 4, 0, 4, 7, 4, 6, 4, 5]) == (3, 18)
 expect shortfall(teeth_in("54"), [0, 4, 0, 4, 7, 4, 6, 4, 5]) == (4, 13)
 
+// Whether another height for one tooth of an unlocked wheel would lessen the shortfall.
+pub fn can_be_bettered(wheels: [List<Int>], locks: [Bool], targets: [Int?]) -> Bool {
+  for index, teeth in wheels {
+    if locks[index] { continue }
+    for tooth in 0..teeth.size {
+      var filed: List<List<Int>> = wheels
+      for height in 0..=7 {
+        filed[index][tooth] = height
+        if shortfall(filed, targets) < shortfall(wheels, targets) { return true }
+      }
+    }
+  }
+
+  false
+}
+
+expect can_be_bettered(teeth_in("32"), [false], [9, 2])
+expect not can_be_bettered(teeth_in("72"), [false], [9, 2])
+expect not can_be_bettered(teeth_in("32"), [true], [9, 2])
+
 // The pitch that's this many keys up a piano from the first, counting only keys with these letters.
 pub fn keys_up(first: Int, letters: Str, count: Int) -> Int {
   var pitch = first

@@ -1,6 +1,7 @@
 // Reads back all that the page says about a song, and compares it with the model.
 import test_tabs { BrowserTab, css }
 
+import ./rules/samples { teeth_of }
 import ./helpers { QuietSpeaker, marked, open_page, press_fit, sum, verdict, wheel_code, wheels }
 import ./model { keys_up, name_of, shortest_repeat, sum_at, teeth_in }
 import ./rules/phrase { Phrase }
@@ -62,7 +63,7 @@ test "any song's sum, cycle and misses are shown as the model has them" (
   aims: [Aim; 24],
 ) {
   set_time_limit(120s)
-  teeth = train.wheels.map(wheel => wheel.teeth.map(it => Int(it)))
+  teeth = teeth_of(train)
   targets = List.filled_by(24, beat => target_for(aims[beat], sum_at(teeth, beat)))
   tab = open_page(
     "/#{ticket.write(Song { train, phrase: Phrase(targets), scale: :major, tempo: 60 })}"

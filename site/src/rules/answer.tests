@@ -1,5 +1,6 @@
 import random
 
+import ./samples { locks_of, targets_of, teeth_of }
 import ../model
 import ./cycle
 import ./fit { Sizes }
@@ -10,10 +11,6 @@ import ./song { first_song }
 import ./ticket
 import ./train { Note }
 import ./wishes { Length }
-
-fn teeth_of(train: Train) -> List<List<Int>> {
-  train.wheels.map(wheel => wheel.teeth.map(height => Int(height)))
-}
 
 fn request_for(code: Str, sizes: Sizes) -> Request {
   song = ticket.read(code) else panic("the test's link can be read")
@@ -29,7 +26,7 @@ fn matched(phrase: Phrase, least_length: Length) -> Request {
 // The notes that are missed, the steps past the range and the beats too few, by the model.
 fn score(teeth: [List<Int>], request: Request) -> (Int, Int, Int) {
   notes = model.one_cycle(teeth)
-  (missed, _) = model.shortfall(teeth, targets_of(request))
+  (missed, _) = model.shortfall(teeth, targets_of(request.phrase))
   steps = if request.wishes.range is some(it) {
     model.steps_past(notes, it.lowest, it.highest)
   } else {
@@ -37,10 +34,6 @@ fn score(teeth: [List<Int>], request: Request) -> (Int, Int, Int) {
   }
 
   (missed, steps, max((request.wishes.least_length else 0) - notes.size, 0))
-}
-
-fn targets_of(request: Request) -> List<Int?> {
-  request.phrase.targets.map(target => target.map(note => Int(note)))
 }
 
 test "each opening is played whole, lasts 48 beats, and goes at most 4 steps past its range" {
@@ -110,20 +103,6 @@ fn all_filings(train: Train) -> List<List<List<Int>>> {
     .filter(teeth => not train.wheels[0].is_locked or teeth[0] == teeth_of(train)[0])
 }
 
-fn can_be_bettered(teeth: [List<Int>], targets: [Int?]) -> Bool {
-  for index, wheel in teeth {
-    for tooth in 0..wheel.size {
-      var filed: List<List<Int>> = teeth
-      for height in 0..=7 {
-        filed[index][tooth] = height
-        if model.shortfall(filed, targets) < model.shortfall(teeth, targets) { return true }
-      }
-    }
-  }
-
-  false
-}
-
 fn small_request(seed: Int) -> Request {
   var rng = random.new(seed), targets = List<Text>()
   for _ in 0..rng.below(9) {
@@ -140,11 +119,11 @@ fn small_request(seed: Int) -> Request {
 test "on small wheels, no fit suits the wishes better" {
   set_time_limit(120s)
   request = small_request(each(0..200))
-  targets = targets_of(request)
+  (locks, targets) = (locks_of(request.train), targets_of(request.phrase))
   found = score(teeth_of(best(request)), request)
   for teeth in all_filings(request.train) {
     if model.shortfall(teeth, targets).0 > found.0 { continue }
-    expect score(teeth, request) >= found or can_be_bettered(teeth, targets)
+    expect score(teeth, request) >= found or model.can_be_bettered(teeth, locks, targets)
   }
 }
 
@@ -163,7 +142,7 @@ fn tunes_given(take request: Request, at_most: Int) -> List<List<Int>> {
 test "on small wheels, other fits give each tune that does all that's asked, once" {
   set_time_limit(120s)
   request = small_request(each(0..200))
-  targets = targets_of(request)
+  targets = targets_of(request.phrase)
   var perfect = Set<List<Int>>()
   for teeth in all_filings(request.train) {
     if model.shortfall(teeth, targets).0 == 0 and score(teeth, request) == (0, 0, 0) {

@@ -1,3 +1,4 @@
+import ./samples { teeth_of }
 import ../model
 import ./wheel { Wheel }
 
@@ -20,7 +21,7 @@ test "steps that are spent above the range can't be spent below it" {
 }
 
 test "settled teeth pass just when their tune is near enough" (train: Train, range: Range) {
-  notes = model.one_cycle(train.wheels.map(wheel => wheel.teeth.map(height => Int(height))))
+  notes = model.one_cycle(teeth_of(train))
   steps = model.steps_past(notes, range.lowest, range.highest)
   fence = Fence(train, range)
   heights = filing.unlocked_heights(train)

@@ -1,9 +1,7 @@
-import ./phrase { max_beats }
-
-fn flat(sizes: [Int]) -> Train { Train(sizes.map(size => Wheel(List.filled(size, 3)))) }
+import ./samples { flat, opening_of }
 
 test "what some wheels play can be found again from flat ones" (hidden: Train) {
-  phrase = Phrase(List.filled_by(max_beats, beat => some(hidden.note_at(beat))))
+  phrase = opening_of(hidden)
   found = closest(flat(hidden.wheels.map(wheel => wheel.teeth.size)), phrase, rounds: 1)
   expect phrase.misses(found).is_empty()
 }
@@ -56,6 +54,6 @@ test "on small wheels, it misses no more than it has to" {
 // These can trade heights in so many ways that a search which never started over got lost.
 test "wheels whose sizes divide each other can be found again" {
   hidden = Train([Wheel([0, 7, 0]), Wheel([0, 0, 6, 1]), Wheel([1, 7]), Wheel([7, 1, 0, 0])])
-  phrase = Phrase(List.filled_by(max_beats, beat => some(hidden.note_at(beat))))
+  phrase = opening_of(hidden)
   expect exact(flat([3, 4, 2, 4]), phrase, max_guesses: 300) is not none
 }

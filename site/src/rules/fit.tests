@@ -1,12 +1,11 @@
 import random
 
+import ./samples { flat, locks_of, opening_of, targets_of, teeth_of }
 import ../model
 import ./cycle
 import ./openings { Opening }
 import ./song { first_song }
 import ./wheel { Height }
-
-fn flat(sizes: [Int]) -> Train { Train(sizes.map(size => Wheel(List.filled(size, 3)))) }
 
 fn sizes_of(train: Train) -> List<Int> { train.wheels.map(wheel => wheel.teeth.size) }
 
@@ -57,7 +56,7 @@ test "locked wheels come through any fit" (train: Train, opening: [train.Note?; 
 
 // What some wheels play, with one note moved.
 fn with_slip(hidden: Train, slip: Int) -> Phrase {
-  var phrase = Phrase(List.filled_by(24, beat => some(hidden.note_at(beat))))
+  var phrase = opening_of(hidden)
   phrase.targets[slip] = (hidden.note_at(slip) + 5) % 15
   phrase
 }
@@ -99,23 +98,12 @@ test "no fit is bettered by filing one tooth" (
 ) {
   set_time_limit(120s)
   fitted = fit(train, Phrase(opening), sizes)
-  teeth = fitted.wheels.map(wheel => wheel.teeth.map(height => Int(height)))
-  targets = opening.map(target => target.map(note => Int(note)))
-  for index, wheel in fitted.wheels {
-    if wheel.is_locked { continue }
-    for tooth in 0..wheel.teeth.size {
-      var filed = copy teeth
-      for height in 0..=7 {
-        filed[index][tooth] = height
-        expect model.shortfall(filed, targets) >= model.shortfall(teeth, targets)
-      }
-    }
-  }
+  expect not model.can_be_bettered(teeth_of(fitted), locks_of(fitted), targets_of(Phrase(opening)))
 }
 
 test "the openings, which miss no note, keep the wheels that they've always had" {
   fitted = Opening.all.map(opening => fit(first_song.train, opening.phrase(), :chosen))
-  expect fitted.map(it => it.wheels.map(wheel => wheel.teeth.map(h => "{h}").join("")).join("-"))
+  expect fitted.map(teeth_of)
     == [
       "23-54533-223562302112",
       "35-2304647-2061201776",
@@ -123,5 +111,5 @@ test "the openings, which miss no note, keep the wheels that they've always had"
       "012-30002216-56453370155",
       "22-2232222-53300453",
       "32646-420027-3657205",
-    ]
+    ].map(code => model.teeth_in(code))
 }

@@ -1,3 +1,4 @@
+import ./samples { teeth_of }
 import ../model { one_cycle, runs }
 import ./train { Train }
 import ./wheel { Wheel }
@@ -7,9 +8,8 @@ test "the blasts are the model's runs, or its beats if nothing is held" (
   train: Train,
   is_held: Bool,
 ) {
-  teeth: List<List<Int>> = train.wheels.map(wheel => wheel.teeth.map(height => Int(height) / 6))
   low = Train(train.wheels.map(wheel => Wheel(wheel.teeth.map(height => height / 6))))
-  notes = one_cycle(teeth)
+  notes = one_cycle(teeth_of(low))
   expect blasts(Song { train: low, scale: :major, tempo: 60, is_held })
       .map(it => (Int(it.note), it.beats))
     == if is_held { runs(notes) } else { notes.map(note => (note, 1)) }

@@ -1,3 +1,4 @@
+import ./samples { teeth_of }
 import ../model
 import ./song { first_song }
 import ./wheel { Wheel }
@@ -20,7 +21,7 @@ test "tall teeth that never meet don't add up" {
 }
 
 test "any tune lies against a range as the model has it" (train: Train, range: Range) {
-  notes = model.one_cycle(train.wheels.map(wheel => wheel.teeth.map(height => Int(height))))
+  notes = model.one_cycle(teeth_of(train))
   expect of_tune(train).steps_past(range) == model.steps_past(notes, range.lowest, range.highest)
   expect range.beats_outside(train).size
     == notes.count(note => note < range.lowest or note > range.highest)

@@ -1,4 +1,4 @@
-fn flat(sizes: [Int]) -> Train { Train(sizes.map(size => Wheel(List.filled(size, 3)))) }
+import ./samples { flat }
 
 fn prepared(sizes: [Int], guide: Train, phrase: Phrase, wanted: Range?) -> Trial {
   Trial.prepare(flat(sizes), guide, phrase, wanted) else panic("these sizes can play the notes")
