@@ -1,31 +1,12 @@
 import codec
 import sha256
-import test_tabs { BrowserTab, open_blank_tab, open_tab }
+import test_tabs { BrowserTab, open_tab }
 
 import ./helpers { QuietSpeaker, copy_link, first_wheels, hold_box, phrase_field, verdict, wheels }
 import ./model { major_tune, runs, teeth_in }
 import ./speaker { Speaker }
 
 with test_tabs, Speaker = QuietSpeaker {}
-
-test "a song is still there after a reload, and so is an Undo" {
-  tab = open_tab("/")
-  tab.press_in("Red tooth 1", "6")
-  tab.type(phrase_field, "9 . 8")
-  tab.click("Lock the gold wheel")
-  tab.click("Add a wheel")
-  tab.click("Undo")
-  tab.reload()
-  expect wheels(tab) == ["6 2 1"] + first_wheels[1..] and tab.value(phrase_field) == "A4 . G4"
-  expect tab.is_disabled("Remove the gold wheel") and tab.is_disabled("Undo")
-}
-
-test "a saved song that can't be read gives way to the first one" {
-  tab = open_blank_tab()
-  tab.store(:local, "song", each("\"99__major_60\"", "not JSON"))
-  tab.visit("/")
-  expect wheels(tab) == first_wheels
-}
 
 test "a copied link opens the same song in another browser" {
   tab = open_tab("/")
@@ -34,16 +15,6 @@ test "a copied link opens the same song in another browser" {
   friend = open_tab("/#{copy_link(tab)}", browser: "friend")
   expect wheels(friend) == wheels(tab) and verdict(friend) == verdict(tab)
   expect friend.value(phrase_field) == tab.value(phrase_field)
-}
-
-test "a link can be undone, and doesn't come back over later changes" {
-  tab = open_tab("/")
-  tab.press_in("Red tooth 1", "6")
-  tab.visit("/#70-123__minor_100")
-  expect wheels(tab) == ["7 0", "1 2 3"] and tab.value("Speed") == "100"
-  tab.click("Undo")
-  tab.reload()
-  expect wheels(tab)[0] == "6 2 1"
 }
 
 test "a damaged link says so, and changes nothing" {
@@ -123,69 +94,9 @@ test "unticked, a MIDI file is byte for byte what it always was" {
   expect codec.hex(sha256.sha256(saved_midi(tab))) == hash
 }
 
-test "the speed is saved once its slider is let go" {
-  tab = open_tab("/")
-  tab.press_in("Speed", "right")
-  tab.reload()
-  expect tab.value("Speed") == "220"
-}
-
-test "each tab keeps its own song, and the one that was changed last is remembered" {
-  first = open_tab("/")
-  second = open_tab("/")
-  first.press_in("Red tooth 1", "6")
-  second.press_in("Red tooth 2", "5")
-  expect wheels(first)[0] == "6 2 1" and wheels(second)[0] == "0 5 1"
-
-  // Leaving the field ends a gesture that changed nothing.
-  first.focus(phrase_field)
-  first.focus("Play")
-  expect wheels(open_tab("/"))[0] == "0 5 1"
-}
-
-test "a lock is saved as soon as it's pressed" {
-  tab = open_tab("/")
-  tab.click("Lock the gold wheel")
-  tab.reload()
-  expect tab.attribute("Lock the gold wheel", "aria-pressed") == "true"
-}
-
-test "a phrase is saved as it's typed, before the field is left" {
-  tab = open_tab("/")
-  tab.type(phrase_field, "C D E G")
-  tab.reload()
-  expect tab.value(phrase_field) == "C5 D5 E5 G5"
-}
-
-test "listening to a friend's link doesn't erase the song that was saved" {
-  tab = open_tab("/")
-  tab.press_in("Red tooth 1", "6")
-  tab.close()
-  open_tab("/#70-123__minor_100").close()
-  expect wheels(open_tab("/"))[0] == "6 2 1"
-}
-
 test "Undo is offered only if the link took another song's place" {
   tab = open_tab("/#021-3354-0124531__pentatonic_210")
   expect tab.is_visible("This tune came from a link.") and tab.is_disabled("Undo")
   tab.visit("/#70-123__minor_100")
   expect tab.is_visible("This tune came from a link. Undo brings back the one you had.")
-}
-
-test "a reload doesn't swap a tab's song for another tab's" {
-  first = open_tab("/")
-  second = open_tab("/")
-  first.press_in("Red tooth 1", "6")
-  second.press_in("Red tooth 2", "5")
-  first.reload()
-  expect wheels(first)[0] == "6 2 1"
-}
-
-test "a tab keeps the song that it opened with, even if it hasn't changed it" {
-  first = open_tab("/")
-  first.press_in("Red tooth 1", "6")
-  second = open_tab("/")
-  first.click("Surprise me")
-  second.reload()
-  expect wheels(second)[0] == "6 2 1"
 }

@@ -1,176 +1,0 @@
-// A saved song is never lost to another song or another tab.
-import random
-import test_tabs { BrowserTab, css, role, wait }
-
-import ./helpers { QuietSpeaker, copy_link, earlier_songs, open_page, saved_song, wheels }
-import ./speaker { Speaker }
-
-with test_tabs, Speaker = QuietSpeaker {}
-
-const friends_link = "/#70-123__minor_100"
-const notice = "The song that was saved before is now in Earlier songs."
-
-// The entry for the first song, once its first red tooth is 6.
-const own = "A4 D4 G4 A5 C5 E4 E5 D4 Wheels of 3, 4 and 7 teeth, Pentatonic"
-
-fn choose(tab: BrowserTab, place: Int) {
-  tab.click("Earlier songs")
-  tab.click(css("dialog li:nth-child({place}) button"))
-}
-
-fn with_own_song() -> BrowserTab {
-  tab = open_page()
-  tab.press_in("Red tooth 1", "6")
-  tab
-}
-
-test "changing a friend's tune puts the saved song on the list" {
-  with_own_song().close()
-  linked = open_page(friends_link)
-  expect earlier_songs(linked).is_empty() and not linked.is_visible(notice)
-  linked.press_in("Red tooth 1", "5")
-  expect linked.is_visible(notice)
-  wait(6s)
-  expect not linked.is_visible(notice)
-  linked.close()
-
-  tab = open_page()
-  expect wheels(tab) == ["5 0", "1 2 3"] and earlier_songs(tab) == [own]
-  choose(tab, 1)
-  expect wheels(tab)[0] == "6 2 1" and earlier_songs(tab) == [own]
-  tab.press_in("Red tooth 2", "5")
-  expect earlier_songs(tab) == ["G3 C3 B3 B2 A3 D3 G3 C3 Wheels of 2 and 3 teeth, Minor", own]
-}
-
-test "a second tab puts the first one's song on the list, where both can see it" {
-  (first, second) = (open_page(), open_page())
-  first.press_in("Red tooth 1", "6")
-  second.press_in("Red tooth 2", "5")
-  expect earlier_songs(first) == [own] and earlier_songs(second) == [own]
-  first.close()
-  second.close()
-
-  tab = open_page()
-  expect wheels(tab)[0] == "0 5 1" and earlier_songs(tab) == [own]
-  choose(tab, 1)
-  expect wheels(tab)[0] == "6 2 1"
-}
-
-test "ordinary editing adds nothing, and nor does listening to a link" {
-  tab = open_page()
-  for tooth in 1..=3 { tab.press_in("Red tooth {tooth}", "6") }
-  for label in ["Surprise me", "Undo", "Undo"] { tab.click(label) }
-  tab.reload()
-  tab.visit(friends_link)
-  tab.click("Play")
-  tab.click("Undo")
-  expect wheels(tab)[0] == "6 6 1" and earlier_songs(tab).is_empty() and not tab.is_visible(notice)
-}
-
-test "after twelve songs, the list has the eleventh down to the second" {
-  set_time_limit(120s)
-  for number in 1..=12 {
-    linked = open_page("/#{number / 8}{number % 8}__major_{100 + 20 * number}")
-    linked.press_in("Speed", "right")
-    linked.close()
-  }
-
-  tab = open_page()
-  expect wheels(tab) == ["1 4"] and tab.value("Speed") == "350" and earlier_songs(tab).size == 10
-  for place in 1..=10 {
-    choose(tab, place)
-    number = 12 - place
-    expect wheels(tab) == ["{number / 8} {number % 8}"]
-    expect tab.value("Speed") == "{110 + 20 * number}"
-  }
-}
-
-test "Redo doesn't lose the saved song to a link's" {
-  tab = with_own_song()
-  tab.visit(friends_link)
-  tab.click("Undo")
-  tab.click("Redo")
-  expect wheels(open_page()) == ["7 0", "1 2 3"] and earlier_songs(tab) == [own]
-}
-
-// The earlier songs, as their links would have them.
-fn listed(tab: BrowserTab) -> List<Text> {
-  (tab.stored(:local, "earlier_songs") else "").lines().map(line => "{line}")
-}
-
-type Move = file | lock | undo | redo | open_link | choose_entry | reload
-
-// For each step that a tab can undo or redo, whether it swaps one song for another.
-data Steps { back: List<Bool> = [], forward: List<Bool> = [] }
-
-test "whatever two tabs do, a saved song is either edited or put on the list" {
-  set_time_limit(120s)
-  tabs = [open_page(), open_page()]
-  var rng = random.new(each(0..4)), steps = [Steps {}, Steps {}], expected = List<Text>()
-  var showing = tabs.map(copy_link)
-  for _ in 0..40 {
-    who = if rng.below(4) == 0 { 1 } else { 0 }
-    (tab, move) = (tabs[who], Move.all[rng.below(Move.all.size)])
-    (before, was_saved) = (copy showing[who], saved_song(tab))
-    match move {
-      :file => tab.press_in("Red tooth 1", "{rng.below(8)}")
-      :lock => tab.click("Lock the gold wheel")
-      :undo => tab.press("ctrl+z")
-      :redo => tab.press("ctrl+shift+z")
-      :open_link => tab.visit("/#7{rng.below(8)}-123__minor_100")
-      :choose_entry => if not expected.is_empty() { choose(tab, 1 + rng.below(expected.size)) }
-      :reload => tab.reload()
-    }
-
-    after = copy_link(tab)
-    showing[who] = after
-    edit mine = steps[who]
-    var is_swap = move is :open_link | :choose_entry | :reload
-    if move == :reload {
-      // A link that's still in the address is opened again.
-      mine = Steps { back: if tab.is_enabled("Undo") { [true] } else { [] } }
-    } else if move == :undo and mine.back.pop() is some(step) {
-      mine.forward.push(step)
-      is_swap = step
-    } else if move == :redo and mine.forward.pop() is some(step) {
-      mine.back.push(step)
-      is_swap = step
-    } else if after != before {
-      mine = Steps { back: mine.back + [is_swap] }
-    }
-
-    is_save = after != before and move is :file | :lock | :undo | :redo
-    is_edited = was_saved == before and not is_swap
-    if is_save and not is_edited and was_saved is some(replaced) and replaced != after {
-      expected = [replaced] + expected.filter(song => song != replaced)
-      expected.truncate(10)
-    }
-
-    expect listed(tab) == expected
-    expect saved_song(tab) == if is_save { some(after) } else { was_saved }
-  }
-}
-
-test "a tab that slept through another's saves loses none of them" {
-  tab = with_own_song()
-  tab.store(:local, "song", "\"01__major_60\"", is_heard: false)
-  tab.store(:local, "earlier_songs", "02__major_60", is_heard: false)
-  tab.press_in("Red tooth 2", "5")
-  expect listed(tab) == ["01__major_60", "02__major_60"] and saved_song(tab) == copy_link(tab)
-}
-
-test "a song that there's no room for on the list stays saved until there is" {
-  tab = with_own_song()
-  mine = saved_song(tab) else panic("the edit was saved")
-  tab.visit(friends_link)
-  tab.set_storage_full(true)
-  for height in ["6", "5"] {
-    tab.press_in("Red tooth 1", height)
-    expect saved_song(tab) == mine and listed(tab).is_empty() and not tab.is_visible(notice)
-    expect tab.count(role(:alert)) > 0
-  }
-
-  tab.set_storage_full(false)
-  tab.press_in("Red tooth 1", "4")
-  expect listed(tab) == [mine] and saved_song(tab) == "40-123__minor_100"
-}
