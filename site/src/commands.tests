@@ -30,7 +30,7 @@ test "typing a phrase doesn't set off the shortcuts" {
   expect tab.is_visible("Play") and wheels(tab)[0] == "0 2 1"
 }
 
-test "Space still presses a button that has the focus" {
+test "Space presses a button that has the focus" {
   tab = open_page()
   tab.press_in("Add a wheel", "space")
   expect wheels(tab).size == 4 and tab.is_visible("Play")

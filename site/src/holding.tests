@@ -112,7 +112,7 @@ test "two laps are the model's runs, and last as long as they would unheld" {
   expect blasts() == wanted and time == 2 * length * 200
 }
 
-test "a jump into a run plays the rest of it, and Pause and Step are as they were" {
+test "a jump into a run plays the rest of it, Pause hushes it, and Step holds nothing" {
   tab = play_held(stairs, 500ms)
   tab.click(css(".range .beat:nth-child(4)"))
   wait(3500ms)
@@ -213,7 +213,7 @@ test "Mary's lamb is fitted as it is unheld, and then sounds as eight blasts" {
   expect blasts().join(", ")
     == "E4 0+200, D4 200+200, C4 400+200, D4 600+200, E4 800+600, D4 1400+600, E4 2000+200, G4 2200+400"
 
-  // Hear the phrase still blows each beat by itself.
+  // Hear the phrase blows each beat by itself.
   tab.click("Hear the phrase")
   wait(3s)
   expect heard() == [64, 62, 60, 62, 64, 64, 64, 62, 62, 62, 64, 67, 67]

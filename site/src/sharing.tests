@@ -79,8 +79,7 @@ test "the longest tune's held file has each of its runs" {
   expect notes_in(saved_midi(tab)) == runs(major_tune(teeth_in(longest), 0, 6930))
 }
 
-// These are the hashes of the files that the page saved before it could hold a note.
-test "unticked, a MIDI file is byte for byte what it always was" {
+test "a tick and an untick leave a MIDI file with exactly its unheld bytes" {
   (address, hash) = each(
     ("/", "93c80099e1295c59801c2cf1a2cc363a20b37d52b0795b92dd2d37f18e3c8c9d"),
     (

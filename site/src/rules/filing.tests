@@ -51,7 +51,7 @@ test "on small wheels, it misses no more than it has to" {
   expect phrase.misses(closest(flat([2, 3]), phrase, rounds: 80)).size == fewest_misses(notes)
 }
 
-// These can trade heights in so many ways that a search which never started over got lost.
+// These can trade heights in so many ways that a search gets lost unless it starts over.
 test "wheels whose sizes divide each other can be found again" {
   hidden = Train([Wheel([0, 7, 0]), Wheel([0, 0, 6, 1]), Wheel([1, 7]), Wheel([7, 1, 0, 0])])
   phrase = opening_of(hidden)

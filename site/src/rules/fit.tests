@@ -101,7 +101,7 @@ test "no fit is bettered by filing one tooth" (
   expect not model.can_be_bettered(teeth_of(fitted), locks_of(fitted), targets_of(Phrase(opening)))
 }
 
-test "the openings, which miss no note, keep the wheels that they've always had" {
+test "each opening is fitted with exactly these wheels" {
   fitted = Opening.all.map(opening => fit(first_song.train, opening.phrase(), :chosen))
   expect fitted.map(teeth_of)
     == [

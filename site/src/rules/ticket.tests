@@ -1,4 +1,4 @@
-test "links that are out there keep their meaning" {
+test "a link has the wheels, the targets, the scale and the tempo" {
   song = Song {
     train: Train([Wheel([0, 2, 1]), Wheel { teeth: [3, 3, 5, 4], is_locked: true }]),
     phrase: Phrase([9, none, 10]),

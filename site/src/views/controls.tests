@@ -47,7 +47,7 @@ test "the tick outlasts a reload, and goes by a link with the wishes" {
   expect other.is_checked(hold_box)
 }
 
-test "an old link opens unticked, and the ticked song that it replaces is in Earlier songs" {
+test "a link without _H opens unticked, and the ticked song that it replaces is in Earlier songs" {
   tab = open_page()
   tab.click(hold_box)
   tab.visit("/#{first_link}")
@@ -60,7 +60,7 @@ test "an old link opens unticked, and the ticked song that it replaces is in Ear
   expect tab.is_checked(hold_box)
 }
 
-test "an old save opens unticked" {
+test "a saved song without _H opens unticked" {
   tab = open_blank_tab()
   tab.store(:local, "song", "\"70-123__minor_100_B4\"")
   tab.visit("/")

@@ -72,7 +72,7 @@ test "a tap or a sideways stroke sets Speed, as one step that's saved" {
   expect tab.value("Speed") == "210" and tab.is_disabled("Undo")
 }
 
-test "a mouse still files a tooth by a drag straight up, and drags Speed" {
+test "a mouse files a tooth by a drag straight up, and drags Speed" {
   tab = open_page()
   point_at_cell(tab, css(gold_teeth), (2, 4), (4, 8))
   tab.pointer_down()
