@@ -212,6 +212,25 @@ fn fit_link(code: Str, sizes: Sizes) -> BrowserTab {
 
 fn misses(tab: BrowserTab) -> List<Text> { tab.texts(css(".misses li")) }
 
+test "the advice says how a whole fit goes on, or what would help one that misses" {
+  set_time_limit(120s)
+  leaps = "0.28.0.0.28.28.0.28.0.0.0.28.28.0.28.28.28.0.0.28.0.28.28.28"
+  closest = "That's the closest fit that was found."
+  (song, fitted, said) = each(
+    ("00_1.2", "12", "2 teeth play it, and then go round again."),
+    ("L11-00_9.2", "11-71", "{closest} Try unlocking a wheel."),
+    ("00_9.2", "72", "{closest} Try adding a wheel."),
+    (
+      "00-00-00-00_{leaps}",
+      "070777070-070777070-070777070-070777070",
+      "{closest} Try freeing some beats.",
+    ),
+  )
+
+  tab = fit_link("{song}_major_210", :chosen)
+  expect wheel_code(tab) == fitted and advice(tab) == [said]
+}
+
 test "a note that's out of reach is played as near as the wheel can" {
   tab = fit_link("33_9.2_major_210", :kept)
   expect wheels(tab) == ["7 2"] and misses(tab) == ["Beat 1 plays C4, not E4"]
@@ -291,6 +310,52 @@ test "Mary's lamb keeps to its range for 48 beats, and so does another tune" {
 
   tab.click("Undo")
   expect wheels(tab) == first
+}
+
+// Picks an opening, and asks for its own range.
+fn match_opening(tab: BrowserTab, opening: Str) {
+  tab.click(opening)
+  tab.click("Match the phrase")
+}
+
+test "Ode to Joy has exactly these three fits, with its own range and 48 beats" {
+  set_time_limit(120s)
+  tab = open_page()
+  match_opening(tab, "Ode to Joy")
+  ask_for_length(tab, "48")
+  press_fit(tab)
+  expect wheel_code(tab) == "33322-223222222-444775433333"
+  expect wish_verdict(tab)[0].ends_with(" 18 of 180 beats are outside, and the first is beat 16.")
+  for code in ["2333322-22322222-544666542224", "2333322-22322221-544666552224"] {
+    press_another(tab)
+    expect wheel_code(tab) == code
+  }
+}
+
+test "on kept sizes, another fit of Ode to Joy misses other notes" {
+  set_time_limit(120s)
+  tab = open_page()
+  match_opening(tab, "Ode to Joy")
+  tab.click("Let it choose their sizes")
+  press_fit(tab)
+  expect wheel_code(tab) == "122-7355-1431213" and marked(tab) == [4, 6, 9]
+  press_another(tab)
+  expect wheel_code(tab) == "523-2534-2243221" and marked(tab) == [4, 5, 10]
+}
+
+test "round a locked wheel, Sakura is played whole and meets neither wish" {
+  set_time_limit(120s)
+  tab = open_page()
+  tab.click("Lock the gold wheel")
+  match_opening(tab, "Sakura")
+  ask_for_length(tab, "100")
+  press_fit(tab)
+  expect wheel_code(tab) == "33133301-3354-44544466456"
+  expect verdict(tab) == "The wheels play 16 of 16 notes."
+    and tab.is_visible("Repeats after 88 beats")
+  expect wish_verdict(tab).map(line => line.contains("isn't met.")) == [true, true]
+  press_another(tab)
+  expect wheel_code(tab) == "2244323-3354-552345355434"
 }
 
 // Only three tunes suit this song, and this asks for each of them.
@@ -399,6 +464,34 @@ test "another fit is dropped if a wish changes, and the train plays on meanwhile
   tab.click("Clear the range")
   wait_for_fit()
   expect wheels(tab) == before and tab.is_visible(dropped)
+}
+
+// The roll has a row for a free beat, and then one for each sum from 0 to 7.
+test "a stroke that ends where the phrase was doesn't make the tunes be forgotten" {
+  tab = hear_all_three()
+  last = wheels(tab)
+  point_at_cell(tab, css(".roll .grid"), (0, 5), (24, 9))
+  tab.pointer_down()
+  expect tab.value(phrase_field) == "G3 G3"
+  point_at_cell(tab, css(".roll .grid"), (0, 3), (24, 9))
+  tab.pointer_up()
+  expect tab.value(phrase_field) == "E3 G3"
+  press_another(tab)
+  expect tab.is_visible(nothing_new) and wheels(tab) == last
+}
+
+test "a fit that lands in the middle of a stroke on the roll is remembered" {
+  tab = fit_link("000_2.4_major_210_R2-4", :kept)
+  point_at_cell(tab, css(".roll .grid"), (0, 4), (24, 9))
+  tab.pointer_down()
+  tab.press_in("Place in the tune", "f")
+  wait_for_fit()
+  tab.pointer_up()
+  expect tab.value(phrase_field) == "F3 G3" and verdict(tab) == "The wheels play 2 of 2 notes."
+  for _ in 0..2 { press_another(tab) }
+  expect not tab.is_visible(nothing_new)
+  press_another(tab)
+  expect tab.is_visible(nothing_new)
 }
 
 test "a finger that scrolls the roll doesn't make the tunes be forgotten" {

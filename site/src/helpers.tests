@@ -63,6 +63,18 @@ pub fn point_at_cell(tab: BrowserTab, grid: Str, cell: (Int, Int), size: (Int, I
   tab.point_at(grid, x, y)
 }
 
+// Presses the mouse in the middle of a grid, which begins a stroke at once.
+pub fn begin_stroke(tab: BrowserTab, grid: Str) {
+  point_at_cell(tab, grid, (0, 0), (1, 1))
+  tab.pointer_down()
+}
+
+// The browser takes the mouse away in the middle of its stroke.
+pub fn interrupt_stroke(tab: BrowserTab, grid: Str) {
+  tab.fire_event(grid, "pointercancel")
+  tab.pointer_up()
+}
+
 // The sum that's on show, such as "0 + 3 + 0 = 3 → G3".
 pub fn sum(tab: BrowserTab) -> Text { tab.texts(css(".sum"))[0] }
 
@@ -124,3 +136,5 @@ pub fn press_another(tab: BrowserTab) {
   tab.click("Another fit")
   wait_for_fit()
 }
+
+

@@ -3,8 +3,8 @@ import random
 import test_tabs { BrowserTab, css, open_blank_tab, open_tab, role, wait }
 
 import ./helpers {
-  QuietSpeaker, copy_link, earlier_songs, first_wheels, open_page, phrase_field, saved_song,
-  song_in, wait_for_fit, wheels,
+  QuietSpeaker, begin_stroke, copy_link, earlier_songs, first_wheels, interrupt_stroke, open_page,
+  phrase_field, saved_song, song_in, wait_for_fit, wheels,
 }
 import ./speaker { Speaker }
 
@@ -190,6 +190,17 @@ fn look_around(tab: BrowserTab) {
     tab.finger_down(css(grid), 10.0, 60.0)
     tab.cancel_touch()
   }
+
+  // Strokes that change the song for a moment, and are taken back.
+  before = song_in(tab)
+  begin_stroke(tab, css(".roll .grid"))
+  expect song_in(tab) != before
+  interrupt_stroke(tab, css(".roll .grid"))
+  tab.finger_down(css(".paint-red .teeth"), 10.0, 60.0)
+  tab.finger_move(css(".paint-red .teeth"), 40.0, 60.0)
+  expect song_in(tab) != before
+  tab.cancel_touch()
+  expect song_in(tab) == before
 }
 
 test "only an edit replaces the saved song, wherever a link is opened" {

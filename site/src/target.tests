@@ -1,6 +1,8 @@
 import test_tabs { BrowserTab, css, open_tab, role, wait }
 
-import ./helpers { QuietSpeaker, heard, marked, phrase_field, point_at_cell, verdict }
+import ./helpers {
+  QuietSpeaker, begin_stroke, heard, interrupt_stroke, marked, phrase_field, point_at_cell, verdict,
+}
 import ./speaker { Speaker }
 
 with test_tabs, Speaker = QuietSpeaker {}
@@ -184,6 +186,15 @@ test "a finger that scrolls the roll leaves a mistake in the field to be mended"
   tab.finger_down(css(".roll .grid"), 100.0, 100.0)
   tab.cancel_touch()
   expect tab.value(phrase_field) == "C D F G A G E"
+}
+
+test "a stroke on the roll that's interrupted brings a mistake back to be mended" {
+  tab = open_tab("/")
+  tab.type(phrase_field, "C D F G A G E")
+  begin_stroke(tab, css(".roll .grid"))
+  expect tab.count(css(".problem")) == 0 and tab.count(css(".target")) > 0
+  interrupt_stroke(tab, css(".roll .grid"))
+  expect tab.value(phrase_field) == "C D F G A G E" and tab.count(css(".problem")) == 1
 }
 
 type Overwrite = draw | pick_opening | clear | follow_link

@@ -12,6 +12,11 @@ with test_tabs, Speaker = QuietSpeaker {}
 
 fn beat(tab: BrowserTab) -> Text { tab.texts(css(".position"))[0] }
 
+// Where the thumb is, and the song's own speed.
+fn speed(tab: BrowserTab) -> List<Text> {
+  [tab.value("Speed"), tab.attribute("Speed", "aria-valuetext") else ""]
+}
+
 // Lands at fractions of the target's width and height, and goes to each of the points in turn,
 // which are in pixels from there. Returns whether that scrolled the target.
 fn touch(tab: BrowserTab, target: Str, at: (F64, F64), path: [(F64, F64)]) -> Bool {
@@ -70,6 +75,27 @@ test "a tap or a sideways stroke sets Speed, as one step that's saved" {
   expect tab.value("Speed") == "420" and (saved_song(tab) else "").contains("_420")
   tab.click("Undo")
   expect tab.value("Speed") == "210" and tab.is_disabled("Undo")
+}
+
+test "a stroke on Speed that's interrupted is taken back, and isn't saved" {
+  tab = open_phone()
+  size = tab.bounding_box("Speed")
+  tab.finger_down("Speed", size.width / 2.0, size.height / 2.0)
+  tab.finger_move("Speed", size.width, size.height / 2.0)
+  expect speed(tab) == ["420", "420 beats a minute"]
+  tab.cancel_touch()
+  expect speed(tab) == ["210", "210 beats a minute"]
+  expect tab.is_disabled("Undo") and saved_song(tab) is none
+}
+
+test "a finger that rests on a tooth files it only once it's lifted" {
+  tab = open_phone()
+  size = tab.bounding_box(css(gold_teeth))
+  tab.finger_down(css(gold_teeth), size.width * 0.875, size.height - 4.0)
+  wait(1200ms)
+  expect wheels(tab) == first_wheels and beat(tab) == "Beat 1 of 84"
+  tab.finger_up()
+  expect wheels(tab)[1] == "3 3 5 0" and beat(tab) == "Beat 4 of 84"
 }
 
 test "a mouse files a tooth by a drag straight up, and drags Speed" {
