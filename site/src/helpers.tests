@@ -136,5 +136,3 @@ pub fn press_another(tab: BrowserTab) {
   tab.click("Another fit")
   wait_for_fit()
 }
-
-

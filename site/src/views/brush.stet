@@ -2,10 +2,10 @@
 // taken back. A finger that first moves up or down scrolls instead, and with `pans_sideways` so
 // does any finger that moves.
 import ../rules/stroke { Cell }
-import ../workshop
-import ./finger { Finger, has_gone_sideways }
+import ./finger
+import ./gesture { Gesture }
 
-data Held { pointer: Int, cell: Cell }
+data Pointer { id: Int, cell: Cell }
 
 pub view Brush(
   columns: Int,
@@ -16,64 +16,52 @@ pub view Brush(
   on.release,
   ...div,
 ) {
-  var held: Held? = none
-
-  // A finger that may yet scroll, and the cells that it's to paint if it doesn't.
-  var undecided: Finger? = none
-  var passed = List<Cell>()
+  // The one pointer that's followed, and where it last was. The gesture is idle if there's none.
+  var pointer: Pointer? = none
+  var gesture: Gesture<Cell> = :idle
 
   fn cell_under(event: PointerEvent) -> Cell {
     stroke.cell_at(event.x / event.width, event.y / event.height, columns, levels)
   }
 
+  fn paint(cell: Cell) { on.paint(cell) }
+
   fn press(event: PointerEvent) {
     // On a Mac, a click with Ctrl opens a menu, and the page never hears it end.
-    if event.button != 0 or event.ctrl or @held is not none { return }
-    @held = Held { pointer: event.id, cell: cell_under(event) }
-    @passed = [cell_under(event)]
-    @undecided = finger.landing(event)
-    if @undecided is none { begin() }
+    if event.button != 0 or event.ctrl or @pointer is not none { return }
+    @pointer = Pointer { id: event.id, cell: cell_under(event) }
+    @gesture = match finger.landing(event) {
+      some(landed) => @gesture.wait_for(landed)
+      none => @gesture.begin(paint)
+    }
+
+    @gesture = @gesture.ask(cell_under(event), paint)
   }
 
-  fn begin() {
-    @undecided = none
-    workshop.settle()
-    for cell in @passed { on.paint(cell) }
-  }
-
-  fn drag(event: PointerEvent) {
-    last = copy @held else return
-    if event.id != last.pointer { return }
-    if not pans_sideways and @undecided is some(it) and has_gone_sideways(it, event) { begin() }
+  fn move(event: PointerEvent) {
+    last = copy @pointer else return
+    if event.id != last.id { return }
+    if not pans_sideways { @gesture = @gesture.drag(event, paint) }
 
     cell = cell_under(event)
     if cell == last.cell { return }
-    @held = Held { ..last, cell }
-    for next in stroke.cells_between(last.cell, cell) {
-      if @undecided is none { on.paint(next) } else { @passed.push(next) }
-    }
+    @pointer = Pointer { ..last, cell }
+    for next in stroke.cells_between(last.cell, cell) { @gesture = @gesture.ask(next, paint) }
   }
 
-  fn lift(event: PointerEvent) {
-    if @held?.pointer != event.id { return }
-    if @undecided is some(it) and not it.stopped_a_scroll { begin() }
-    if release(event) { workshop.settle() }
-  }
-
-  // Returns true if this was the pointer that was painting.
-  fn release(event: PointerEvent) -> Bool {
-    if @held?.pointer != event.id { return false }
-    @held = none
+  fn end(event: PointerEvent, is_canceled: Bool) {
+    if @pointer?.id != event.id { return }
+    @gesture = if is_canceled { @gesture.cancel() } else { @gesture.lift(paint) }
+    @pointer = none
     on.release()
-    @undecided.take() is none
   }
 
   <div
     style.touch-action={if pans_sideways { "manipulation" } else { "pan-y pinch-zoom" }}
     on.pointerdown={press(event)}
-    on.pointermove={drag(event)}
-    on.pointerup={lift(event)}
-    on.pointercancel={if release(event) { workshop.cancel() }}
+    on.pointermove={move(event)}
+    on.pointerup={end(event, is_canceled: false)}
+    on.pointercancel={end(event, is_canceled: true)}
     ...
   >
     children()

@@ -1,6 +1,6 @@
 // A finger that lands on a control may be about to scroll. The browser decides that from the way
-// that it first moves, and then cancels it. So a control holds back what a finger asks for, until
-// it has gone sideways or been lifted.
+// that it first moves, and then cancels it. So a control puts off what a finger asks for, until it
+// has gone sideways or been lifted.
 import browser
 
 // In pixels. A browser has decided by then, and Chromium waits for up to 15.

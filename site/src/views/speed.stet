@@ -2,48 +2,27 @@
 // to scroll, so the song doesn't follow until the finger has gone sideways or been lifted.
 import ../rules/song { Tempo, max_tempo, min_tempo }
 import ../workshop
-import ./finger { Finger, has_gone_sideways }
+import ./finger
+import ./gesture { Gesture }
+
+fn set_tempo(tempo: Tempo) { workshop.preview(:set_tempo(tempo)) }
 
 pub view Speed() {
-  // A touch outlasts its pointer if it scrolls, and has none if another finger is already
-  // scrolling.
+  // While a touch is on the slider, the gesture says what becomes of each move. The mouse, the keys
+  // and some pens send no touch. Their moves count at once, and `change` settles them.
   var is_touched = false
-  var undecided: Finger? = none
-  var held_back: Tempo? = none
-  var is_sliding = false
-  live shown: Tempo = @held_back else workshop.song.tempo
+  var gesture: Gesture<Tempo> = :idle
+  live shown: Tempo = @gesture.put_off().last() else workshop.song.tempo
 
   fn slide(tempo: Tempo) {
-    if @is_touched and not @is_sliding {
-      @held_back = tempo
-    } else {
-      workshop.preview(:set_tempo(tempo))
-    }
+    if @is_touched { @gesture = @gesture.ask(tempo, set_tempo) } else { set_tempo(tempo) }
   }
 
-  fn begin() {
-    (@undecided, @is_sliding) = (none, true)
-    workshop.settle()
-    if @held_back.take() is some(tempo) { slide(tempo) }
+  // A touch outlasts its pointer if it scrolls.
+  fn end_touch() {
+    @is_touched = false
+    if @gesture is :scrolling(_) { @gesture = :idle }
   }
-
-  // Some pens act as a mouse, and send no touch.
-  fn drag(event: PointerEvent) {
-    if @is_touched and @undecided is some(it) and has_gone_sideways(it, event) { begin() }
-  }
-
-  fn lift() {
-    if @undecided is some(it) and not it.stopped_a_scroll { begin() }
-    if release() { workshop.settle() }
-  }
-
-  // Returns true if the finger was setting the speed.
-  fn release() -> Bool {
-    (@undecided, @held_back) = (none, none)
-    replace(edit @is_sliding, false)
-  }
-
-  fn end_touch() { (@is_touched, @held_back) = (false, none) }
 
   <label>
     "Speed"
@@ -56,10 +35,10 @@ pub view Speed() {
       value={@shown}
       on.input={slide(value)}
       on.change={if workshop.song.tempo != workshop.settled.tempo { workshop.settle() }}
-      on.pointerdown={@undecided = finger.landing(event)}
-      on.pointermove={drag(event)}
-      on.pointerup={lift()}
-      on.pointercancel={if release() { workshop.cancel() }}
+      on.pointerdown={if finger.landing(event) is some(it) { @gesture = @gesture.wait_for(it) }}
+      on.pointermove={if @is_touched { @gesture = @gesture.drag(event, set_tempo) }}
+      on.pointerup={@gesture = @gesture.lift(set_tempo)}
+      on.pointercancel={@gesture = @gesture.cancel()}
       on.touchstart={@is_touched = true}
       on.touchend={end_touch()}
       on.touchcancel={end_touch()}
