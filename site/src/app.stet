@@ -16,10 +16,9 @@ import ./workshop
 
 // Only these can change a locked wheel, so they're kept from other handlers.
 claim never uses Workbench.set_locked except [wheels.press_lock]
-claim never uses Workbench.open except [wheels.press_lock, sharing.open_link]
+claim never uses Workbench.open except [sharing.open_link]
 claim never uses Workbench.new except [workshop.bench]
-claim never uses Workbench.go_back except [commands.press, controls.Controls]
-claim never uses Workbench.go_forward except [commands.press, controls.Controls]
+claim never uses Workbench.go except [commands.press, controls.Controls]
 
 with Speaker = WebSpeaker {}
 

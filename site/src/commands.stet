@@ -41,8 +41,8 @@ pub fn press(event: KeyEvent) {
     :mute => player.toggle_mute()
     :surprise => workshop.shuffle_wheels()
     :fit => fitting.run()
-    :undo => workshop.go_back()
-    :redo => workshop.go_forward()
+    :undo => workshop.go(:back)
+    :redo => workshop.go(:forward)
     :help => @is_help_open = true
   }
 }

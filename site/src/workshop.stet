@@ -4,7 +4,7 @@ import storage
 import ./earlier
 import ./rules/song { Change, Song, first_song }
 import ./rules/ticket
-import ./rules/workbench { Workbench }
+import ./rules/workbench { Direction, Workbench }
 
 // A tab's own song outlasts a reload, and a new tab starts with the latest from any of them. A tab
 // takes its song from these only as it opens, so that each can work on a tune of its own.
@@ -54,9 +54,7 @@ pub fn open(other: Song) {
   @kept = other
 }
 
-pub fn go_back() { step((edit it) => it.go_back()) }
-
-pub fn go_forward() { step((edit it) => it.go_forward()) }
+pub fn go(direction: Direction) { step((edit it) => it.go(direction)) }
 
 fn step(take_step: fn(edit Workbench)) {
   origin = copy @bench.origin

@@ -9,6 +9,9 @@ const max_undo_steps = 200
 
 data Version { song: Song, origin: Int }
 
+// Undo goes back, and Redo goes forward.
+pub type Direction = back | forward
+
 // Other files can't write these fields, so the claims cover all that the page can do to a song.
 pub type Workbench {
   pub readonly song: Song,
@@ -19,12 +22,12 @@ pub type Workbench {
   history: undo.History<Version>,
 }
   // A locked wheel never changes, short of unlocking it or replacing the whole song.
-  claim every method except [set_locked, open, go_back, go_forward] {
+  claim every method except [set_locked, open, go] {
     locked_wheels(@song) == locked_wheels(old @song)
   }
   // So taking back a gesture can't change one either.
   claim locked_wheels(@settled) == locked_wheels(@song)
-  claim every method except [open, go_back, go_forward] { @origin == old @origin }
+  claim every method except [open, go] { @origin == old @origin }
 
 pub fn Workbench.new(song: Song) -> Workbench {
   claim result.song == song
@@ -51,13 +54,11 @@ pub fn Workbench.set_locked(edit self, index: Int, is_locked: Bool) {
   claim @song.train.wheels == before.with_item_at(index, Wheel { ..before[index], is_locked })
   claim @song == Song { ..old @song, train: @song.train }
 
-  var changed = copy @song
-  changed.train.set_locked(index, is_locked)
-
-  // It's the same song with another lock.
-  origin = copy @origin
-  @open(changed)
-  @origin = origin
+  @settle()
+  if @song.train.wheels[index].is_locked == is_locked { return }
+  @history.record(Version { song: @song, origin: @origin })
+  @song.train.set_locked(index, is_locked)
+  @settled = @song
 }
 
 // Replaces the whole song, locks included, as one step.
@@ -75,16 +76,13 @@ pub fn Workbench.can_undo(self) -> Bool { @history.can_undo() or @song != @settl
 
 pub fn Workbench.can_redo(self) -> Bool { @history.can_redo() and @song == @settled }
 
-pub fn Workbench.go_back(edit self) {
+pub fn Workbench.go(edit self, direction: Direction) {
   @settle()
   var version = Version { song: @song, origin: @origin }
-  @history.undo(edit version)
-  (@song, @settled, @origin) = (version.song, version.song, version.origin)
-}
+  match direction {
+    :back => @history.undo(edit version)
+    :forward => @history.redo(edit version)
+  }
 
-pub fn Workbench.go_forward(edit self) {
-  @settle()
-  var version = Version { song: @song, origin: @origin }
-  @history.redo(edit version)
   (@song, @settled, @origin) = (version.song, version.song, version.origin)
 }

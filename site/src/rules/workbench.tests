@@ -29,8 +29,8 @@ test "Undo and Redo walk along the steps that changed something" (steps: List<St
         bench.open(Song { ..first_song, tempo: tempo_in(slot) })
         finished.push(Song { ..first_song, tempo: tempo_in(slot) })
       }
-      :go_back => bench.go_back()
-      :go_forward => bench.go_forward()
+      :go_back => bench.go(:back)
+      :go_forward => bench.go(:forward)
     }
 
     for version in finished {
@@ -53,7 +53,7 @@ test "Undo and Redo walk along the steps that changed something" (steps: List<St
 test "the last two hundred steps can be undone" {
   var bench = Workbench(first_song)
   for tempo in 60..=300 { bench.open(Song { ..first_song, tempo }) }
-  while bench.can_undo() { bench.go_back() }
+  while bench.can_undo() { bench.go(:back) }
   expect bench.song.tempo == 100
 }
 
@@ -64,7 +64,7 @@ test "Undo and Redo change the origin only when they pass a song that was opened
   bench.set_locked(0, true)
   bench.preview(:set_tempo(70))
   for step in 0..8 {
-    if step < 4 { bench.go_back() } else { bench.go_forward() }
+    if step < 4 { bench.go(:back) } else { bench.go(:forward) }
     origins.push(bench.origin)
   }
 

@@ -36,13 +36,13 @@ pub view Controls() {
         icon={icons.undo_2}
         label="Undo"
         disabled={not workshop.can_undo}
-        on.click={workshop.go_back()}
+        on.click={workshop.go(:back)}
       />
       <IconButton
         icon={icons.redo_2}
         label="Redo"
         disabled={not workshop.can_redo}
-        on.click={workshop.go_forward()}
+        on.click={workshop.go(:forward)}
       />
     </div>
     <Sum/>
