@@ -45,8 +45,8 @@ pub live is_fitted = @finished == @current
 
 pub fn set_sizes(choice: Sizes) { @sizes = choice }
 
-// A stroke that's taken back doesn't reach the kept song.
-live puzzle = puzzle_of(workshop.kept, @sizes)
+// A stroke that's taken back doesn't reach the committed song.
+live puzzle = puzzle_of(workshop.committed, @sizes)
 
 fn puzzle_of(song: Song, choice: Sizes) -> Puzzle {
   locks = song.train.wheels.map(wheel => wheel.is_locked)

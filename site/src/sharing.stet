@@ -54,7 +54,7 @@ task open_link {
     toasts.show("This tune {source}.{way_back}")
 
     // Until its song is changed and saved, the link is what brings it back after a reload.
-    await until workshop.kept != song
+    await until workshop.committed != song
   } else {
     toasts.show("That link is damaged, so its tune couldn't be opened.", kind: :error)
   }

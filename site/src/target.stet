@@ -40,16 +40,14 @@ pub fn type_text(text: Str) {
   read = reading(text, scale) else copy @phrase
   workshop.preview(:set_phrase(read))
   @draft = Draft { text, scale, phrase: read }
-
-  // Typing settles only when the field is left, and the tab may be closed before that.
-  workshop.save()
+  workshop.commit_typing()
 }
 
 // A mistake stays in the field until it's mended.
 pub fn finish_typing() {
   // A stroke begins just before the field hears that it's been left, and mustn't be settled here.
   if @typed is none { return }
-  if @phrase != workshop.settled.phrase { workshop.settle() }
+  workshop.settle_phrase()
   if @problem is none { @draft = none }
 }
 

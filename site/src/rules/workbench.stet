@@ -15,6 +15,7 @@ pub type Direction = back | forward
 // Other files can't write these fields, so the claims cover all that the page can do to a song.
 pub type Workbench {
   pub readonly song: Song,
+  // The song as the last step left it, which is what a gesture is taken back to.
   pub readonly settled: Song,
   // Which of the songs that have been opened this one was made from. It tells an Undo that takes
   // back an edit from one that swaps the song for another.

@@ -34,7 +34,7 @@ pub view Speed() {
       aria-valuetext="{workshop.song.tempo} beats a minute"
       value={@shown}
       on.input={slide(value)}
-      on.change={if workshop.song.tempo != workshop.settled.tempo { workshop.settle() }}
+      on.change={workshop.settle_tempo()}
       on.pointerdown={if finger.landing(event) is some(it) { @gesture = @gesture.wait_for(it) }}
       on.pointermove={if @is_touched { @gesture = @gesture.drag(event, set_tempo) }}
       on.pointerup={@gesture = @gesture.lift(set_tempo)}
