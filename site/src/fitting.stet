@@ -2,28 +2,21 @@
 import worker
 import widgets/toasts
 
+import ./given_tunes
 import ./player
 import ./rules/answer
 import ./rules/fit { Sizes }
-import ./rules/phrase { Phrase }
 import ./rules/request { Request }
-import ./rules/song { Song }
 import ./rules/train { Train }
-import ./rules/wishes { Wishes }
 import ./target
 import ./wishing
 import ./workshop
 
 pub type Button = fit | another
 
-// The tunes that have been given are remembered until one of these changes.
-data Puzzle { phrase: Phrase, wishes: Wishes, locks: List<Bool>, sizes: Sizes }
-
 pub var sizes = Sizes.chosen
 var finished: Request? = none
 var pressed = Button.fit
-var given = List<Train>()
-var given_for: Puzzle? = none
 
 // Whether the last press found no new tune, and what would be fitted hasn't changed since.
 pub var found_nothing = false
@@ -45,28 +38,10 @@ pub live is_fitted = @finished == @current
 
 pub fn set_sizes(choice: Sizes) { @sizes = choice }
 
-// A stroke that's taken back doesn't reach the committed song.
-live puzzle = puzzle_of(workshop.committed, @sizes)
-
-fn puzzle_of(song: Song, choice: Sizes) -> Puzzle {
-  locks = song.train.wheels.map(wheel => wheel.is_locked)
-  Puzzle { phrase: song.phrase, wishes: song.wishes, locks, sizes: choice }
-}
-
-task forget_tunes {
-  restart on @puzzle
-
-  catch_up()
-}
-
 task forget_finding_nothing {
   restart on @current
 
   @found_nothing = false
-}
-
-fn catch_up() {
-  if @given_for != @puzzle { (@given, @given_for) = ([], @puzzle) }
 }
 
 pub action run(button: Button = :fit) {
@@ -78,7 +53,7 @@ pub action run(button: Button = :fit) {
   player.get_ready()
   @pressed = button
   @found_nothing = false
-  (asked, heard) = (copy @current, copy @given)
+  (asked, heard) = (copy @current, copy given_tunes.all)
   found = await worker.run(() => work_out(button, asked, heard)) else work_out(button, asked, heard)
 
   // A wheel may have been locked or filed in the meantime, and this answer would overwrite it.
@@ -94,10 +69,7 @@ pub action run(button: Button = :fit) {
 
   workshop.change(:refit(fitted))
   @finished = Request { ..asked, train: fitted }
-
-  // That may have ended a stroke on the roll, which mustn't make this tune be forgotten.
-  catch_up()
-  @given.push(fitted)
+  given_tunes.add(fitted)
   player.play_from_start()
 }
 
