@@ -2,20 +2,20 @@
 import storage
 import widgets/toasts
 
-import ./rules/shelf
+import ./rules/earlier_list
 import ./rules/song { Song }
 
 // This is plain text and not JSON, where one damaged entry would make all of them unreadable.
 live stored = storage.slot("earlier_songs", "", from_text: from_plain, to_text: to_plain)
 
-pub live songs = shelf.read(@stored.value).songs
+pub live songs = earlier_list.read(@stored.value).songs
 
 // Returns false if the browser had no room for it.
 pub fn keep(song: Song) -> Bool {
   @stored.change(text => {
-    var latest = shelf.read(text)
+    var latest = earlier_list.read(text)
     latest.put(song)
-    text = shelf.write(latest)
+    text = earlier_list.write(latest)
   })
 
   if @stored.has_failed { return false }

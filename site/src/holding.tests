@@ -114,7 +114,7 @@ test "two laps are the model's runs, and last as long as they would unheld" {
 
 test "a jump into a run plays the rest of it, Pause hushes it, and Step holds nothing" {
   tab = play_held(stairs, 500ms)
-  tab.click(css(".range .beat:nth-child(4)"))
+  tab.click(css(".strip .beat:nth-child(4)"))
   wait(3500ms)
   expect blasts() == ["C3 0+500", "E3 500+2000", "G3 2500+1000", "C3 3500+2000"]
   tab.click("Pause")
@@ -131,7 +131,7 @@ test "Play, a jump within the run and Unmute each blow the rest of it afresh" {
     each(("Pause,Play", "E3 2500+4000"), ("jump", "E3 2500+3000"), ("Mute,Unmute", "E3 3000+3000"))
 
   for press in presses.split(',') {
-    tab.click(if press == "jump" { css(".range .beat:nth-child(4)") } else { press })
+    tab.click(if press == "jump" { css(".strip .beat:nth-child(4)") } else { press })
   }
 
   wait(2s)

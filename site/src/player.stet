@@ -18,15 +18,15 @@ pub var is_muted = false
 pub var beat: Beat = 0
 var jumps = 0
 
-data Span { start: Duration, length: Duration }
+data BeatTime { start: Duration, length: Duration }
 
 // The beat that the running train has most recently begun.
-var sounding: Span? = none
+var sounding: BeatTime? = none
 
-data Held { pitch: Pitch, start: Duration, end: Duration }
+data HeldNote { pitch: Pitch, start: Duration, end: Duration }
 
 // The last note that was sent, if it's a held one that the next beat could carry on.
-var held: Held? = none
+var held: HeldNote? = none
 
 live train = workshop.song.train
 pub live cycle_length = cycle.length(@train)
@@ -36,7 +36,7 @@ pub live note = @train.note_at(@beat)
 // How much of the current beat has gone by at this time, from 0 to 1.
 pub fn part_of_beat(time: Duration) -> F64 {
   if not @is_playing { return 0.0 }
-  Span { start, length } = @sounding else return 0.0
+  BeatTime { start, length } = @sounding else return 0.0
   ((time - start).float_seconds() / length.float_seconds()).clamp(0.0, 1.0)
 }
 
@@ -129,7 +129,7 @@ task keep_time {
     length = 1m / workshop.song.tempo
     await race(() => keep_sending(next, length, due), () => sleep_until(due))
     @beat = next
-    @sounding = Span { start: due, length }
+    @sounding = BeatTime { start: due, length }
 
     next += 1
     due += length
@@ -162,10 +162,10 @@ fn cue_for(coming: Beat) -> Cue? {
 // A held note's end is set again on each of its beats, since the song may have changed under it.
 fn send(cue: Cue, length: Duration, due: Duration) {
   if cue.may_join and @held is some(it) and it.pitch == cue.pitch and it.start < due <= it.end {
-    @held = Held { ..it, end: due + length }
+    @held = HeldNote { ..it, end: due + length }
     Speaker.move_end(due + length)
   } else if cue.is_held {
-    @held = Held { pitch: cue.pitch, start: due, end: due + length }
+    @held = HeldNote { pitch: cue.pitch, start: due, end: due + length }
     Speaker.hold(cue.pitch, length, due)
   } else {
     @held = none

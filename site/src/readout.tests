@@ -6,7 +6,7 @@ import ./helpers { QuietSpeaker, marked, open_page, press_fit, sum, verdict, whe
 import ./model { keys_up, name_of, shortest_repeat, sum_at, teeth_in }
 import ./rules/phrase { Phrase }
 import ./rules/song { Song }
-import ./rules/ticket
+import ./rules/link_text
 import ./rules/train { Note, Train }
 import ./speaker { Speaker }
 
@@ -66,7 +66,7 @@ test "any song's sum, cycle and misses are shown as the model has them" (
   teeth = teeth_of(train)
   targets = List.filled_by(24, beat => target_for(aims[beat], sum_at(teeth, beat)))
   tab = open_page(
-    "/#{ticket.write(Song { train, phrase: Phrase(targets), scale: :major, tempo: 60 })}"
+    "/#{link_text.write(Song { train, phrase: Phrase(targets), scale: :major, tempo: 60 })}"
   )
   tab.click(css(".beat:nth-child(90)"))
   expect_readout(tab, teeth, targets.map(it => it.map(note => Int(note))), 89)

@@ -3,7 +3,7 @@ import storage
 
 import ./earlier
 import ./rules/song { Song, first_song }
-import ./rules/ticket
+import ./rules/link_text
 
 // A tab's own song outlasts a reload, and a new tab starts with the latest from any of them. A tab
 // takes its song from these only as it opens, so that each can work on a tune of its own.
@@ -11,7 +11,7 @@ live in_tab = storage.slot("tab_song", "", area: :session)
 live in_browser = storage.slot("song", "")
 
 pub fn song_to_start_with() -> Song {
-  ticket.read(@in_tab.value) else ticket.read(@in_browser.value) else first_song
+  link_text.read(@in_tab.value) else link_text.read(@in_browser.value) else first_song
 }
 
 // A tab that's only been looked at may hold the last copy of a song, once another tab has saved.
@@ -22,13 +22,13 @@ task adopt_song {
 // Only an edit of the browser's song may write over it. Otherwise it has to go on the list first.
 // `edited_from` is none if this song has taken another's place.
 pub fn save(song: Song, edited_from: Song?) {
-  @in_tab.set(ticket.write(song))
+  @in_tab.set(link_text.write(song))
 
   // A tab that was asleep may not have heard of another's save.
   @in_browser.read_again()
-  if ticket.read(@in_browser.value) is some(saved) and saved != edited_from and saved != song {
+  if link_text.read(@in_browser.value) is some(saved) and saved != edited_from and saved != song {
     if not earlier.keep(saved) { return }
   }
 
-  @in_browser.set(ticket.write(song))
+  @in_browser.set(link_text.write(song))
 }

@@ -7,13 +7,13 @@ import ./earlier
 import ./player
 import ./rules/midi
 import ./rules/song { Song }
-import ./rules/ticket
+import ./rules/link_text
 import ./workshop
 
 pub action copy_link() {
   skip if running
 
-  address = "{window.origin}{window.location.pathname}#{ticket.write(workshop.song)}"
+  address = "{window.origin}{window.location.pathname}#{link_text.write(workshop.song)}"
   if await Clipboard.write(address) {
     show_uncopied.stop()
     toasts.show("A link to this tune has been copied.", kind: :success)
@@ -35,13 +35,13 @@ pub fn download_midi() {
   Files.download(Files.from_bytes("cog-railway.mid", "audio/midi", midi.file(workshop.song)))
 }
 
-pub fn follow_link_to(song: Song) { router.replace("/#{ticket.write(song)}") }
+pub fn follow_link_to(song: Song) { router.replace("/#{link_text.write(song)}") }
 
 task open_link {
   restart on router.fragment()
 
   if router.fragment().is_empty() { return }
-  if ticket.read(router.fragment()) is some(song) {
+  if link_text.read(router.fragment()) is some(song) {
     way_back = if song == workshop.song { "" } else { " Undo brings back the one you had." }
     source = if earlier.songs.has(song) {
       "is one of your earlier songs"

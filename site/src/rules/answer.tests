@@ -8,12 +8,12 @@ import ./openings { Opening }
 import ./phrase { Phrase }
 import ./range
 import ./song { first_song }
-import ./ticket
+import ./link_text
 import ./train { Note }
 import ./wishes { Length }
 
 fn request_for(code: Str, sizes: Sizes) -> Request {
-  song = ticket.read(code) else panic("the test's link can be read")
+  song = link_text.read(code) else panic("the test's link can be read")
   Request { train: song.train, phrase: song.phrase, sizes, wishes: song.wishes }
 }
 

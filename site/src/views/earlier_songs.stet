@@ -2,9 +2,9 @@
 import widgets/dialog
 
 import ../earlier
-import ../rules/shelf { max_songs }
+import ../rules/earlier_list { max_songs }
 import ../rules/song { Song }
-import ../rules/ticket
+import ../rules/link_text
 import ../rules/words
 import ../sharing
 
@@ -26,7 +26,7 @@ pub view EarlierSongs(on.close) {
     } else {
       <p>"The last {max_songs} songs that were replaced are kept here, newest first."</p>
       <ul class="list">
-        for song in earlier.songs key ticket.write(song) {
+        for song in earlier.songs key link_text.write(song) {
           <li>
             <button class="plain" on.click={choose(song)}>
               <strong>{first_notes(song)}</strong>

@@ -25,7 +25,7 @@ test "the roll and the strip mark just the notes that are outside, and say which
 test "each band is drawn round just the notes that are in the range" {
   tab = open_page("/#01234567__major_60_R2-5")
   tab.resize(each(390, 1280), 2400)
-  for (band, notes) in [(".roll .band", ".column .played"), (".range .band", ".beat i")] {
+  for (band, notes) in [(".roll .band", ".column .played"), (".strip .band", ".beat i")] {
     box = tab.bounding_box(css(band))
     for note, drawn in tab.bounding_boxes(css(notes))[..8] {
       expect (box.y <= drawn.y <= box.y + box.height) == (2 <= note <= 5)
@@ -35,7 +35,7 @@ test "each band is drawn round just the notes that are in the range" {
 
 test "a range that's out of the wheels' reach is still in the picture" {
   tab = open_page("/#01__major_60_R20-28")
-  for picture in [".roll", ".range"] {
+  for picture in [".roll", ".strip"] {
     expect tab.bounding_box(css("{picture} .band")).y >= tab.bounding_box(css(picture)).y
   }
 }

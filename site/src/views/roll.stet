@@ -21,15 +21,15 @@ live highest_asked =
 
 live needed_top = max(max_height * @train.wheels.size, @highest_asked)
 
-// The rows hold still during a stroke, or the pointer would find itself on another note.
-var held_top: Int? = none
-live top_note = @held_top else @needed_top
+// The rows keep still during a stroke, or the pointer would find itself on another note.
+var top_during_stroke: Int? = none
+live top_note = @top_during_stroke else @needed_top
 
 // There's a row for each note, and one below them for leaving a beat free.
 live rows = @top_note + 2
 
 fn paint(cell: Cell) {
-  @held_top = @top_note
+  @top_during_stroke = @top_note
   target.draw(cell.column, Note.of(cell.level - 1))
 }
 
@@ -47,7 +47,7 @@ pub view Roll() {
       levels={@rows}
       pans_sideways={true}
       on.paint={paint(value)}
-      on.release={@held_top = none}
+      on.release={@top_during_stroke = none}
     >
       for beat, wanted in target.phrase.targets key beat { <Column beat={beat} wanted={wanted}/> }
       <RangeBand/>

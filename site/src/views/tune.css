@@ -40,7 +40,7 @@ h2 b { color: var(--primary-text) }
 
 .position span { margin-right: 0.25rem }
 
-.range {
+.strip {
   --step: calc(100% / var(--steps));
   --ground: 0px;
 

@@ -91,7 +91,7 @@ view Strip(first: Beat, beats_left: Int) {
   }
 
   <div
-    class="range"
+    class="strip"
     role="slider"
     tabindex="0"
     aria-label="Place in the tune"

@@ -3,32 +3,32 @@ import ./song { Tempo, first_song }
 import ./train { Train }
 
 // These tests tell songs apart by their speeds.
-fn shelf_of(tempos: [Int]) -> Shelf {
-  var shelf = read("")
-  for tempo in tempos { shelf.put(Song { ..first_song, tempo }) }
-  shelf
+fn list_of(tempos: [Int]) -> EarlierList {
+  var list = read("")
+  for tempo in tempos { list.put(Song { ..first_song, tempo }) }
+  list
 }
 
-fn tempos_on(shelf: Shelf) -> List<Int> { shelf.songs.map(song => song.tempo) }
+fn tempos_on(list: EarlierList) -> List<Int> { list.songs.map(song => song.tempo) }
 
 test "the newest song is first, and an eleventh drops the oldest" {
-  shelf = shelf_of(List.filled_by(11, i => 60 + i))
-  expect tempos_on(shelf) == [70, 69, 68, 67, 66, 65, 64, 63, 62, 61]
+  list = list_of(List.filled_by(11, i => 60 + i))
+  expect tempos_on(list) == [70, 69, 68, 67, 66, 65, 64, 63, 62, 61]
 }
 
 test "a song that's already there moves to the top, and drops none" {
-  shelf = shelf_of(List.filled_by(10, i => 60 + i) + [64])
-  expect tempos_on(shelf) == [64, 69, 68, 67, 66, 65, 63, 62, 61, 60]
+  list = list_of(List.filled_by(10, i => 60 + i) + [64])
+  expect tempos_on(list) == [64, 69, 68, 67, 66, 65, 63, 62, 61, 60]
 }
 
-test "every shelf reads back" (parts: List<(Train, Scale, Tempo)>) {
-  var shelf = read("")
-  for (train, scale, tempo) in parts { shelf.put(Song { train, scale, tempo }) }
-  expect read(write(shelf)) == shelf
+test "every list reads back" (parts: List<(Train, Scale, Tempo)>) {
+  var list = read("")
+  for (train, scale, tempo) in parts { list.put(Song { train, scale, tempo }) }
+  expect read(write(list)) == list
 }
 
 test "a line that can't be read is left out, and takes no other song's place" {
-  full = shelf_of(List.filled_by(10, i => 60 + i))
+  full = list_of(List.filled_by(10, i => 60 + i))
   var lines: List<Text> = write(full).lines().map(line => "{line}")
   lines.insert(each(0, 4, 10), each("", "99__major_60", "01__bebop_60", "\"[null"))
   expect read(lines.join("\n")) == full

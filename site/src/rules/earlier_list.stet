@@ -1,17 +1,17 @@
 // The songs that have been replaced in the browser's storage, which the page calls Earlier songs.
 import ./song { Song }
-import ./ticket
+import ./link_text
 
 pub const max_songs = 10
 
 // The newest song comes first, and none is there twice.
-pub type Shelf { pub readonly songs: List<Song> }
+pub type EarlierList { pub readonly songs: List<Song> }
   claim @songs.size <= max_songs
   claim every later in 0..@songs.size {
     every earlier in 0..later { @songs[earlier] != @songs[later] }
   }
 
-pub fn Shelf.put(edit self, song: Song) {
+pub fn EarlierList.put(edit self, song: Song) {
   spec others = (old @songs).filter(other => other != song)
   claim @songs == [song] + others[..min(others.size, 9)]
 
@@ -26,16 +26,16 @@ pub fn Shelf.put(edit self, song: Song) {
 }
 
 // Each song has a line to itself, so that damage to one can't spoil the others.
-pub fn write(shelf: Shelf) -> Text { shelf.songs.map(ticket.write).join("\n") }
+pub fn write(list: EarlierList) -> Text { list.songs.map(link_text.write).join("\n") }
 
 // Leaves out each line that can't be read.
-pub fn read(text: Str) -> Shelf {
+pub fn read(text: Str) -> EarlierList {
   claim never panics
 
-  var shelf = Shelf { songs: [] }
+  var list = EarlierList { songs: [] }
   for line in reverse text.lines() {
-    if ticket.read(line) is some(song) { shelf.put(song) }
+    if link_text.read(line) is some(song) { list.put(song) }
   }
 
-  shelf
+  list
 }

@@ -33,9 +33,9 @@ test "each wish that's set adds a part" {
   expect write(song) == "01__major_60{ending}" and read("01__major_60{ending}") == song
 }
 
-test "holding adds a last part, and a ticket without it isn't held" {
+test "holding adds a last part, and a link without it isn't held" {
   plain = "01__major_60{each("", "_R0-28", "_B2", "_R7-7_B6930")}"
-  song = read(plain) else panic("this ticket is whole")
+  song = read(plain) else panic("this link is whole")
   held = Song { ..song, is_held: true }
   expect not song.is_held and write(song) == plain
   expect write(held) == "{plain}_H" and read("{plain}_H") == held
@@ -43,7 +43,7 @@ test "holding adds a last part, and a ticket without it isn't held" {
 
 expect ["H_H", "H_B4", "H1", "h", "_H"].all(ending => read("01__major_60_{ending}") is none)
 
-test "a ticket with an impossible wish is damaged" {
+test "a link with an impossible wish is damaged" {
   ending = each(
     "",
     "R8-7",
@@ -63,7 +63,7 @@ test "a ticket with an impossible wish is damaged" {
   expect read("01__major_60_{ending}") is none
 }
 
-test "a damaged ticket is refused" {
+test "a damaged link is refused" {
   expect read("01__major_60") is not none
   damaged = each(
     "",

@@ -57,22 +57,22 @@ pub fn read(text: Str) -> Song? {
 fn read_wishes(parts: [Str]) -> Wishes? {
   match parts {
     [] => Wishes {}
-    [range] if range.starts_with(range_mark) => Wishes { range: try read_range(range) }
-    [length] => Wishes { least_length: try read_length(length) }
+    [range] if range.starts_with(range_mark) => Wishes { range: try read_range_part(range) }
+    [length] => Wishes { least_length: try read_length_part(length) }
     [range, length] => Wishes {
-      range: try read_range(range),
-      least_length: try read_length(length),
+      range: try read_range_part(range),
+      least_length: try read_length_part(length),
     }
     else => none
   }
 }
 
-fn read_range(text: Str) -> Range? {
+fn read_range_part(text: Str) -> Range? {
   (lowest, highest) = (try text.strip_prefix(range_mark)).cut('-')
   Range.between(try read_note(lowest), try read_note(try highest))
 }
 
-fn read_length(text: Str) -> Length? {
+fn read_length_part(text: Str) -> Length? {
   Length.of(try (try text.strip_prefix(length_mark)).to_int())
 }
 
