@@ -4,10 +4,9 @@ import widgets/toasts
 
 import ./given_tunes
 import ./player
-import ./rules/answer
-import ./rules/fit { Sizes }
-import ./rules/request { Request }
 import ./rules/train { Train }
+import ./search/decide/answer
+import ./search/request { Request, Sizes }
 import ./target
 import ./wishing
 import ./workshop

@@ -1,9 +1,9 @@
 // The tunes that the fit buttons have given, which Another fit mustn't give again.
 import ./fitting
-import ./rules/fit { Sizes }
 import ./rules/phrase { Phrase }
 import ./rules/train { Train }
 import ./rules/wishes { Wishes }
+import ./search/request { Sizes }
 import ./workshop
 
 // The tunes are remembered until one of these changes, even if it's then changed back.

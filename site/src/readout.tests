@@ -1,12 +1,12 @@
 // Reads back all that the page says about a song, and compares it with the model.
 import test_tabs { BrowserTab, css }
 
-import ./rules/samples { teeth_of }
 import ./helpers { QuietSpeaker, marked, open_page, press_fit, sum, verdict, wheel_code, wheels }
 import ./model { keys_up, name_of, shortest_repeat, sum_at, teeth_in }
-import ./rules/phrase { Phrase }
-import ./rules/song { Song }
 import ./rules/link_text
+import ./rules/phrase { Phrase }
+import ./rules/samples { teeth_of }
+import ./rules/song { Song }
 import ./rules/train { Note, Train }
 import ./speaker { Speaker }
 

@@ -2,8 +2,8 @@
 import storage
 
 import ./earlier
-import ./rules/song { Song, first_song }
 import ./rules/link_text
+import ./rules/song { Song, first_song }
 
 // A tab's own song outlasts a reload, and a new tab starts with the latest from any of them. A tab
 // takes its song from these only as it opens, so that each can work on a tune of its own.

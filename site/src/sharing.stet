@@ -5,9 +5,9 @@ import widgets/toasts
 
 import ./earlier
 import ./player
+import ./rules/link_text
 import ./rules/midi
 import ./rules/song { Song }
-import ./rules/link_text
 import ./workshop
 
 pub action copy_link() {

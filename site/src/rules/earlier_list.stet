@@ -1,6 +1,6 @@
 // The songs that have been replaced in the browser's storage, which the page calls Earlier songs.
-import ./song { Song }
 import ./link_text
+import ./song { Song }
 
 pub const max_songs = 10
 

@@ -1,5 +1,5 @@
-import ./samples { teeth_of }
 import ../model { one_cycle, runs }
+import ./samples { teeth_of }
 import ./train { Train }
 import ./wheel { Wheel }
 

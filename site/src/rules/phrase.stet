@@ -61,3 +61,6 @@ pub fn Phrase.distance(self, train: Train) -> Int {
 
   steps
 }
+
+// Fewer misses are better, and after that nearer ones.
+pub fn Phrase.error(self, train: Train) -> (Int, Int) { (@misses(train).size, @distance(train)) }

@@ -1,5 +1,5 @@
-import ./samples { teeth_of }
 import ../model
+import ./samples { teeth_of }
 import ./song { first_song }
 import ./wheel { Wheel }
 

@@ -1,9 +1,8 @@
 // A song is all that the player makes, and is what gets undone, saved and shared.
-import ./fit { adopt, keeps_locks }
 import ./phrase { Phrase }
 import ./scale { Scale }
 import ./surprise { surprise }
-import ./train { Note, Train }
+import ./train { Note, Train, adopt, keeps_locks }
 import ./wheel { Beat, Height, ToothCount, Wheel }
 import ./wishes { Wishes }
 

@@ -1,8 +1,7 @@
 // Makes up wheels that are likely to sound well together.
 import random
 
-import ./fit { keeps_locks }
-import ./train { Train }
+import ./train { Train, keeps_locks }
 import ./wheel { Height, ToothCount, Wheel, max_height }
 
 // No two sizes in a row share a factor, so each row makes a long tune.

@@ -27,6 +27,13 @@ pub spec fn same_sizes(before: Train, after: Train) -> Bool {
     and every i, wheel in before.wheels { after.wheels[i].teeth.size == wheel.teeth.size }
 }
 
+// Every wheel is still there, no lock has moved, and each locked wheel is exactly as it was.
+pub spec fn keeps_locks(before: Train, after: Train) -> Bool {
+  after.wheels.size == before.wheels.size and every i, wheel in before.wheels {
+    if wheel.is_locked { after.wheels[i] == wheel } else { not after.wheels[i].is_locked }
+  }
+}
+
 pub fn Train.note_at(self, beat: Beat) -> Note {
   claim result == exact_sum(@wheels, beat)
   claim never panics
@@ -52,6 +59,20 @@ pub fn Train.replace(edit self, index: Int, wheel: Wheel) {
   }
 
   if not @wheels[index].is_locked { @wheels[index] = wheel }
+}
+
+// Takes the proposal's teeth for each unlocked wheel.
+pub fn adopt(train: Train, proposal: Train) -> Train {
+  require proposal.wheels.size == train.wheels.size
+  claim keeps_locks(train, result)
+  claim every i, wheel in result.wheels {
+    wheel.is_locked or wheel.teeth == proposal.wheels[i].teeth
+  }
+
+  var adopted = copy train
+  for index in 0..train.wheels.size { adopted.replace(index, Wheel(proposal.wheels[index].teeth)) }
+
+  adopted
 }
 
 pub fn Train.set_locked(edit self, index: Int, is_locked: Bool) {

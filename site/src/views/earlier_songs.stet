@@ -3,8 +3,8 @@ import widgets/dialog
 
 import ../earlier
 import ../rules/earlier_list { max_songs }
-import ../rules/song { Song }
 import ../rules/link_text
+import ../rules/song { Song }
 import ../rules/words
 import ../sharing
 

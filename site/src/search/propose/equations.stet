@@ -1,7 +1,7 @@
 // Solves linear equations whose unknowns are tooth heights. Elimination finds what the equations
 // imply, and a search then looks for whole numbers that a tooth can have.
-import ./train { max_wheels }
-import ./wheel { Height, max_height, max_teeth }
+import ../../rules/train { max_wheels }
+import ../../rules/wheel { Height, max_height, max_teeth }
 
 const max_unknowns = max_wheels * max_teeth
 
@@ -93,16 +93,16 @@ pub fn System.solve(self, preferred: [Height], max_guesses: Size) -> List<Height
   claim never panics except ["deep recursion"]
   claim terminates
 
-  var search = Search { rules: @rules(), preferred, dead_ends: List.filled(preferred.size, 0) }
+  var solver = Solver { rules: @rules(), preferred, dead_ends: List.filled(preferred.size, 0) }
   var spans = List.filled(preferred.size, Span { low: 0, high: max_height })
-  if not search.narrow(edit spans) { return none }
+  if not solver.narrow(edit spans) { return none }
 
   // One bad early guess can use up any budget, so the search starts over now and then, knowing
   // more each time about where the trouble is.
-  while search.guesses < max_guesses {
-    limit = min(search.guesses + first_attempt + search.guesses / 4, max_guesses)
-    found = search.run(spans, limit)
-    if found is not none or search.guesses < limit { return found }
+  while solver.guesses < max_guesses {
+    limit = min(solver.guesses + first_attempt + solver.guesses / 4, max_guesses)
+    found = solver.run(spans, limit)
+    if found is not none or solver.guesses < limit { return found }
   }
 
   none
@@ -189,13 +189,13 @@ pub fn narrow_once(rules: [Rule], edit spans: List<Span>) -> Progress {
 }
 
 // `dead_ends` counts, for each unknown, the guesses at it that were ruled out at once.
-type Search { rules: List<Rule>, preferred: List<Height>, dead_ends: List<Size>, guesses: Size = 0 }
+type Solver { rules: List<Rule>, preferred: List<Height>, dead_ends: List<Size>, guesses: Size = 0 }
   claim every count in @dead_ends { count <= @guesses }
   claim @dead_ends.size == @preferred.size
   claim every rule in @rules { is_within(rule, @preferred.size) }
 
 // Stops once the guesses made so far, in all runs, reach the limit.
-fn Search.run(edit self, spans: [Span], limit: Size) -> List<Height>? {
+fn Solver.run(edit self, spans: [Span], limit: Size) -> List<Height>? {
   proved require spans.size == @preferred.size
   claim @preferred.size == old @preferred.size and @guesses >= old @guesses
   claim if result is some(heights) { heights.size == spans.size }
@@ -223,7 +223,7 @@ fn Search.run(edit self, spans: [Span], limit: Size) -> List<Height>? {
 }
 
 // Narrows until nothing changes, and returns false if some rule can't be met.
-fn Search.narrow(self, edit spans: List<Span>) -> Bool {
+fn Solver.narrow(self, edit spans: List<Span>) -> Bool {
   proved require spans.size == @preferred.size
   claim spans.size == old spans.size
   claim never panics

@@ -1,13 +1,11 @@
-// Fits a train to a phrase. The searches only propose, and this file decides what's accepted, so
-// whatever they come up with, the locks are kept, no more notes are missed, and no single tooth
-// could do better.
-import ./filing
-import ./phrase { Phrase }
-import ./sizing
-import ./train { Train, same_sizes }
-import ./wheel { Height, Wheel, max_height }
-
-pub type Sizes = kept | chosen
+// Fits a train to a phrase, with no regard to the wishes. Whatever ../propose comes up with, the
+// locks are kept, no more notes are missed, and no single tooth could do better.
+import ../../rules/phrase { Phrase }
+import ../../rules/train { Train, adopt, keeps_locks, same_sizes }
+import ../../rules/wheel { Height, max_height }
+import ../propose/size_search
+import ../propose/tooth_search
+import ../request { Sizes }
 
 const rounds = 80
 
@@ -26,8 +24,8 @@ pub fn fit(train: Train, phrase: Phrase, sizes: Sizes) -> Train {
 fn search(train: Train, phrase: Phrase, sizes: Sizes) -> Train {
   if phrase.note_count() == 0 { return train }
   proposal = match sizes {
-    :kept => filing.closest(train, phrase, rounds)
-    :chosen => sizing.smallest(train, phrase, rounds)
+    :kept => tooth_search.closest(train, phrase, rounds)
+    :chosen => size_search.smallest(train, phrase, rounds)
   }
 
   fitted = adopt(train, proposal)
@@ -49,8 +47,8 @@ pub fn touch_up(train: Train, phrase: Phrase) -> Train {
   loop {
     decreases (phrase.misses(best).size, phrase.distance(best))
 
-    filed = filings(best).min_by(it => filing.error(it, phrase)) else return best
-    if filing.error(filed, phrase) >= filing.error(best, phrase) { return best }
+    filed = filings(best).min_by(it => phrase.error(it)) else return best
+    if phrase.error(filed) >= phrase.error(best) { return best }
     best = filed
   }
 }
@@ -81,13 +79,6 @@ fn filings(train: Train) -> List<Train> {
   all
 }
 
-// Every wheel is still there, no lock has moved, and each locked wheel is exactly as it was.
-pub spec fn keeps_locks(before: Train, after: Train) -> Bool {
-  after.wheels.size == before.wheels.size and every i, wheel in before.wheels {
-    if wheel.is_locked { after.wheels[i] == wheel } else { not after.wheels[i].is_locked }
-  }
-}
-
 // No single tooth of an unlocked wheel can be filed so as to miss fewer notes, or to miss as many
 // by fewer steps in all.
 pub spec fn no_tooth_betters(train: Train, phrase: Phrase) -> Bool {
@@ -108,20 +99,6 @@ spec fn is_closer(one: Train, other: Train, phrase: Phrase) -> Bool {
   (missed, missed_by_other) = (phrase.misses(one).size, phrase.misses(other).size)
   missed < missed_by_other
     or (missed == missed_by_other and phrase.distance(one) < phrase.distance(other))
-}
-
-// Takes the proposal's teeth for each unlocked wheel.
-pub fn adopt(train: Train, proposal: Train) -> Train {
-  require proposal.wheels.size == train.wheels.size
-  claim keeps_locks(train, result)
-  claim every i, wheel in result.wheels {
-    wheel.is_locked or wheel.teeth == proposal.wheels[i].teeth
-  }
-
-  var adopted = copy train
-  for index in 0..train.wheels.size { adopted.replace(index, Wheel(proposal.wheels[index].teeth)) }
-
-  adopted
 }
 
 // A fit that gains no note has to have fewer teeth or nearer misses, or the player's wheels stay.

@@ -1,4 +1,4 @@
-import ./samples { flat, opening_of }
+import ../../rules/samples { flat, opening_of }
 
 test "what some wheels play can be found again from flat ones" (hidden: Train) {
   phrase = opening_of(hidden)

@@ -1,9 +1,9 @@
 // Searches for the smallest wheels that play a phrase.
-import ./cycle
-import ./filing
-import ./phrase { Phrase }
-import ./train { Train }
-import ./wheel { Height, ToothCount, Wheel, max_height, max_teeth, min_teeth }
+import ../../rules/cycle
+import ../../rules/phrase { Phrase }
+import ../../rules/train { Train }
+import ../../rules/wheel { Height, ToothCount, Wheel, max_height, max_teeth, min_teeth }
+import ./tooth_search
 
 const guesses_per_blank = 300
 const rounds_per_trial = 4
@@ -17,14 +17,14 @@ pub fn smallest(train: Train, phrase: Phrase, rounds: Int) -> Train {
   choices = blanks(train, phrase)
   if first_exact(choices, phrase) is some(found) { return found }
 
-  near = filing.closest(most_promising(train, choices, phrase), phrase, rounds)
+  near = tooth_search.closest(most_promising(train, choices, phrase), phrase, rounds)
   playable = phrase.played_by(near)
   first_exact(choices.filter(it => it.tooth_count() < near.tooth_count()), playable) else near
 }
 
 fn first_exact(choices: [Train], phrase: Phrase) -> Train? {
   for choice in choices {
-    if filing.exact(choice, phrase, guesses_per_blank) is some(found) { return found }
+    if tooth_search.exact(choice, phrase, guesses_per_blank) is some(found) { return found }
   }
 
   none
@@ -34,8 +34,8 @@ fn first_exact(choices: [Train], phrase: Phrase) -> Train? {
 fn most_promising(train: Train, choices: [Train], phrase: Phrase) -> Train {
   var tried = freest(choices)
   tried.push(train)
-  trials = tried.map(it => filing.closest(it, phrase, rounds_per_trial))
-  trials.min_by(it => filing.error(it, phrase)) else panic("the train itself is one of the trials")
+  trials = tried.map(it => tooth_search.closest(it, phrase, rounds_per_trial))
+  trials.min_by(it => phrase.error(it)) else panic("the train itself is one of the trials")
 }
 
 // A wheel can play whatever one of half its size can. So between them, the wheels that can't be

@@ -2,13 +2,13 @@
 // it. This looks for the other choices, by playing a missed note in place of another.
 import random
 
-import ./filing
-import ./phrase { max_beats }
-import ./range { Range }
-import ./request { Request, has_shape }
-import ./sizing
-import ./train { Train }
-import ./wheel { Beat }
+import ../../rules/phrase { max_beats }
+import ../../rules/range { Range }
+import ../../rules/train { Train }
+import ../../rules/wheel { Beat }
+import ../request { Request, has_shape }
+import ./size_search
+import ./tooth_search
 
 const rounds = 300
 
@@ -25,7 +25,7 @@ pub fn guides(request: Request, start: Train) -> List<Train> {
   others = if request.sizes == :kept {
     List<Train>()
   } else {
-    sizing.freest(sizing.blanks(request.train, phrase))
+    size_search.freest(size_search.blanks(request.train, phrase))
   }
 
   var seen = Set.of([phrase.misses(start)]), leader = copy start, rng = random.new(1)
@@ -34,7 +34,7 @@ pub fn guides(request: Request, start: Train) -> List<Train> {
 
     base = if round % 3 == 0 { rng.choice(found) else copy start } else { copy leader }
     wheels = if round % 2 == 0 { rng.choice(others) else copy base } else { copy base }
-    swapped = filing.in_order(wheels, phrase, swap_order(phrase.misses(base), edit rng))
+    swapped = tooth_search.in_order(wheels, phrase, swap_order(phrase.misses(base), edit rng))
     missed = phrase.misses(swapped)
     if missed.size > phrase.misses(start).size or seen.has(missed) { continue }
     seen.add(missed)

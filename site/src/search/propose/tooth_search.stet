@@ -2,10 +2,10 @@
 // one equation, whose unknowns are the teeth of the unlocked wheels.
 import random
 
+import ../../rules/phrase { Phrase }
+import ../../rules/train { Note, Train, same_sizes }
+import ../../rules/wheel { Beat, Height, Wheel }
 import ./equations { Equation, System, Weight }
-import ./phrase { Phrase }
-import ./train { Note, Train, same_sizes }
-import ./wheel { Beat, Height, Wheel }
 
 // These keep a hopeless search short.
 const guesses_per_phrase = 20_000
@@ -42,7 +42,7 @@ pub fn closest(train: Train, phrase: Phrase, rounds: Int) -> Train {
   var best = copy train, order = goals(train, phrase), rng = random.new(1)
   for _ in 0..rounds {
     found = with_heights(train, meet_in_order(order, unlocked_heights(best)))
-    if error(found, phrase) < error(best, phrase) { best = found }
+    if phrase.error(found) < phrase.error(best) { best = found }
     rng.shuffle(edit order)
   }
 
@@ -61,11 +61,6 @@ pub fn in_order(train: Train, phrase: Phrase, beats: [Beat]) -> Train {
   }
 
   with_heights(train, meet_in_order(order, unlocked_heights(train)))
-}
-
-// Fewer misses are better, and after that nearer ones.
-pub fn error(train: Train, phrase: Phrase) -> (Int, Int) {
-  (phrase.misses(train).size, phrase.distance(train))
 }
 
 fn meet_in_order(order: [Equation], take heights: List<Height>) -> List<Height> {

@@ -1,16 +1,16 @@
 import random
 
-import ./samples { locks_of, targets_of, teeth_of }
-import ../model
-import ./cycle
-import ./fit { Sizes }
-import ./openings { Opening }
-import ./phrase { Phrase }
-import ./range
-import ./song { first_song }
-import ./link_text
-import ./train { Note }
-import ./wishes { Length }
+import ../../model
+import ../../rules/cycle
+import ../../rules/link_text
+import ../../rules/openings { Opening }
+import ../../rules/phrase { Phrase }
+import ../../rules/range
+import ../../rules/samples { locks_of, targets_of, teeth_of }
+import ../../rules/song { first_song }
+import ../../rules/train { Note }
+import ../../rules/wishes { Length }
+import ../request { Sizes }
 
 fn request_for(code: Str, sizes: Sizes) -> Request {
   song = link_text.read(code) else panic("the test's link can be read")

@@ -1,32 +1,32 @@
 // One choice of sizes and of the notes to play, and the heights that it leaves open to each tooth.
-import ./cycle
+import ../../rules/cycle
+import ../../rules/phrase { Phrase, max_beats }
+import ../../rules/range { Range }
+import ../../rules/train { Train, max_note }
+import ../../rules/wheel { Wheel, max_height }
 import ./equations { Rule, Span, choices_left, is_within }
-import ./fence { Fence }
-import ./filing { unlocked_teeth }
-import ./phrase { Phrase, max_beats }
-import ./range { Range }
-import ./train { Train, max_note }
-import ./wheel { Wheel, max_height }
+import ./range_limit { RangeLimit }
+import ./tooth_search { unlocked_teeth }
 
-pub type Trial {
+pub type Candidate {
   pub readonly blank: Train,
   pub readonly start: List<Span>,
   // How many of the notes each unlocked tooth has a part in.
   pub readonly duties: List<Size>,
   played: Range?,
   rules: List<Rule>,
-  fence: Fence,
+  limit: RangeLimit,
 }
-  claim @start.size == @duties.size == @fence.unknowns == unlocked_teeth(@blank.wheels)
+  claim @start.size == @duties.size == @limit.unknowns == unlocked_teeth(@blank.wheels)
   claim every count in @duties { count <= max_beats }
   claim every rule in @rules { is_within(rule, @start.size) }
 
 // Wheels of the blank's sizes are to play the notes that the guide plays. It's none if they can't.
-pub fn Trial.prepare(blank: Train, guide: Train, phrase: Phrase, wanted: Range?) -> Trial? {
-  claim if result is some(trial) { trial.blank == blank }
+pub fn Candidate.prepare(blank: Train, guide: Train, phrase: Phrase, wanted: Range?) -> Candidate? {
+  claim if result is some(candidate) { candidate.blank == blank }
 
   played = phrase.played_by(guide)
-  rules = (try filing.system(blank, played)).rules()
+  rules = (try tooth_search.system(blank, played)).rules()
   var start = List<Span>(), duties = List<Size>()
   for wheel in blank.wheels {
     if wheel.is_locked { continue }
@@ -37,8 +37,8 @@ pub fn Trial.prepare(blank: Train, guide: Train, phrase: Phrase, wanted: Range?)
     }
   }
 
-  fence = Fence(blank, wanted else Range { lowest: 0, highest: max_note })
-  Trial { blank, start, duties, played: range.of_phrase(played), rules, fence }
+  limit = RangeLimit(blank, wanted else Range { lowest: 0, highest: max_note })
+  Candidate { blank, start, duties, played: range.of_phrase(played), rules, limit }
 }
 
 // How far each target that this tooth has a part in is above the guide's note.
@@ -61,7 +61,7 @@ fn first_span(gaps: [Int]) -> Span {
 
 // Narrows until nothing changes. Returns false if the notes can't be played, or not without going
 // more than `allowed` steps past the range.
-pub fn Trial.narrow(self, edit spans: List<Span>, allowed: Size) -> Bool {
+pub fn Candidate.narrow(self, edit spans: List<Span>, allowed: Size) -> Bool {
   proved require spans.size == @start.size
   claim spans.size == old spans.size
   claim never panics
@@ -71,18 +71,18 @@ pub fn Trial.narrow(self, edit spans: List<Span>, allowed: Size) -> Bool {
   while has_changed {
     decreases choices_left(spans) + if has_changed { 1 } else { 0 }
 
-    fenced = @fence.narrow(edit spans, @played, allowed)
-    if fenced == :impossible { return false }
+    limited = @limit.narrow(edit spans, @played, allowed)
+    if limited == :impossible { return false }
     ruled = equations.narrow_once(@rules, edit spans)
     if ruled == :impossible { return false }
-    has_changed = fenced == :narrowed or ruled == :narrowed
+    has_changed = limited == :narrowed or ruled == :narrowed
   }
 
   true
 }
 
 // However the open teeth are settled, the cycle is no longer than this.
-pub fn Trial.longest_cycle(self, spans: [Span]) -> Size {
+pub fn Candidate.longest_cycle(self, spans: [Span]) -> Size {
   proved require spans.size == @start.size
 
   var repeats = List<Int>(), used = 0

@@ -2,17 +2,17 @@
 // or make a new tune.
 import random
 
-import ./cycle
+import ../../rules/cycle
+import ../../rules/phrase { max_beats }
+import ../../rules/train { Note, Train, max_note }
+import ../../rules/wheel { Height }
+import ../decide/fit { touch_up }
+import ../request { Rank, Request, has_shape }
+import ./candidate { Candidate }
 import ./equations { Span, most_telling }
-import ./filing
-import ./fit { touch_up }
-import ./phrase { max_beats }
-import ./request { Rank, Request, has_shape }
-import ./sizing
-import ./swapping
-import ./train { Note, Train, max_note }
-import ./trial { Trial }
-import ./wheel { Height }
+import ./other_misses
+import ./size_search
+import ./tooth_search
 
 // These keep a hopeless search short. Work is counted in guesses at a tooth's height, and each
 // other job counts as the guesses that would take as long.
@@ -41,8 +41,8 @@ type Search {
 }
   claim has_shape(@best, @request) and @work_left <= max_work
 
-// One go at a trial, which ends when the work that's left is down to `reserve`. A tooth's trouble
-// grows with each guess at it that's ruled out at once.
+// One go at a candidate, which ends when the work that's left is down to `reserve`. A tooth's
+// trouble grows with each guess at it that's ruled out at once.
 data Attempt { preferred: List<Height>, trouble: List<Size>, reserve: Size }
 
 // Trouble starts at a tooth's duties, and each rise takes work, so it can't overflow.
@@ -59,7 +59,7 @@ pub fn better(request: Request, start: Train) -> Train {
   claim has_shape(result, request)
 
   var search = Search { request, best: start, to_beat: request.rank(start), rng: random.new(1) }
-  guides = swapping.guides(request, start)
+  guides = other_misses.guides(request, start)
 
   // The first guide may have gained a note.
   if guides.first() is some(first) { search.consider(first) }
@@ -86,7 +86,7 @@ pub fn another(request: Request, fitted: Train, heard: [Train]) -> Train {
 
   // What's known to work comes first, and starts at random so that more than a tooth may change.
   surest = Lead { blank: fitted, guide: fitted }
-  guides = swapping.guides(request, fitted).sorted_by(guide => guide != fitted)
+  guides = other_misses.guides(request, fitted).sorted_by(guide => guide != fitted)
   search.follow([surest] + leads(request, guides), steady_pass: 2)
   search.best
 }
@@ -120,7 +120,7 @@ fn leads(request: Request, guides: [Train]) -> List<Lead> {
   }
 
   // The sizes that could rank best come first, so that a success rules out most of the others.
-  blanks = sizing.blanks(request.train, request.phrase)
+  blanks = size_search.blanks(request.train, request.phrase)
     .sorted_by(it => request.wishes.shortfall(cycle.full_turn(it)))
   var all = List<Lead>()
   for guide in guides {
@@ -143,14 +143,15 @@ fn Search.exhaust(edit self, lead: Lead, work: Size, is_steady: Bool) -> Bool {
   if @request.phrase.misses(guide).size > @to_beat.missed { return true }
   if @steps_allowed(blank, cycle.full_turn(blank)) is none { return true }
   @spend(work_to_prepare)
-  trial = Trial.prepare(blank, guide, @request.phrase, @request.wishes.range) else return true
+  candidate =
+    Candidate.prepare(blank, guide, @request.phrase, @request.wishes.range) else return true
   var attempt = Attempt {
-    preferred: if is_steady { filing.unlocked_heights(blank) } else { [] },
-    trouble: trial.duties,
+    preferred: if is_steady { tooth_search.unlocked_heights(blank) } else { [] },
+    trouble: candidate.duties,
     reserve: max(@work_left - work, 0),
   }
 
-  _ = @explore(trial, trial.start, edit attempt)
+  _ = @explore(candidate, candidate.start, edit attempt)
   @work_left > attempt.reserve
 }
 
@@ -166,9 +167,14 @@ fn Search.steps_allowed(self, blank: Train, length: Size) -> Size? {
 }
 
 // Tries each way to settle the teeth. Returns false if it could rule them all out without a guess.
-fn Search.explore(edit self, trial: Trial, take spans: List<Span>, edit attempt: Attempt) -> Bool {
-  proved require has_shape(trial.blank, @request)
-  proved require spans.size == attempt.trouble.size == trial.start.size
+fn Search.explore(
+  edit self,
+  candidate: Candidate,
+  take spans: List<Span>,
+  edit attempt: Attempt,
+) -> Bool {
+  proved require has_shape(candidate.blank, @request)
+  proved require spans.size == attempt.trouble.size == candidate.start.size
   proved require is_bounded(attempt, @work_left)
   claim identical(@request, old @request) and @work_left <= old @work_left
   claim attempt.trouble.size == old attempt.trouble.size and is_bounded(attempt, @work_left)
@@ -178,10 +184,10 @@ fn Search.explore(edit self, trial: Trial, take spans: List<Span>, edit attempt:
   decreases @work_left
 
   @spend(1)
-  allowed = @steps_allowed(trial.blank, trial.longest_cycle(spans)) else return false
-  if not trial.narrow(edit spans, allowed) { return false }
+  allowed = @steps_allowed(candidate.blank, candidate.longest_cycle(spans)) else return false
+  if not candidate.narrow(edit spans, allowed) { return false }
   open = most_telling(spans, attempt.trouble) else {
-    @consider(filing.with_heights(trial.blank, spans.map(span => span.low)))
+    @consider(tooth_search.with_heights(candidate.blank, spans.map(span => span.low)))
     return true
   }
 
@@ -189,7 +195,7 @@ fn Search.explore(edit self, trial: Trial, take spans: List<Span>, edit attempt:
     if @work_left <= attempt.reserve { break }
     var guessed = copy spans
     guessed[open] = Span.at(height)
-    if not @explore(trial, guessed, edit attempt) { attempt.trouble[open] += 1 }
+    if not @explore(candidate, guessed, edit attempt) { attempt.trouble[open] += 1 }
   }
 
   true

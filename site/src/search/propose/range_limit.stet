@@ -3,18 +3,18 @@
 // If no two sizes share a factor, every tooth meets every tooth of the other wheels, so the highest
 // note is just the sum of each wheel's tallest. Otherwise the beats fall into a few phases, and the
 // same is true of the teeth that come up in each.
-import ./cycle
+import ../../rules/cycle
+import ../../rules/range { Range }
+import ../../rules/train { Note, Train }
+import ../../rules/wheel { Height, max_height }
 import ./equations { Progress, Span, choices_left }
-import ./filing { unlocked_teeth }
-import ./range { Range }
-import ./train { Note, Train }
-import ./wheel { Height, max_height }
+import ./tooth_search { unlocked_teeth }
 
 // Each group has one unlocked wheel's teeth, by their places among the unknowns. The locked wheels
 // add from `locked_low` to `locked_high`.
 data Phase { groups: List<List<Size>> = [], locked_low: Note = 0, locked_high: Note = 0 }
 
-pub type Fence { pub readonly unknowns: Size, range: Range, phases: List<Phase> }
+pub type RangeLimit { pub readonly unknowns: Size, range: Range, phases: List<Phase> }
   claim every phase in @phases { is_within(phase, @unknowns) }
 
 spec fn is_within(phase: Phase, unknowns: Int) -> Bool {
@@ -23,12 +23,12 @@ spec fn is_within(phase: Phase, unknowns: Int) -> Bool {
   }
 }
 
-pub fn Fence.new(train: Train, range: Range) -> Fence {
+pub fn RangeLimit.new(train: Train, range: Range) -> RangeLimit {
   claim result.unknowns == unlocked_teeth(train.wheels)
 
   count = phase_count(train)
-  Fence {
-    unknowns: filing.unlocked_heights(train).size,
+  RangeLimit {
+    unknowns: tooth_search.unlocked_heights(train).size,
     range,
     phases: List.filled_by(count, beat => phase_of(train, beat, count)),
   }
@@ -67,7 +67,7 @@ fn phase_of(train: Train, beat: Size, count: Size) -> Phase {
 
 // Rules out each height that would take the tune more than `allowed` steps past the range, below
 // and above together. The tune is already known to reach both ends of `reached`.
-pub fn Fence.narrow(self, edit spans: List<Span>, reached: Range?, allowed: Size) -> Progress {
+pub fn RangeLimit.narrow(self, edit spans: List<Span>, reached: Range?, allowed: Size) -> Progress {
   proved require spans.size == @unknowns
   claim spans.size == old spans.size and choices_left(spans) <= choices_left(old spans)
   claim if result == :narrowed { choices_left(spans) < choices_left(old spans) }

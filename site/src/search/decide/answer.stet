@@ -1,11 +1,11 @@
-// Answers a request to fit. The search for the wishes only proposes, and this file decides, so
-// whatever it comes up with, a wish never costs a note or alters a locked wheel.
-import ./fit { adopt, fit, keeps_locks, no_tooth_betters, touch_up }
-import ./request { Request, has_shape }
-import ./steering
-import ./train { Train, exact_sum, same_sizes }
-import ./wheel { Beat }
-import ./wishes { Wishes, meets_length, meets_range }
+// Answers a press of either fit button, so the search begins here. Whatever ../propose comes up
+// with, a wish never costs a note or alters a locked wheel.
+import ../../rules/train { Train, adopt, exact_sum, keeps_locks, same_sizes }
+import ../../rules/wheel { Beat }
+import ../../rules/wishes { Wishes, meets_length, meets_range }
+import ../propose/wish_search
+import ../request { Request, has_shape }
+import ./fit { fit, no_tooth_betters, touch_up }
 
 // What Fit the wheels gives.
 pub fn best(request: Request) -> Train {
@@ -20,7 +20,7 @@ pub fn best(request: Request) -> Train {
   if request.wishes == Wishes {} { return plain }
 
   start = better_of(touch_up(request.train, request.phrase), plain, request)
-  better_of(start, finish(steering.better(request, start), request), request)
+  better_of(start, finish(wish_search.better(request, start), request), request)
 }
 
 // What Another fit gives, after the tunes of these trains. It's none if no new tune is found.
@@ -45,7 +45,7 @@ pub fn another(request: Request, given: [Train]) -> Train? {
   fitted = best(request)
   if is_new(fitted, heard) { return fitted }
 
-  other = finish(steering.another(request, fitted, heard), request)
+  other = finish(wish_search.another(request, fitted, heard), request)
   will_do = is_new(other, heard) and request.rank(other).can_replace(request.rank(fitted))
   if will_do { other } else { none }
 }

@@ -1,11 +1,11 @@
 import random
 
-import ./samples { flat, locks_of, opening_of, targets_of, teeth_of }
-import ../model
-import ./cycle
-import ./openings { Opening }
-import ./song { first_song }
-import ./wheel { Height }
+import ../../model
+import ../../rules/cycle
+import ../../rules/openings { Opening }
+import ../../rules/samples { flat, locks_of, opening_of, targets_of, teeth_of }
+import ../../rules/song { first_song }
+import ../../rules/wheel { Height, Wheel }
 
 fn sizes_of(train: Train) -> List<Int> { train.wheels.map(wheel => wheel.teeth.size) }
 

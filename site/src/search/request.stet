@@ -1,8 +1,10 @@
 // All that a fit depends on, and the order in which it cares about things.
-import ./fit { Sizes }
-import ./phrase { Phrase }
-import ./train { Train, same_sizes }
-import ./wishes { Wishes }
+import ../rules/phrase { Phrase }
+import ../rules/train { Train, same_sizes }
+import ../rules/wishes { Wishes }
+
+// Whether the wheels keep their sizes, or the fit chooses them.
+pub type Sizes = kept | chosen
 
 pub data Request { train: Train, phrase: Phrase, sizes: Sizes, wishes: Wishes = Wishes {} }
 
