@@ -6,7 +6,8 @@ import ../../rules/train { Train, max_note }
 import ../../rules/wheel { Wheel, max_height }
 import ./equations { Rule, Span, choices_left, is_within }
 import ./range_limit { RangeLimit }
-import ./tooth_search { unlocked_teeth }
+import ./tooth_search
+import ./unknowns { share_of, unlocked_teeth }
 
 pub type Candidate {
   pub readonly blank: Train,
@@ -85,13 +86,12 @@ pub fn Candidate.narrow(self, edit spans: List<Span>, allowed: Size) -> Bool {
 pub fn Candidate.longest_cycle(self, spans: [Span]) -> Size {
   proved require spans.size == @start.size
 
-  var repeats = List<Int>(), used = 0
-  for wheel in @blank.wheels {
-    if wheel.is_locked {
-      repeats.push(longest_repeat(wheel.teeth.map(Span.at)))
+  var repeats = List<Int>()
+  for index, wheel in @blank.wheels {
+    if share_of(@blank, index) is some(share) {
+      repeats.push(longest_repeat(spans[share.from..share.to]))
     } else {
-      repeats.push(longest_repeat(spans[used..used + wheel.teeth.size]))
-      used += wheel.teeth.size
+      repeats.push(longest_repeat(wheel.teeth.map(Span.at)))
     }
   }
 

@@ -8,7 +8,7 @@ import ../../rules/range { Range }
 import ../../rules/train { Note, Train }
 import ../../rules/wheel { Height, max_height }
 import ./equations { Progress, Span, choices_left }
-import ./tooth_search { unlocked_teeth }
+import ./unknowns { share_of, unlocked_heights, unlocked_teeth }
 
 // Each group has one unlocked wheel's teeth, by their places among the unknowns. The locked wheels
 // add from `locked_low` to `locked_high`.
@@ -28,7 +28,7 @@ pub fn RangeLimit.new(train: Train, range: Range) -> RangeLimit {
 
   count = phase_count(train)
   RangeLimit {
-    unknowns: tooth_search.unlocked_heights(train).size,
+    unknowns: unlocked_heights(train).size,
     range,
     phases: List.filled_by(count, beat => phase_of(train, beat, count)),
   }
@@ -47,18 +47,17 @@ fn phase_count(train: Train) -> Size {
 fn phase_of(train: Train, beat: Size, count: Size) -> Phase {
   claim is_within(result, unlocked_teeth(train.wheels))
 
-  var phase = Phase {}, used = 0
-  for wheel in train.wheels {
+  var phase = Phase {}
+  for index, wheel in train.wheels {
     stride = wheel.teeth.size.gcd(count)
     teeth =
       List.filled_by(wheel.teeth.size, it => Size(it)).filter(it => it % stride == beat % stride)
-    if wheel.is_locked {
+    if share_of(train, index) is some(share) {
+      phase.groups.push(teeth.map(tooth => Size(share.from + tooth)))
+    } else {
       (dip, peak) = reach(teeth, wheel.teeth.map(Span.at))
       phase.locked_low += dip
       phase.locked_high += peak
-    } else {
-      phase.groups.push(teeth.map(tooth => Size(used + tooth)))
-      used += wheel.teeth.size
     }
   }
 

@@ -24,7 +24,7 @@ test "settled teeth pass just when their tune is near enough" (train: Train, ran
   notes = model.one_cycle(teeth_of(train))
   steps = model.steps_past(notes, range.lowest, range.highest)
   limit = RangeLimit(train, range)
-  heights = tooth_search.unlocked_heights(train)
+  heights = unlocked_heights(train)
   var spans = heights.map(Span.at)
   expect limit.narrow(edit spans, none, steps) == :unchanged
   if steps > 0 {

@@ -4,8 +4,9 @@ import random
 
 import ../../rules/phrase { Phrase }
 import ../../rules/train { Note, Train, same_sizes }
-import ../../rules/wheel { Beat, Height, Wheel }
+import ../../rules/wheel { Beat, Height }
 import ./equations { Equation, System, Weight }
+import ./unknowns { unlocked_heights, unlocked_teeth, with_heights }
 
 // These keep a hopeless search short.
 const guesses_per_phrase = 20_000
@@ -106,30 +107,4 @@ fn goal(train: Train, beat: Beat, note: Note) -> Equation {
   }
 
   Equation { weights, total }
-}
-
-pub spec fn unlocked_teeth(wheels: [Wheel]) -> Int {
-  wheels.sum(wheel => if wheel.is_locked { 0 } else { wheel.teeth.size })
-}
-
-pub fn unlocked_heights(train: Train) -> List<Height> {
-  claim result.size == unlocked_teeth(train.wheels)
-
-  train.wheels.filter(wheel => not wheel.is_locked).flat_map(wheel => wheel.teeth)
-}
-
-pub fn with_heights(train: Train, heights: [Height]) -> Train {
-  proved require heights.size == unlocked_teeth(train.wheels)
-  claim same_sizes(train, result)
-  claim unlocked_teeth(result.wheels) == heights.size
-  claim never panics
-
-  var filed = copy train, used = 0
-  for index, wheel in train.wheels {
-    if wheel.is_locked { continue }
-    filed.replace(index, Wheel(heights[used..used + wheel.teeth.size]))
-    used += wheel.teeth.size
-  }
-
-  filed
 }

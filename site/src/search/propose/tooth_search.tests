@@ -1,4 +1,5 @@
 import ../../rules/samples { flat, opening_of }
+import ../../rules/wheel { Wheel }
 
 test "what some wheels play can be found again from flat ones" (hidden: Train) {
   phrase = opening_of(hidden)

@@ -12,7 +12,7 @@ import ./candidate { Candidate }
 import ./equations { Span, most_telling }
 import ./other_misses
 import ./size_search
-import ./tooth_search
+import ./unknowns { unlocked_heights, with_heights }
 
 // These keep a hopeless search short. Work is counted in guesses at a tooth's height, and each
 // other job counts as the guesses that would take as long.
@@ -146,7 +146,7 @@ fn Search.exhaust(edit self, lead: Lead, work: Size, is_steady: Bool) -> Bool {
   candidate =
     Candidate.prepare(blank, guide, @request.phrase, @request.wishes.range) else return true
   var attempt = Attempt {
-    preferred: if is_steady { tooth_search.unlocked_heights(blank) } else { [] },
+    preferred: if is_steady { unlocked_heights(blank) } else { [] },
     trouble: candidate.duties,
     reserve: max(@work_left - work, 0),
   }
@@ -187,7 +187,7 @@ fn Search.explore(
   allowed = @steps_allowed(candidate.blank, candidate.longest_cycle(spans)) else return false
   if not candidate.narrow(edit spans, allowed) { return false }
   open = most_telling(spans, attempt.trouble) else {
-    @consider(tooth_search.with_heights(candidate.blank, spans.map(span => span.low)))
+    @consider(with_heights(candidate.blank, spans.map(span => span.low)))
     return true
   }
 
