@@ -4,8 +4,9 @@ import ../../rules/phrase { Phrase, max_beats }
 import ../../rules/range { Range }
 import ../../rules/train { Train, max_note }
 import ../../rules/wheel { Wheel, max_height }
-import ./equations { Rule, Span, choices_left, is_within }
+import ./equations { Rule, is_within }
 import ./range_limit { RangeLimit }
+import ./span { Span }
 import ./tooth_search
 import ./unknowns { share_of, unlocked_teeth }
 
@@ -14,7 +15,6 @@ pub type Candidate {
   pub readonly start: List<Span>,
   // How many of the notes each unlocked tooth has a part in.
   pub readonly duties: List<Size>,
-  played: Range?,
   rules: List<Rule>,
   limit: RangeLimit,
 }
@@ -38,8 +38,9 @@ pub fn Candidate.prepare(blank: Train, guide: Train, phrase: Phrase, wanted: Ran
     }
   }
 
-  limit = RangeLimit(blank, wanted else Range { lowest: 0, highest: max_note })
-  Candidate { blank, start, duties, played: range.of_phrase(played), rules, limit }
+  limit =
+    RangeLimit(blank, wanted else Range { lowest: 0, highest: max_note }, range.of_phrase(played))
+  Candidate { blank, start, duties, rules, limit }
 }
 
 // How far each target that this tooth has a part in is above the guide's note.
@@ -60,26 +61,15 @@ fn first_span(gaps: [Int]) -> Span {
   Span { low: if pull > 0 { max_height } else { 0 }, high: if pull < 0 { 0 } else { max_height } }
 }
 
-// Narrows until nothing changes. Returns false if the notes can't be played, or not without going
-// more than `allowed` steps past the range.
+// Returns false if the notes can't be played, or not without going more than `allowed` steps past
+// the range.
 pub fn Candidate.narrow(self, edit spans: List<Span>, allowed: Size) -> Bool {
   proved require spans.size == @start.size
   claim spans.size == old spans.size
   claim never panics
   claim terminates
 
-  var has_changed = true
-  while has_changed {
-    decreases choices_left(spans) + if has_changed { 1 } else { 0 }
-
-    limited = @limit.narrow(edit spans, @played, allowed)
-    if limited == :impossible { return false }
-    ruled = equations.narrow_once(@rules, edit spans)
-    if ruled == :impossible { return false }
-    has_changed = limited == :narrowed or ruled == :narrowed
-  }
-
-  true
+  equations.narrow(edit spans, @rules, @limit, allowed)
 }
 
 // However the open teeth are settled, the cycle is no longer than this.

@@ -2,6 +2,8 @@
 // imply, and a search then looks for whole numbers that a tooth can have.
 import ../../rules/train { max_wheels }
 import ../../rules/wheel { Height, max_height, max_teeth }
+import ./range_limit { RangeLimit }
+import ./span { Progress, Span, choices_left, most_telling }
 
 const max_unknowns = max_wheels * max_teeth
 
@@ -95,7 +97,7 @@ pub fn System.solve(self, preferred: [Height], max_guesses: Size) -> List<Height
 
   var solver = Solver { rules: @rules(), preferred, dead_ends: List.filled(preferred.size, 0) }
   var spans = List.filled(preferred.size, Span { low: 0, high: max_height })
-  if not solver.narrow(edit spans) { return none }
+  if not narrow(edit spans, solver.rules) { return none }
 
   // One bad early guess can use up any budget, so the search starts over now and then, knowing
   // more each time about where the trouble is.
@@ -109,13 +111,6 @@ pub fn System.solve(self, preferred: [Height], max_guesses: Size) -> List<Height
 }
 
 const first_attempt = 50
-
-// The heights that an unknown may still have.
-pub data Span { low: Height, high: Height } where low <= high
-
-pub fn Span.at(height: Height) -> Span { Span { low: height, high: height } }
-
-pub spec fn choices_left(spans: [Span]) -> Int { spans.sum(span => span.high - span.low) }
 
 // An equation without its zero weights, which are most of them.
 pub type Rule { terms: List<Term>, total: Total } where terms.size <= max_unknowns
@@ -135,8 +130,6 @@ fn Rule.new(equation: Equation) -> Rule {
 
   Rule { terms, total: equation.total }
 }
-
-pub type Progress = impossible | narrowed | unchanged
 
 // Rules out each height that the other terms couldn't make up for.
 fn Rule.narrow(self, edit spans: List<Span>) -> Progress {
@@ -170,7 +163,7 @@ fn Rule.narrow(self, edit spans: List<Span>) -> Progress {
   progress
 }
 
-pub fn narrow_once(rules: [Rule], edit spans: List<Span>) -> Progress {
+fn narrow_once(rules: [Rule], edit spans: List<Span>) -> Progress {
   proved require every rule in rules { is_within(rule, spans.size) }
   claim spans.size == old spans.size and choices_left(spans) <= choices_left(old spans)
   claim if result == :narrowed { choices_left(spans) < choices_left(old spans) }
@@ -186,6 +179,34 @@ pub fn narrow_once(rules: [Rule], edit spans: List<Span>) -> Progress {
   }
 
   progress
+}
+
+// Narrows until nothing changes. Returns false if some rule can't be met, or not without going more
+// than `allowed` steps past the limit, if there is one.
+pub fn narrow(
+  edit spans: List<Span>,
+  rules: [Rule],
+  limit: read RangeLimit? = none,
+  allowed: Size = 0,
+) -> Bool {
+  proved require every rule in rules { is_within(rule, spans.size) }
+  proved require if limit is some(it) { it.unknowns == spans.size }
+  claim spans.size == old spans.size
+  claim never panics
+  claim terminates
+
+  var has_changed = true
+  while has_changed {
+    decreases choices_left(spans) + if has_changed { 1 } else { 0 }
+
+    limited = if limit is some(it) { it.narrow(edit spans, allowed) } else { Progress.unchanged }
+    if limited == :impossible { return false }
+    ruled = narrow_once(rules, edit spans)
+    if ruled == :impossible { return false }
+    has_changed = limited == :narrowed or ruled == :narrowed
+  }
+
+  true
 }
 
 // `dead_ends` counts, for each unknown, the guesses at it that were ruled out at once.
@@ -212,7 +233,7 @@ fn Solver.run(edit self, spans: [Span], limit: Size) -> List<Height>? {
     @guesses += 1
     var guessed: List<Span> = spans
     guessed[open] = Span.at(height)
-    if not @narrow(edit guessed) {
+    if not narrow(edit guessed, @rules) {
       @dead_ends[open] += 1
     } else if @run(guessed, limit) is some(heights) {
       return heights
@@ -220,33 +241,4 @@ fn Solver.run(edit self, spans: [Span], limit: Size) -> List<Height>? {
   }
 
   none
-}
-
-// Narrows until nothing changes, and returns false if some rule can't be met.
-fn Solver.narrow(self, edit spans: List<Span>) -> Bool {
-  proved require spans.size == @preferred.size
-  claim spans.size == old spans.size
-  claim never panics
-  claim terminates
-
-  var has_changed = true
-  while has_changed {
-    decreases choices_left(spans) + if has_changed { 1 } else { 0 }
-
-    progress = narrow_once(@rules, edit spans)
-    if progress == :impossible { return false }
-    has_changed = progress == :narrowed
-  }
-
-  true
-}
-
-// Guessing where there's least choice and most trouble finds a dead end soonest.
-pub fn most_telling(spans: [Span], dead_ends: [Size]) -> Int? {
-  proved require dead_ends.size == spans.size
-
-  List
-    .filled_by(spans.size, unknown => unknown)
-    .filter(unknown => spans[unknown].low < spans[unknown].high)
-    .min_by(unknown => F64(spans[unknown].high - spans[unknown].low) / F64(1 + dead_ends[unknown]))
 }

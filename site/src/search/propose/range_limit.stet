@@ -7,14 +7,20 @@ import ../../rules/cycle
 import ../../rules/range { Range }
 import ../../rules/train { Note, Train }
 import ../../rules/wheel { Height, max_height }
-import ./equations { Progress, Span, choices_left }
+import ./span { Progress, Span, choices_left }
 import ./unknowns { share_of, unlocked_heights, unlocked_teeth }
 
 // Each group has one unlocked wheel's teeth, by their places among the unknowns. The locked wheels
 // add from `locked_low` to `locked_high`.
 data Phase { groups: List<List<Size>> = [], locked_low: Note = 0, locked_high: Note = 0 }
 
-pub type RangeLimit { pub readonly unknowns: Size, range: Range, phases: List<Phase> }
+// The tune is already known to reach both ends of `reached`.
+pub type RangeLimit {
+  pub readonly unknowns: Size,
+  range: Range,
+  reached: Range?,
+  phases: List<Phase>,
+}
   claim every phase in @phases { is_within(phase, @unknowns) }
 
 spec fn is_within(phase: Phase, unknowns: Int) -> Bool {
@@ -23,13 +29,14 @@ spec fn is_within(phase: Phase, unknowns: Int) -> Bool {
   }
 }
 
-pub fn RangeLimit.new(train: Train, range: Range) -> RangeLimit {
+pub fn RangeLimit.new(train: Train, range: Range, reached: Range? = none) -> RangeLimit {
   claim result.unknowns == unlocked_teeth(train.wheels)
 
   count = phase_count(train)
   RangeLimit {
     unknowns: unlocked_heights(train).size,
     range,
+    reached,
     phases: List.filled_by(count, beat => phase_of(train, beat, count)),
   }
 }
@@ -65,15 +72,15 @@ fn phase_of(train: Train, beat: Size, count: Size) -> Phase {
 }
 
 // Rules out each height that would take the tune more than `allowed` steps past the range, below
-// and above together. The tune is already known to reach both ends of `reached`.
-pub fn RangeLimit.narrow(self, edit spans: List<Span>, reached: Range?, allowed: Size) -> Progress {
+// and above together.
+pub fn RangeLimit.narrow(self, edit spans: List<Span>, allowed: Size) -> Progress {
   proved require spans.size == @unknowns
   claim spans.size == old spans.size and choices_left(spans) <= choices_left(old spans)
   claim if result == :narrowed { choices_left(spans) < choices_left(old spans) }
   claim never panics
 
   var bottom: Int = @range.lowest, top: Int = @range.highest
-  if reached is some(it) {
+  if @reached is some(it) {
     (bottom, top) = (min(bottom, it.lowest), max(top, it.highest))
   }
 

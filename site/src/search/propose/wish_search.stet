@@ -9,9 +9,9 @@ import ../../rules/wheel { Height }
 import ../decide/fit { touch_up }
 import ../request { Rank, Request, has_shape }
 import ./candidate { Candidate }
-import ./equations { Span, most_telling }
 import ./other_misses
 import ./size_search
+import ./span { Span, most_telling }
 import ./unknowns { unlocked_heights, with_heights }
 
 // These keep a hopeless search short. Work is counted in guesses at a tooth's height, and each
