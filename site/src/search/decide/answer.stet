@@ -3,6 +3,7 @@
 import ../../rules/train { Train, adopt, exact_sum, keeps_locks, same_sizes }
 import ../../rules/wheel { Beat }
 import ../../rules/wishes { Wishes, meets_length, meets_range }
+import ../propose/new_tune_search
 import ../propose/wish_search
 import ../request { Request, has_shape }
 import ./fit { fit, no_tooth_betters, touch_up }
@@ -45,7 +46,7 @@ pub fn another(request: Request, given: [Train]) -> Train? {
   fitted = best(request)
   if is_new(fitted, heard) { return fitted }
 
-  other = finish(wish_search.another(request, fitted, heard), request)
+  other = finish(new_tune_search.another(request, fitted, heard), request)
   will_do = is_new(other, heard) and request.rank(other).can_replace(request.rank(fitted))
   if will_do { other } else { none }
 }

@@ -12,6 +12,12 @@ import ./tooth_search
 
 const rounds = 300
 
+// Most rounds build on the leader. One in so many starts from any guide, in case the leader is a
+// dead end, and one in so many tries other sizes, which may play notes that these can't. The two
+// numbers share no factor, so that each kind of start is tried both ways.
+const rounds_per_fresh_start = 3
+const rounds_per_other_sizes = 2
+
 // Trains that each play a different set of notes, and miss no more than `start` does. Those that
 // promise most for the wishes come first.
 pub fn guides(request: Request, start: Train) -> List<Train> {
@@ -32,8 +38,10 @@ pub fn guides(request: Request, start: Train) -> List<Train> {
   for round in 0..rounds {
     invariant has_shape(leader, request) and every guide in found { has_shape(guide, request) }
 
-    base = if round % 3 == 0 { rng.choice(found) else copy start } else { copy leader }
-    wheels = if round % 2 == 0 { rng.choice(others) else copy base } else { copy base }
+    starts_afresh = round % rounds_per_fresh_start == 0
+    tries_other_sizes = round % rounds_per_other_sizes == 0
+    base = if starts_afresh { rng.choice(found) else copy start } else { copy leader }
+    wheels = if tries_other_sizes { rng.choice(others) else copy base } else { copy base }
     swapped = tooth_search.in_order(wheels, phrase, swap_order(phrase.misses(base), edit rng))
     missed = phrase.misses(swapped)
     if missed.size > phrase.misses(start).size or seen.has(missed) { continue }
