@@ -40,6 +40,16 @@ test "fitted wheels play the phrase from its start, and carry on" {
   }
 }
 
+test "the example in README.md runs as it's shown" {
+  tab = open_page()
+  tab.type("Scale", "Major")
+  tab.type(phrase_field, "E D C D E E E D D D E G G")
+  press_fit(tab)
+  expect wheels(tab) == ["2 1", "7 7 2 0 7", "0 0 3 7 0 1 0 5 6"] and tab.is_visible("Pause")
+  expect verdict(tab) == "The wheels play 13 of 13 notes."
+  expect tab.is_visible("Repeats after 90 beats")
+}
+
 test "on wheels that are too small, exactly the missed notes are marked" {
   tab = open_with(ode_to_joy)
   tab.click("Let it choose their sizes")
